@@ -1,0 +1,44 @@
+// The tables, and the rules that the database keeps for them.
+import server/db
+import server/idempotency_sql
+import server/tables
+
+pub type Migrations {}
+
+// At startup the server runs any of these that it hasn't run before. To change a table, add a step
+// at the end, and never edit one that has run.
+pub Migrations is db.Schema {
+  steps = [
+    // Another app has another id, so neither starts on the other's database. Only change it if you
+    // copy this project to begin a new app.
+    db.app_id("4bf4a19e69232dc0"),
+    idempotency_sql.create_table,
+    db.step(
+      "create_account",
+      """
+        create table account (
+          id bigserial primary key,
+          name text not null,
+          role text not null,
+          token_hash bytea unique);
+        insert into account (name, role) values ('admin', 'supervisor')
+        """,
+    ),
+    db.step(
+      "create_sample",
+      """
+        create table sample (
+          id bigserial primary key,
+          code text not null unique,
+          analyte text not null,
+          analyte_moles int not null,
+          titrant_moles int not null,
+          required_replicates int not null,
+          spread_limit_percent numeric not null)
+        """,
+    ),
+  ]
+
+  // The whole lab shares these.
+  plain = tables.plain(["sample"])
+}
