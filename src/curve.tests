@@ -1,0 +1,73 @@
+fn curve_of(points: [(Volume, Potential)]) -> Curve {
+  Curve { readings: points.map(((volume_ml, potential_mv)) => Reading { volume_ml, potential_mv }) }
+}
+
+// A reading at each whole milliliter, from 0.
+fn evenly(potentials: [Potential]) -> Curve {
+  curve_of(List.filled_by(potentials.size, at => (Volume(at), potentials[at])))
+}
+
+test "a textbook's silver titration ends at 24.34 mL" {
+  // The second differences at 24.3 and 24.4 mL are 44 and -59, so it's 44/103 of the way.
+  curve = curve_of([
+    (24, 174),
+    (24.1, 183),
+    (24.2, 194),
+    (24.3, 233),
+    (24.4, 316),
+    (24.5, 340),
+    (24.6, 351),
+  ])
+  expect curve.endpoint() == 24.3427
+}
+
+test "a falling curve ends where its mirror image does" {
+  expect evenly([0, 10, 50, 70]).endpoint() == 1.6
+  expect evenly([0, -10, -50, -70]).endpoint() == 1.6
+}
+
+test "a curve that never bends both ways has no endpoint" {
+  expect evenly([]).endpoint() is none
+  expect evenly([0, 100, 110]).endpoint() is none
+  expect evenly([5, 5, 5, 5, 5]).endpoint() is none
+  expect evenly([0, 1, 4, 9, 16]).endpoint() is none
+  expect evenly([0, 1, 3, 5, 9]).endpoint() is none  // The second difference only touches zero.
+  expect evenly([0, 1, 3, 5, 7]).endpoint() is none
+}
+
+test "uneven steps along a straight line aren't a bend" {
+  expect curve_of([(0, 0), (1, 10), (5, 50), (5.1, 51), (9, 90)]).endpoint() is none
+}
+
+test "with uneven steps, the second derivative itself is interpolated" {
+  // The slopes are 1, 10 and 2, so the second derivative is 6 at 2 mL and -3.2 at 3 mL.
+  expect curve_of([(0, 0), (2, 2), (3, 12), (7, 20)]).endpoint() == 2.6522
+}
+
+test "a crossing through zeros is at the first of them" {
+  expect evenly([0, 10, 50, 90, 100]).endpoint() == 2
+  expect evenly([0, 10, 50, 90, 130, 140]).endpoint() == 2
+}
+
+test "the steepest crossing wins, and the first if they tie" {
+  expect evenly([0, 1, 4, 5, 15, 115, 125, 126, 129, 130]).endpoint() == 4.5
+  expect evenly([0, 1, 51, 52, 102, 103]).endpoint() == 1.5
+}
+
+test "the widest values don't overflow" {
+  curve = curve_of([(0, 10_000), (333, -10_000), (667, 10_000), (1000, -10_000)])
+  expect curve.endpoint() == 500
+}
+
+test "a sampled sigmoid's endpoint is near its true center" (center: u8, is_falling: Bool) {
+  true_ml = 10.0 + F64(center) / 100.0
+  height = if is_falling { -200.0 } else { 200.0 }
+  points = List.filled_by(201, at => {
+    millivolts = height * ((F64(at) / 10.0 - true_ml) / 0.15).tanh()
+    potential: Potential = Millivolts.from_float(millivolts, :half_even) else panic("it's small")
+    volume: Volume = Milliliters.units(at * 1000)
+    (volume, potential)
+  })
+
+  expect curve_of(points).endpoint() is some(found) and (F64(found) - true_ml).abs() < 0.01
+}
