@@ -1,0 +1,168 @@
+// Decides whether a sample's replicates agree closely enough to report.
+import json { Json }
+import maps
+import sql { Row }
+import ./chemistry { Concentration, MolesPerLiter }
+import ./titration { Run }
+
+pub type ReplicateCount = Int where 1 <= it <= titration.max_runs
+pub type Percentage = Decimal(4)
+pub type SpreadLimit = Percentage where 0 <= it <= 100
+
+pub data Criteria { required_replicates: ReplicateCount, spread_limit_percent: SpreadLimit }
+pub Criteria is Row
+
+pub type Status = too_few_replicates | disagreeing | accepted
+pub Status is Json
+pub Status is Row
+
+pub data Decision {
+  status: Status = :too_few_replicates,
+  agreeing_replicates: Int = 0,
+  reported_mol_per_l: Concentration? = none,
+}
+
+pub Decision is Row
+
+pub fn decide(runs: Map<Int, Run>, criteria: Criteria) -> Decision {
+  spec limit = criteria.spread_limit_percent
+  spec all = replicates(runs.values())
+  spec agreeing = near_their_mean(all, limit)
+
+  claim result.agreeing_replicates == agreeing.size
+  claim (result.status is :too_few_replicates) == (all.size < criteria.required_replicates)
+  claim (result.status is :accepted)
+    == (agreeing.size >= criteria.required_replicates
+      and every value in agreeing { is_within(value, agreeing, limit) })
+
+  // Only an accepted sample has a value, which is the mean to within half of its last place.
+  claim (result.reported_mol_per_l is not none) == (result.status is :accepted)
+  claim if result.reported_mol_per_l is some(mean) {
+    2 * (mean.units * agreeing.size - total(agreeing)).abs() <= agreeing.size
+  }
+
+  // A certificate never shows a value that's above, or below, all that was measured and included.
+  claim if result.reported_mol_per_l is some(mean) {
+    (any value in all { value <= mean }) and (any value in all { value >= mean })
+  }
+
+  spread = criteria.spread_limit_percent
+  included = Pool.of(runs, _ => true)
+  proof filter_all(all, _ => true)
+  prove included.count == all.size and included.total == total(all)
+  agreed = Pool.of(runs, value => included.is_near(value, spread))
+  proof filter_same(
+    all,
+    value => included.is_near(value, spread),
+    value => is_within(value, all, limit),
+  )
+  prove agreed.count == agreeing.size and agreed.total == total(agreeing)
+  agreeing_replicates = agreed.count
+  if included.count < criteria.required_replicates {
+    return Decision { status: :too_few_replicates, agreeing_replicates }
+  }
+
+  // Leaving out a stray run moves the mean, so the rest have to be near their own mean too.
+  left_behind =
+    Pool.of(runs, value => included.is_near(value, spread) and not agreed.is_near(value, spread))
+  proof filter_same(
+    all,
+    value => included.is_near(value, spread) and not agreed.is_near(value, spread),
+    value => is_within(value, all, limit) and not is_within(value, agreeing, limit),
+  )
+  proof none_left(
+    all,
+    value => is_within(value, all, limit),
+    value => is_within(value, agreeing, limit),
+  )
+  if agreed.count < criteria.required_replicates or left_behind.count > 0 {
+    return Decision { status: :disagreeing, agreeing_replicates }
+  }
+
+  proof mean_is_between(agreeing, agreed.mean())
+  Decision { status: :accepted, agreeing_replicates, reported_mol_per_l: agreed.mean() }
+}
+
+// The concentrations of the runs that have an endpoint and aren't excluded.
+spec fn replicates(runs: [Run]) -> [Concentration] {
+  runs.filter_map(run => if run.exclusion_reason is none { run.mol_per_l } else { none })
+}
+
+spec fn total(values: [Concentration]) -> Int { values.sum(value => value.units) }
+
+// |value - mean| / mean <= limit / 100, with the divisions multiplied out.
+spec fn is_within(value: Concentration, values: [Concentration], limit: SpreadLimit) -> Bool {
+  (value.units * values.size - total(values)).abs() * 1_000_000 <= limit.units * total(values)
+}
+
+spec fn near_their_mean(values: [Concentration], limit: SpreadLimit) -> [Concentration] {
+  values.filter(value => is_within(value, values, limit))
+}
+
+// Some replicates' count and total in nmol/L, which give their mean without rounding.
+type Pool { count: Size, total: i128 } where count <= total <= i128(count) * 1_000_000_000_000
+
+// Pools the included replicates whose concentration passes `test`.
+fn Pool.of(runs: Map<Int, Run>, test: fn(Concentration) -> Bool) -> Pool {
+  claim result.count == replicates(runs.values()).filter(test).size
+  claim result.total == total(replicates(runs.values()).filter(test))
+
+  proof pooled_run_by_run(runs.values(), test)
+
+  Pool {
+    count: Int(maps.count(runs, run => run.replicate() is some(value) and test(value))),
+    total: maps.sum(runs, run => if run.replicate() is some(value) and test(value) {
+      value.units
+    } else {
+      0
+    }),
+  }
+}
+
+fn Pool.is_near(self, value: Concentration, limit: SpreadLimit) -> Bool {
+  claim never panics
+
+  (i128(value.units) * @count - @total).abs() * 1_000_000 <= limit.units * @total
+}
+
+fn Pool.mean(self) -> Concentration {
+  require @count > 0
+
+  MolesPerLiter.units(Int((2 * @total + @count) / (2 * @count)))
+}
+
+proof fn pooled_run_by_run(runs: [Run], test: fn(Concentration) -> Bool) {
+  claim replicates(runs).filter(test).size
+    == runs.count(run => run.replicate() is some(value) and test(value))
+  claim total(replicates(runs).filter(test))
+    == runs.sum(run => if run.replicate() is some(value) and test(value) { value.units } else { 0 })
+
+  if runs.last() is some(last) {
+    rest = runs[..runs.size - 1]
+    pooled_run_by_run(rest, test)
+    prove replicates(runs) == replicates(rest) + replicates([last])
+    filter_join(replicates(rest), replicates([last]), test)
+  }
+}
+
+proof fn none_left(
+  values: [Concentration],
+  first: fn(Concentration) -> Bool,
+  second: fn(Concentration) -> Bool,
+) {
+  claim (values.filter(value => first(value) and not second(value)).size == 0)
+    == every value in values.filter(first) { second(value) }
+}
+
+proof fn mean_is_between(values: [Concentration], mean: Concentration) {
+  require values.size > 0 and 2 * (mean.units * values.size - total(values)).abs() <= values.size
+  claim (any value in values { value <= mean }) and (any value in values { value >= mean })
+
+  if every value in values { value > mean } {
+    sum_le(values, _ => mean.units + 1, value => value.units)
+  }
+
+  if every value in values { value < mean } {
+    sum_le(values, value => value.units, _ => mean.units - 1)
+  }
+}
