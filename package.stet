@@ -5,6 +5,6 @@ limits src/main.stet
   may listen on ($HOST or 127.0.0.1):($PORT or 8080)
   may connect to $DATABASE_URL
 
-  // One file says which rows a statement can reach. Plain SQL can reach any (stet doc POSTGRES).
+  // Accounts are reached through access.stet. A sample's group has no owner, so its key is unchecked.
   only src/access, src/database may use server/tables
-  nobody may use db.unchecked
+  only src/workup may use db.unchecked

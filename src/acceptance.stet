@@ -22,6 +22,7 @@ pub data Decision {
   reported_mol_per_l: Concentration? = none,
 }
 
+pub Decision is Json { writes_null = true }
 pub Decision is Row
 
 pub fn decide(runs: Map<Int, Run>, criteria: Criteria) -> Decision {

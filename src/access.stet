@@ -39,6 +39,10 @@ pub fn sign_in(request: http.SignInRequest, admin_token: keys.Key) -> auth.SignI
   })
 }
 
+pub fn account_id(caller: SignedIn<Text>) -> Int {
+  caller.id.to_int() else panic("sign_in gives each caller their account's id")
+}
+
 // ## Tables
 
 pub type Accounts {}
@@ -51,3 +55,9 @@ Accounts is tables.OfMember {
 pub fn accounts(supervisor: Supervisor) -> sql.Writable<Accounts, sql.Everyone> {
   Accounts.whole().for_staff(supervisor)
 }
+
+// The whole lab shares its runs, though they name accounts. Only workup.stet changes them.
+pub type Runs {}
+Runs is tables.Shared { name = "run" }
+
+pub fn runs() -> sql.Rows<Runs> { Runs.rows().read_only() }

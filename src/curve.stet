@@ -15,6 +15,15 @@ pub Reading is Row
 pub data Curve { readings: List<Reading> }
   where every at in 1..readings.size { readings[at - 1].volume_ml < readings[at].volume_ml }
 
+// Returns none unless each reading's volume is greater than the last.
+pub fn Curve.from_readings(readings: [Reading]) -> Curve? {
+  for at in 1..readings.size {
+    if readings[at - 1].volume_ml >= readings[at].volume_ml { return none }
+  }
+
+  Curve { readings }
+}
+
 // Returns the volume at which the second derivative crosses zero. Noise and buffering add other
 // crossings, so this takes the one where the curve is steepest.
 pub fn Curve.endpoint(self) -> Volume? {

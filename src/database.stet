@@ -1,5 +1,6 @@
 // The tables, and the rules that the database keeps for them.
 import server/db
+import server/db_group
 import server/idempotency_sql
 import server/tables
 
@@ -37,8 +38,45 @@ pub Migrations is db.Schema {
           spread_limit_percent numeric not null)
         """,
     ),
+    db_group.create_table,
+    db.step(
+      "add_decision",
+      """
+        alter table sample
+          add status text not null default 'too_few_replicates',
+          add agreeing_replicates int not null default 0,
+          add reported_mol_per_l numeric,
+          add decided_at timestamptz not null default now()
+        """,
+    ),
+    db.step(
+      "create_run",
+      """
+        create table run (
+          sample_id bigint not null references sample,
+          number bigint not null,
+          titrant_mol_per_l numeric not null,
+          aliquot_ml numeric not null,
+          endpoint_ml numeric,
+          mol_per_l numeric,
+          uploaded_by bigint not null references account,
+          uploaded_at timestamptz not null,
+          exclusion_reason text,
+          excluded_by bigint references account,
+          excluded_at timestamptz,
+          primary key (sample_id, number),
+          check (num_nulls(exclusion_reason, excluded_by, excluded_at) in (0, 3)));
+        create table reading (
+          sample_id bigint not null,
+          run_number bigint not null,
+          volume_ml numeric not null,
+          potential_mv numeric not null,
+          primary key (sample_id, run_number, volume_ml),
+          foreign key (sample_id, run_number) references run)
+        """,
+    ),
   ]
 
   // The whole lab shares these.
-  plain = tables.plain(["sample"])
+  plain = tables.plain(["sample", "reading"])
 }

@@ -12,11 +12,13 @@ import server/http
 import ./access { Role }
 import ./accounts
 import ./database
+import ./runs
 import ./samples
 
 fn add_routes(edit router: http.Router<Text>) {
   accounts.add_routes(edit router)
   samples.add_routes(edit router)
+  runs.add_routes(edit router)
   router.health("/healthz", () => true)
 }
 
@@ -35,9 +37,10 @@ fn main() {
   // Check the settings first, since a migration can't be undone.
   http_config.validate(host)
 
-  // Transactions behave as if they ran one at a time, across all copies of the server. So what a
-  // handler has checked is still true when it commits.
-  var opened = db.open_from_settings(db.all_serializable(), plain: db.plain_of<database.Migrations>)
+  // Changes to one sample take turns by its lock, across all copies of the server. So they wait for
+  // each other, where serializable transactions would conflict and run again.
+  var opened =
+    db.open_from_settings(db.all_read_committed(), plain: db.plain_of<database.Migrations>)
   opened.migrate<database.Migrations>()
 
   // Up to four cores serve requests. They share what's created above, and the database's

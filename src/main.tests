@@ -1,9 +1,12 @@
 // These tests run the real server beside an empty database, on a simulated network and clock.
 import json
 import keys { FakeKeys }
+import sql
+import tasks
 import server/db { Schema }
 import server/scenarios { Reply, TestClient, anonymous, as_user }
 import server/test_db
+import ./curve { Milliliters, Reading }
 
 with scenarios
 
@@ -62,5 +65,108 @@ test "a sample needs a code of its own, and criteria that make sense" {
     for limit in ["-0.1", "100.1", "0.00001"] {
       expect register(admin(), "B", limit: limit).status() == 400
     }
+  })
+}
+
+fn new_sample(code: Str, required: Int = 3) -> Int {
+  register(admin(), code, required).int_at("id")
+}
+
+// ## Uploads
+
+// A curve whose endpoint is halfway between its middle two readings.
+fn readings_around(endpoint: Milliliters) -> List<Reading> {
+  [
+    Reading { volume_ml: endpoint - 0.15, potential_mv: 100 },
+    Reading { volume_ml: endpoint - 0.05, potential_mv: 120 },
+    Reading { volume_ml: endpoint + 0.05, potential_mv: 320 },
+    Reading { volume_ml: endpoint + 0.15, potential_mv: 340 },
+  ]
+}
+
+fn send_run(
+  client: TestClient,
+  id: Int,
+  number: Int,
+  readings: List<Reading>,
+  aliquot: Str = "10",
+) -> Reply {
+  client.post(
+    "/samples/{id}/runs",
+    """
+      \{"number": {number}, "titrant_mol_per_l": 0.1, "aliquot_ml": {aliquot},
+        "readings": {json.encode(readings)}}
+      """,
+  )
+}
+
+// The concentration is a hundredth of the endpoint.
+fn upload(client: TestClient, id: Int, number: Int, endpoint: Milliliters) -> Reply {
+  send_run(client, id, number, readings_around(endpoint))
+}
+
+fn accepted(count: Int, mean: Str) -> Text {
+  `{"status":"accepted","agreeing_replicates":` + "{count},\"reported_mol_per_l\":{mean}}"
+}
+
+fn count_rows(query: Sql) -> Int { test_db.rows(query).size }
+
+test "a sample is accepted with its third agreeing run" {
+  with_server(() => {
+    (ann, id) = (hire("ann", :analyst), new_sample("A"))
+    first = upload(ann, id, 1, 25)
+    expect first.status() == 201
+    expect first.json_at("endpoint_ml") == "25.0000" and first.json_at("mol_per_l") == "0.250000000"
+    expect upload(ann, id, 2, 25.02).text_at("decision.status") == "too_few_replicates"
+    expect upload(ann, id, 3, 25.07).json_at("decision") == accepted(3, "0.250300000")
+
+    // A wild run drags the mean away from the others.
+    wild = upload(ann, id, 4, 30)
+    expect wild.text_at("decision.status") == "disagreeing"
+    expect wild.json_at("decision.reported_mol_per_l") == "null"
+  })
+}
+
+test "a run uses its sample's reaction" {
+  with_server(() => {
+    body = `{"code": "A", "analyte": "sulfuric acid", "titrant_moles": 2, "required_replicates": 1, "spread_limit_percent": 1}`
+    id = admin().post("/samples", body).int_at("id")
+    expect upload(admin(), id, 1, 25).json_at("decision") == accepted(1, "0.125000000")
+  })
+}
+
+test "a run with no endpoint is kept, and isn't a replicate" {
+  with_server(() => {
+    id = new_sample("A", required: 1)
+    reply = send_run(admin(), id, 1, copy readings_around(25)[..3])
+    expect reply.status() == 201 and reply.json_at("endpoint_ml") == "null"
+    expect reply.text_at("decision.status") == "too_few_replicates"
+    expect count_rows("select * from reading") == 3
+  })
+}
+
+test "an upload that's refused saves nothing" {
+  with_server(() => {
+    (id, good) = (new_sample("A"), readings_around(25))
+    expect send_run(anonymous(), id, 1, good).status() == 401
+    expect send_run(admin(), id + 1, 1, good).status() == 404
+    for number in [0, 201] { expect send_run(admin(), id, number, good).status() == 400 }
+    expect send_run(admin(), id, 1, []).status() == 400
+    expect send_run(admin(), id, 1, good.reversed()).contains("unordered_readings")
+    expect send_run(admin(), id, 1, good + [good[3]]).contains("unordered_readings")
+    expect send_run(admin(), id, 1, good, aliquot: "0").status() == 400
+    expect send_run(admin(), id, 1, good, aliquot: "0.0001").contains("impossible_concentration")
+    expect count_rows("select * from run") == 0 and count_rows("select * from reading") == 0
+  })
+}
+
+test "a run that's sent twice counts once" {
+  with_server(() => {
+    id = new_sample("A", required: 2)
+    statuses = tasks.map_index(2, _ => upload(admin(), id, 1, 25).status())
+    expect statuses.sorted() == [201, 409]
+    expect upload(admin(), id, 1, 26).status() == 409
+    expect count_rows("select * from run where endpoint_ml = 25") == 1
+    expect count_rows("select * from reading") == 4
   })
 }

@@ -5,15 +5,12 @@ import sql { Row }
 import server/db { Tx }
 import server/http { Created }
 import server/verbs { Verbs }
+import ./acceptance { ReplicateCount, SpreadLimit }
 import ./access { Analyst }
+import ./chemistry { Moles }
+import ./workup { Name }
 
 pub fn add_routes(edit router: http.Router<Text>) { router.change("POST /samples", register) }
-
-type Name = Text where 1 <= it.char_count() <= 100 and not it.is_blank()
-type Moles = Int where 1 <= it <= 100
-type ReplicateCount = Int where 1 <= it <= 200
-type Percentage = Decimal(4)
-type SpreadLimit = Percentage where 0 <= it <= 100
 
 data NewSample is Json {
   code: Name,

@@ -1,0 +1,74 @@
+// The routes for a sample's runs.
+import error
+import json { Json }
+import sql { Row }
+import server/db { Tx }
+import server/http { Created }
+import server/verbs { Verbs }
+import ./acceptance { Decision }
+import ./access { Analyst }
+import ./chemistry { Aliquot, Concentration, Reaction }
+import ./curve { Curve, Reading, Volume }
+import ./titration { Run, RunNumber }
+import ./workup
+
+pub fn add_routes(edit router: http.Router<Text>) {
+  router.with(http.Options { max_body: 2_000_000, cpu: 2s }, group => {
+    group.change("POST /samples/:id/runs", upload)
+  })
+}
+
+type Readings = List<Reading> where 1 <= it.size <= 10_000
+
+data NewRun is Json {
+  number: RunNumber,
+  titrant_mol_per_l: Concentration,
+  aliquot_ml: Aliquot,
+  readings: Readings,
+}
+
+data Uploaded { number: Int, endpoint_ml: Volume?, mol_per_l: Concentration?, decision: Decision }
+Uploaded is Json { writes_null = true }
+
+data SavedReading is Row { sample_id: Int, run_number: Int, reading: Reading }
+
+fn upload(analyst: Analyst, edit tx: Tx, id: Int, new: NewRun) -> Created<Uploaded> {
+  curve = Curve.from_readings(new.readings) else fail error.bad_request(
+    "each reading's volume has to be greater than the last",
+    code: "unordered_readings",
+  )
+  (endpoint_ml, uploaded_by, now) = (curve.endpoint(), access.account_id(analyst), Clock.now())
+
+  (mol_per_l, decision) = workup.change_runs(edit tx, id, now, (runs, reaction) => {
+    if runs.has(new.number) {
+      fail error.conflict("the sample already has a run with that number", code: "number_taken")
+    }
+
+    found = new.concentration_at(endpoint_ml, reaction)
+    runs[new.number] = Run {
+      titrant_mol_per_l: new.titrant_mol_per_l,
+      aliquot_ml: new.aliquot_ml,
+      endpoint_ml,
+      mol_per_l: found,
+      uploaded_by,
+      uploaded_at: now,
+    }
+
+    found
+  })
+
+  rows =
+    new.readings.map(reading => SavedReading { sample_id: id, run_number: new.number, reading })
+  _ = tx.insert_all_into("reading", rows)
+  Created(Uploaded { number: new.number, endpoint_ml, mol_per_l, decision })
+}
+
+fn NewRun.concentration_at(self, endpoint: Volume?, reaction: Reaction) -> Concentration? {
+  some(
+    reaction.concentration(@titrant_mol_per_l, try endpoint, @aliquot_ml)
+      else fail error.bad_request(
+        "the result isn't between 1 nmol/L and 1000 mol/L, so check the titrant and the aliquot",
+        code: "impossible_concentration",
+      )
+  )
+}

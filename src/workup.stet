@@ -1,0 +1,82 @@
+// A sample together with its runs. Every change to them goes through `change_runs`, which locks
+// them and decides again.
+import error
+import sql { Row }
+import server/db
+import server/db_group
+import ./acceptance { Criteria, Decision }
+import ./chemistry { Reaction }
+import ./titration { Run }
+
+pub type Name = Text where 1 <= it.char_count() <= 100 and not it.is_blank()
+
+pub data Sample {
+  code: Name,
+  analyte: Name,
+  reaction: Reaction,
+  criteria: Criteria,
+  decision: Decision,
+  decided_at: Moment,  // when the decision last changed
+}
+
+pub Sample is Row
+
+// The runs' keys are their numbers.
+data Workup { sample: Sample? = none, runs: Map<Int, Run> = Map() }
+
+fn Workup.tables(edit self, edit tables: db_group.Tables) {
+  tables.row("sample (id)", edit @sample)
+  tables.rows("run (sample_id, number)", edit @runs)
+}
+
+fn Workup.is_up_to_date(self) -> Bool {
+  sample = @sample else return @runs.is_empty()
+  sample.decision == acceptance.decide(@runs, sample.criteria)
+}
+
+// Returns what `change` returns, and the sample's new decision. Fails with 404 if there's no such
+// sample.
+pub fn change_runs<T: Owned>(
+  edit tx: db.Tx,
+  sample_id: Int,
+  now: Moment,
+  change: pure fn(edit Map<Int, Run>, Reaction) -> T fails error.Error,
+) -> (T, Decision) {
+  key = db_group.key(["{sample_id}"])
+  (outcome, _) = db_group.update(
+    edit tx,
+    key,
+    Workup {},
+    Workup.tables,
+    Workup.is_up_to_date,
+    workup => { keep_rules(edit workup, now, change) },
+  )
+
+  outcome
+}
+
+// These claims are proved for each change that the program passes.
+fn keep_rules<T: Owned>(
+  edit workup: Workup,
+  now: Moment,
+  change: pure fn(edit Map<Int, Run>, Reaction) -> T fails error.Error,
+) -> (T, Decision) {
+  claim if succeeds { workup.is_up_to_date() }
+
+  // No run is removed or rewritten.
+  claim every number: Int {
+    if succeeds and (old workup).runs.get(number) is some(before) {
+      workup.runs.get(number) == some(before)
+    }
+  }
+
+  edit sample = workup.sample else fail error.not_found()
+  outcome = change(edit workup.runs, sample.reaction)
+  decision = acceptance.decide(workup.runs, sample.criteria)
+  if decision != sample.decision {
+    sample.decision = decision
+    sample.decided_at = now
+  }
+
+  (outcome, decision)
+}
