@@ -10,6 +10,7 @@ pub type Percentage = Decimal(4)
 pub type SpreadLimit = Percentage where 0 <= it <= 100
 
 pub data Criteria { required_replicates: ReplicateCount, spread_limit_percent: SpreadLimit }
+pub Criteria is Json
 pub Criteria is Row
 
 pub type Status = too_few_replicates | disagreeing | accepted
@@ -82,6 +83,16 @@ pub fn decide(runs: Map<Int, Run>, criteria: Criteria) -> Decision {
 
   proof mean_is_between(agreeing, agreed.mean())
   Decision { status: :accepted, agreeing_replicates, reported_mol_per_l: agreed.mean() }
+}
+
+// The numbers of the runs that `decide` counts as agreeing.
+pub fn agreeing_runs(runs: Map<Int, Run>, limit: SpreadLimit) -> List<Int> {
+  included = Pool.of(runs, _ => true)
+  runs.filter_map((number, run) => if included.is_near(try run.replicate(), limit) {
+    some(number)
+  } else {
+    none
+  })
 }
 
 // The concentrations of the runs that have an endpoint and aren't excluded.

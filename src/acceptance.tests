@@ -70,3 +70,11 @@ test "a run that's excluded, or has no endpoint, has no say" (
   runs[-2] = Run { ..run_of(excluded), exclusion_reason: "air bubble" }
   expect decide(runs, criteria) == decide(runs_of(values), criteria)
 }
+
+test "the runs that are shown as agreeing are those behind the value" (offsets: List<u8>) {
+  values: List<Concentration> = offsets.map(offset => MolesPerLiter.units(10_000 + Int(offset)))
+  decision = decided(values, required: 2, limit: 1)
+  shown = agreeing_runs(runs_of(values), limit: 1).map(number => values[number - 1])
+  expect shown.size == decision.agreeing_replicates
+  if decision.status is :accepted { expect decided(shown, required: 2, limit: 1) == decision }
+}

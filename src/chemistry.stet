@@ -1,4 +1,5 @@
 // Converts the volume at an endpoint to the sample's concentration.
+import json { Json }
 import sql { Row }
 import ./curve { Milliliters, Volume }
 
@@ -9,6 +10,7 @@ pub type Moles = Int where 1 <= it <= 100
 
 // How many moles of each take part in the reaction.
 pub data Reaction { analyte_moles: Moles, titrant_moles: Moles }
+pub Reaction is Json
 pub Reaction is Row
 
 // Returns none if the answer is outside a Concentration's range, which no real solution is.

@@ -170,3 +170,44 @@ test "a run that's sent twice counts once" {
     expect count_rows("select * from reading") == 4
   })
 }
+
+// ## Looking at samples
+
+test "a sample shows its runs, and which of them its value comes from" {
+  with_server(() => {
+    (ann, id) = (hire("ann", :analyst), new_sample("A"))
+    endpoints: List<Milliliters> = [25, 25.2, 25.01, 25.02]
+    for at, endpoint in endpoints { _ = upload(ann, id, at + 1, endpoint) }
+
+    sample = ann.get("/samples/{id}")
+    expect sample.text_at("code") == "A" and sample.json_at("spread_limit_percent") == "0.5000"
+    expect sample.json_at("decision") == accepted(3, "0.250100000")
+    expect sample.json_at("agreeing_runs") == "[1,3,4]" and sample.int_at("runs.size") == 4
+    expect sample.json_at("runs.1.mol_per_l") == "0.252000000"
+    expect sample.int_at("runs.1.uploaded_by") == 2
+    expect ann.get("/samples/{id}/runs/2").json_at("readings") == json.encode(readings_around(25.2))
+
+    for path in ["/samples/{id + 1}", "/samples/{id}/runs/5", "/samples/{id + 1}/runs/1"] {
+      expect ann.get(path).status() == 404
+    }
+
+    for path in ["/samples", "/samples/{id}", "/samples/{id}/runs/1"] {
+      expect anonymous().get(path).status() == 401
+    }
+  })
+}
+
+test "samples are listed in pages, and found by code or status" {
+  with_server(() => {
+    ids = ["A", "B", "C"].map(code => new_sample(code, required: 1))
+    _ = upload(admin(), ids[1], 1, 25)
+
+    first = admin().get("/samples?limit=2")
+    expect first.int_at("items.size") == 2
+    expect admin().get("/samples?after={first.text_at("next")}").text_at("items.0.code") == "C"
+    for query in ["code=B", "status=accepted"] {
+      found = admin().get("/samples?{query}")
+      expect found.int_at("items.size") == 1 and found.int_at("items.0.id") == ids[1]
+    }
+  })
+}

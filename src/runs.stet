@@ -1,5 +1,6 @@
 // The routes for a sample's runs.
 import error
+import format { Flat }
 import json { Json }
 import sql { Row }
 import server/db { Tx }
@@ -16,6 +17,8 @@ pub fn add_routes(edit router: http.Router<Text>) {
   router.with(http.Options { max_body: 2_000_000, cpu: 2s }, group => {
     group.change("POST /samples/:id/runs", upload)
   })
+
+  router.query("GET /samples/:id/runs/:number", show)
 }
 
 type Readings = List<Reading> where 1 <= it.size <= 10_000
@@ -71,4 +74,16 @@ fn NewRun.concentration_at(self, endpoint: Volume?, reaction: Reaction) -> Conce
         code: "impossible_concentration",
       )
   )
+}
+
+data RunDetail is Json { number: Int, run: Flat<Run>, readings: List<Reading> }
+
+fn show(_: Analyst, edit tx: Tx, id: Int, number: Int) -> RunDetail {
+  run = error.found(
+    tx.one<Run>("select * from {access.runs()} where sample_id = {id} and number = {number}")
+  )
+  readings = tx.all<Reading>(
+    "select * from reading where sample_id = {id} and run_number = {number} order by volume_ml"
+  )
+  RunDetail { number, run: Flat(run), readings }
 }

@@ -1,16 +1,23 @@
 // The routes that register samples and show them.
 import error
+import format { Flat }
 import json { Json }
 import sql { Row }
-import server/db { Tx }
+import server/db { Page, Tx }
 import server/http { Created }
+import server/owned
 import server/verbs { Verbs }
-import ./acceptance { ReplicateCount, SpreadLimit }
+import ./acceptance { Criteria, Decision, ReplicateCount, SpreadLimit, Status }
 import ./access { Analyst }
-import ./chemistry { Moles }
-import ./workup { Name }
+import ./chemistry { Moles, Reaction }
+import ./titration { Run }
+import ./workup { Name, Sample }
 
-pub fn add_routes(edit router: http.Router<Text>) { router.change("POST /samples", register) }
+pub fn add_routes(edit router: http.Router<Text>) {
+  router.change("POST /samples", register)
+  router.read("GET /samples", list)
+  router.query("GET /samples/:id", show)
+}
 
 data NewSample is Json {
   code: Name,
@@ -34,4 +41,42 @@ fn register(_: Analyst, edit tx: Tx, new: NewSample) -> Created<Registered> {
       """)
       else fail error.conflict("another sample has that code", code: "code_taken")
   )
+}
+
+data SampleView is Json, Row {
+  id: Int,
+  code: Name,
+  analyte: Name,
+  reaction: Flat<Reaction>,
+  criteria: Flat<Criteria>,
+  decision: Decision,
+  decided_at: Moment,
+}
+
+data Filter is http.Query { code: Text? = none, status: Status? = none }
+
+fn list(_: Analyst, filter: Filter, paging: owned.Wanted<100>) -> Page<SampleView> {
+  var rows: sql.Rows<SampleView> = "select * from sample"
+  if filter.code is some(code) { rows = rows.where("code = {code}") }
+  if filter.status is some(status) { rows = rows.where("status = {status}") }
+  db.page<SampleView>(rows, "id", paging.page())
+}
+
+data NumberedRun is Json, Row { number: Int, run: Flat<Run> }
+
+data SampleDetail is Json {
+  sample: Flat<SampleView>,
+  agreeing_runs: List<Int>,
+  runs: List<NumberedRun>,
+}
+
+fn show(_: Analyst, edit tx: Tx, id: Int) -> SampleDetail {
+  sample = error.found(tx.one<SampleView>("select * from sample where id = {id}"))
+  runs = tx.all<NumberedRun>("select * from {access.runs()} where sample_id = {id} order by number")
+  agreeing_runs = acceptance.agreeing_runs(
+    Map.of(runs, each => (each.number, each.run.value)),
+    sample.criteria.value.spread_limit_percent,
+  )
+
+  SampleDetail { sample: Flat(sample), agreeing_runs, runs }
 }

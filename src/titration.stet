@@ -1,4 +1,5 @@
 // One titration of a sample. Its readings are kept apart, since no decision needs them again.
+import json { Json }
 import sql { Row }
 import ./chemistry { Aliquot, Concentration }
 import ./curve { Volume }
@@ -21,6 +22,7 @@ pub data Run {
   excluded_at: Moment? = none,
 }
 
+pub Run is Json { writes_null = true }
 pub Run is Row
 
 // What this run adds to its sample's decision: nothing if it's excluded or has no endpoint.
