@@ -6,17 +6,22 @@ import sql { Row }
 import server/auth
 import server/http { SignedIn, Staff }
 import server/tables
+import server/verbs
 
 // ## Callers
 // A handler's first parameter is one of these. Each role may do all that the lower ones may.
 
 pub type Analyst = SignedIn<Text>
+pub type Reviewer = verbs.HasRole<Text, reviewer_rank>
 pub type Supervisor = Staff<Text>
 
 // In order of rank, since the library knows a role by its number.
 pub type Role = analyst | reviewer | supervisor
 pub Role is Json
 pub Role is Row
+
+pub const reviewer_rank = 1
+expect reviewer_rank == Int(Role.reviewer)
 
 // The first migration adds this account, which is a supervisor.
 const admin_id: Str = "1"

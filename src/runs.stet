@@ -7,10 +7,10 @@ import server/db { Tx }
 import server/http { Created }
 import server/verbs { Verbs }
 import ./acceptance { Decision }
-import ./access { Analyst }
+import ./access { Analyst, Reviewer }
 import ./chemistry { Aliquot, Concentration, Reaction }
 import ./curve { Curve, Reading, Volume }
-import ./titration { Run, RunNumber }
+import ./titration { Reason, Run, RunNumber }
 import ./workup
 
 pub fn add_routes(edit router: http.Router<Text>) {
@@ -19,6 +19,7 @@ pub fn add_routes(edit router: http.Router<Text>) {
   })
 
   router.query("GET /samples/:id/runs/:number", show)
+  router.change("POST /samples/:id/runs/:number/exclusion", exclude)
 }
 
 type Readings = List<Reading> where 1 <= it.size <= 10_000
@@ -86,4 +87,29 @@ fn show(_: Analyst, edit tx: Tx, id: Int, number: Int) -> RunDetail {
     "select * from reading where sample_id = {id} and run_number = {number} order by volume_ml"
   )
   RunDetail { number, run: Flat(run), readings }
+}
+
+data NewExclusion is Json { reason: Reason }
+data Excluded is Json { decision: Decision }
+
+fn exclude(
+  reviewer: Reviewer,
+  edit tx: Tx,
+  id: Int,
+  number: Int,
+  new: NewExclusion,
+) -> Created<Excluded> {
+  (excluded_by, now) = (access.account_id(reviewer.caller), Clock.now())
+  (_, decision) = workup.change_runs(edit tx, id, now, (runs, _) => {
+    edit run = runs.get(number) else fail error.not_found()
+    if run.exclusion_reason is not none {
+      fail error.conflict("that run is already excluded", code: "already_excluded")
+    }
+
+    run.exclusion_reason = new.reason
+    run.excluded_by = excluded_by
+    run.excluded_at = now
+  })
+
+  Created(Excluded { decision })
 }

@@ -63,10 +63,15 @@ fn keep_rules<T: Owned>(
 ) -> (T, Decision) {
   claim if succeeds { workup.is_up_to_date() }
 
-  // No run is removed or rewritten.
+  // No run is removed or rewritten. One that's included may be excluded, and that's final.
   claim every number: Int {
     if succeeds and (old workup).runs.get(number) is some(before) {
-      workup.runs.get(number) == some(before)
+      workup.runs.get(number) is some(after)
+        and if before.exclusion_reason is none {
+          measured(after) == measured(before)
+        } else {
+          after == before
+        }
     }
   }
 
@@ -79,4 +84,8 @@ fn keep_rules<T: Owned>(
   }
 
   (outcome, decision)
+}
+
+spec fn measured(run: Run) -> Run {
+  Run { ..run, exclusion_reason: none, excluded_by: none, excluded_at: none }
 }
