@@ -75,6 +75,10 @@ pub Migrations is db.Schema {
           foreign key (sample_id, run_number) references run)
         """,
     ),
+    db.step(
+      "index_decisions",
+      "create index sample_by_decision on sample (status, decided_at, id)",
+    ),
   ]
 
   // The whole lab shares these.

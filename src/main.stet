@@ -6,12 +6,15 @@ import cores
 import keys
 import settings
 import system
+import tzdata
+import zone { Zone }
 import server/config
 import server/db { Db }
 import server/http
 import ./access { Role }
 import ./accounts
 import ./database
+import ./export
 import ./runs
 import ./samples
 
@@ -19,6 +22,7 @@ fn add_routes(edit router: http.Router<Text>) {
   accounts.add_routes(edit router)
   samples.add_routes(edit router)
   runs.add_routes(edit router)
+  export.add_routes(edit router)
   router.health("/healthz", () => true)
 }
 
@@ -32,6 +36,8 @@ fn main() {
     fail config.invalid("ADMIN_TOKEN", "it's under 16 bytes, so it could be guessed")
   }
 
+  lab_zone = settings.parsed("LAB_TIME_ZONE", tzdata.load, "a time zone, such as Europe/Berlin")
+    else Zone.new_utc()
   http_config = http.Config { max_body: 65_536, staff_role: Int(Role.supervisor) }
 
   // Check the settings first, since a migration can't be undone.
@@ -46,7 +52,7 @@ fn main() {
   // Up to four cores serve requests. They share what's created above, and the database's
   // connections. Each has its own copy of anything that's created inside this call.
   cores.each(config.core_count(port), _ => {
-    with Db = opened {
+    with Db = opened, settings.Given = settings.give(lab_zone) {
       http.serve(
         host,
         port,

@@ -1,10 +1,11 @@
 // These tests run the real server beside an empty database, on a simulated network and clock.
+import csv
 import json
 import keys { FakeKeys }
 import sql
 import tasks
 import server/db { Schema }
-import server/scenarios { Reply, TestClient, anonymous, as_user }
+import server/scenarios { Reply, TestClient, anonymous, as_user, kill, start, wait }
 import server/test_db
 import ./curve { Milliliters, Reading }
 
@@ -275,5 +276,88 @@ test "uploads and an exclusion at the same time all count in the decision" {
 
     expect statuses.all(status => status == 201)
     expect ann.get("/samples/{id}").json_at("decision") == accepted(5, "0.250300000")
+  })
+}
+
+// ## Exports
+// A scene begins on 2027-03-01, just after 09:00 UTC.
+
+data Line { code: Text, analyte: Text, reported_mol_per_l: Text, agreeing_replicates: Int }
+Line is csv.Csv
+
+fn exported(day: Str) -> List<Line> {
+  reply = admin().get("/results.csv?day={day}")
+  expect reply.status() == 200
+  csv.decode<Line>(reply.body, ',')
+}
+
+fn exported_codes(day: Str) -> List<Text> { exported(day).map(line => line.code) }
+
+// Time passes quickest while the server is off.
+fn skip(time: Duration) {
+  kill()
+  wait(time)
+  start([])
+}
+
+test "the export has only accepted results, and only for a supervisor" {
+  with_server(() => {
+    ids = ["agrees", "disagrees", "withdrawn", "no runs"].map(code => new_sample(code, required: 2))
+    for id in ids[..3] { _ = upload(admin(), id, 1, 25) }
+    _ = upload(admin(), ids[0], 2, 25.02)
+    _ = upload(admin(), ids[1], 2, 30)
+    expect upload(admin(), ids[2], 2, 25).text_at("decision.status") == "accepted"
+    _ = exclude(admin(), ids[2], 2)
+
+    expect exported("2027-03-01") == [
+      Line {
+        code: "agrees",
+        analyte: "acetic acid",
+        reported_mol_per_l: "0.250100000",
+        agreeing_replicates: 2,
+      },
+    ]
+    for day in ["2027-02-28", "2027-03-02", "0001-01-01", "9999-12-30"] {
+      expect exported(day) == []
+    }
+
+    for query in ["", "?day=2027-02-30"] {
+      expect admin().get("/results.csv{query}").status() == 400
+    }
+
+    for client in [hire("ann", :analyst), hire("rex", :reviewer)] {
+      expect client.get("/results.csv?day=2027-03-01").status() == 403
+    }
+  })
+}
+
+test "a result moves to a later day only if its decision changes" {
+  with_server(() => {
+    ids = ["same", "changed"].map(code => new_sample(code, required: 1))
+    for id in ids { _ = upload(admin(), id, 1, 25) }
+
+    skip(24h)
+    expect send_run(admin(), ids[0], 2, copy readings_around(25)[..3]).status() == 201
+    expect upload(admin(), ids[1], 2, 25.02).status() == 201
+    expect exported_codes("2027-03-01") == ["same"] and exported_codes("2027-03-02") == ["changed"]
+  })
+}
+
+test "a day ends at the lab's midnight" {
+  // That's 11:00 UTC.
+  test_db.run(main, database.Migrations.steps, settings: ["LAB_TIME_ZONE=Pacific/Auckland"], () => {
+    ids = ["before", "after"].map(code => new_sample(code, required: 1))
+    skip(115m)
+    _ = upload(admin(), ids[0], 1, 25)
+    skip(10m)
+    _ = upload(admin(), ids[1], 1, 25)
+    expect exported_codes("2027-03-01") == ["before"] and exported_codes("2027-03-02") == ["after"]
+  })
+}
+
+test "a sample's code can't run as a spreadsheet's formula, or add a column" {
+  with_server(() => {
+    _ = upload(admin(), new_sample(`=1+1,"x"`, required: 1), 1, 25)
+    expect exported_codes("2027-03-01") == [`'=1+1,"x"`]
   })
 }
