@@ -1,6 +1,7 @@
 // The tables, and the rules that the database keeps for them.
 import server/db
 import server/db_group
+import server/db_rules
 import server/idempotency_sql
 import server/tables
 
@@ -78,6 +79,22 @@ pub Migrations is db.Schema {
     db.step(
       "index_decisions",
       "create index sample_by_decision on sample (status, decided_at, id)",
+    ),
+
+    // These also hold against a statement that doesn't go through workup.stet.
+    db_rules.on_update("reading_is_final", "reading", "false"),
+    db_rules.on_delete("reading_is_kept", "reading", "false"),
+    db_rules.on_delete("run_is_kept", "run", "false"),
+    db_rules.on_update(
+      "run_is_only_excluded",
+      "run",
+      """
+        old.exclusion_reason is null
+          and (new.sample_id, new.number, new.titrant_mol_per_l, new.aliquot_ml, new.endpoint_ml,
+            new.mol_per_l, new.uploaded_by, new.uploaded_at)
+          is not distinct from (old.sample_id, old.number, old.titrant_mol_per_l, old.aliquot_ml,
+            old.endpoint_ml, old.mol_per_l, old.uploaded_by, old.uploaded_at)
+        """,
     ),
   ]
 

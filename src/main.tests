@@ -4,7 +4,9 @@ import json
 import keys { FakeKeys }
 import sql
 import tasks
+import server/access_test { Customer }
 import server/db { Schema }
+import server/request_search
 import server/scenarios { Reply, TestClient, anonymous, as_user, kill, start, wait }
 import server/test_db
 import ./curve { Milliliters, Reading }
@@ -360,4 +362,91 @@ test "a sample's code can't run as a spreadsheet's formula, or add a column" {
     _ = upload(admin(), new_sample(`=1+1,"x"`, required: 1), 1, 25)
     expect exported_codes("2027-03-01") == [`'=1+1,"x"`]
   })
+}
+
+// ## Faults and stray statements
+
+fn is_refused(statement: sql.Statement) -> Bool {
+  with db.Pool = db.new_pool(), db.Db = test_db.of_scene() {
+    db.transaction(tx => tx.execute(statement)) catch _ { return true }
+  }
+
+  false
+}
+
+test "the database refuses to erase a reading, a run or a reason" {
+  with_server(() => {
+    id = new_sample("A")
+    for number in [1, 2] { _ = upload(admin(), id, number, 25) }
+    _ = exclude(admin(), id, 1)
+
+    expect is_refused("delete from reading")
+    expect is_refused("update reading set potential_mv = 0")
+    expect is_refused("delete from run")
+    expect is_refused("update run set exclusion_reason = 'other' where number = 1")
+    expect is_refused(
+      "update run set exclusion_reason = null, excluded_by = null, excluded_at = null where number = 1"
+    )
+    expect is_refused("update run set mol_per_l = 1 where number = 2")
+    expect not is_refused(
+      "update run set exclusion_reason = 'spill', excluded_by = 1, excluded_at = now() where number = 2"
+    )
+  })
+}
+
+test "whatever fails, retried changes are saved once and in full" {
+  set_time_limit(5m)
+  with_server(() => {
+    id = new_sample("A", required: 1)
+    _ = upload(admin(), id, 1, 30)
+    send = [
+      admin().with_header("idempotency-key", "up"),
+      admin().with_header("idempotency-key", "ex"),
+    ]
+    _ = simulate(() => upload_and_exclude(send, id))
+    expect upload_and_exclude(send, id).all(reply => reply.status() == 201)
+
+    expect admin().get("/samples/{id}").json_at("decision") == accepted(1, "0.250000000")
+    expect count_rows("select * from run") == 2 and count_rows("select * from reading") == 8
+  })
+}
+
+fn upload_and_exclude(clients: [TestClient], id: Int) -> List<Reply> {
+  tasks.map_index(2, i => if i == 0 {
+    upload(clients[0], id, 2, 25)
+  } else {
+    exclude(clients[1], id, 1)
+  })
+}
+
+// ## Every route, including those that are added later
+
+fn set_up_team(name: Str) -> Customer {
+  supervisor = hire("{name} sue", :supervisor)
+  (reviewer, analyst) = (hire("{name} rex", :reviewer), hire("{name} ann", :analyst))
+  id = register(analyst, name, required: 1).int_at("id")
+  for number in [1, 2, 3] { _ = upload(analyst, id, number, 25) }
+  _ = exclude(reviewer, id, 1)
+  _ = supervisor.get("/results.csv?day=2027-03-01")
+  Customer {
+    people: [supervisor, reviewer, analyst],
+    refused: [
+      (reviewer, "GET /results.csv"),
+      (reviewer, "POST /accounts/*"),
+      (analyst, "GET /results.csv"),
+      (analyst, "POST /accounts/*"),
+      (analyst, "POST /samples/:id/runs/:number/exclusion"),
+    ],
+    never_changes: [([analyst], "select * from run where exclusion_reason is not null")],
+  }
+}
+
+test "no route lets a role do more than it may" {
+  set_time_limit(5m)
+  access_test.run(with_server, set_up_team, [:shared("/*")], read_rows: test_db.rows)
+}
+
+test "no generated request gets a 500" (seed: request_search.Seed) {
+  set_time_limit(5m)
+  request_search.run(with_server, seed, set_up_team)
 }
