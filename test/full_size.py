@@ -1,0 +1,119 @@
+#!/usr/bin/env python3
+# Runs two copies of the built server on one database. It sends the longest curve, and fills a
+# sample with noisy runs through both copies at once. The answers are compared with a plain model
+# in exact fractions.
+import csv, io, json, math, os, random, secrets, subprocess, time, urllib.request
+from concurrent.futures import ThreadPoolExecutor
+from fractions import Fraction
+
+TOKEN = secrets.token_hex(16)
+PORTS = [int(os.environ["PORT"]), int(os.environ["PORT"]) + 1]
+
+
+def fetch(path, body=None, copy=0):
+    request = urllib.request.Request(
+        f"http://127.0.0.1:{PORTS[copy]}{path}",
+        data=None if body is None else json.dumps(body).encode(),
+        headers={"authorization": f"Bearer {TOKEN}", "content-type": "application/json"},
+    )
+    with urllib.request.urlopen(request, timeout=60) as reply:
+        return reply.read().decode("utf-8-sig")
+
+
+def call(path, body=None, copy=0):
+    return json.loads(fetch(path, body, copy), parse_float=Fraction)
+
+
+def wait_until_up(copy):
+    for _ in range(300):
+        try:
+            return fetch("/healthz", copy=copy)
+        except OSError:
+            time.sleep(0.1)
+    raise SystemExit("the server didn't start")
+
+
+def exact(readings):
+    return [{name: Fraction(str(value)) for name, value in each.items()} for each in readings]
+
+
+def rounded(value, places):
+    return Fraction(math.floor(value * 10**places + Fraction(1, 2)), 10**places)
+
+
+def model_endpoint(readings):
+    v, e = zip(*((each["volume_ml"], each["potential_mv"]) for each in exact(readings)))
+    slope = [(e[i + 1] - e[i]) / (v[i + 1] - v[i]) for i in range(len(v) - 1)]
+    second = {i: 2 * (slope[i] - slope[i - 1]) / (v[i + 1] - v[i - 1]) for i in range(1, len(slope))}
+    signed = [i for i in second if second[i] != 0]
+    changes = [i for i, j in zip(signed, signed[1:]) if second[i] * second[j] < 0]
+    i = max(changes, key=lambda i: abs(slope[i]))
+    return rounded(v[i] + (v[i + 1] - v[i]) * second[i] / (second[i] - second[i + 1]), 4)
+
+
+def noisy_curve(rng, count, center):
+    step = 50 / count
+    volumes = [round((i + rng.uniform(0, 0.5)) * step, 4) for i in range(count)]
+    return [
+        {"volume_ml": v, "potential_mv": round(250 * math.tanh(2 * (v - center)) + rng.gauss(0, 0.2), 3)}
+        for v in volumes
+    ]
+
+
+def register(code, required):
+    criteria = {"required_replicates": required, "spread_limit_percent": 1}
+    return call("/samples", {"code": code, "analyte": "chloride", **criteria})["id"]
+
+
+def upload(sample, number, readings):
+    run = {"number": number, "titrant_mol_per_l": 0.1, "aliquot_ml": 25, "readings": readings}
+    reply = call(f"/samples/{sample}/runs", run, copy=number % 2)
+    endpoint = model_endpoint(readings)
+    assert reply["endpoint_ml"] == endpoint, (reply, endpoint)
+    assert reply["mol_per_l"] == rounded(endpoint / 250, 9), reply
+    return reply["mol_per_l"]
+
+
+def check_longest_curve(rng):
+    sample, readings = register("long", 2), noisy_curve(rng, 10_000, 25)
+    upload(sample, 1, readings)
+    assert call(f"/samples/{sample}/runs/1")["readings"] == exact(readings)
+
+
+def check_fullest_sample(rng):
+    sample = register("full", 3)
+    curves = {n: noisy_curve(rng, 200, 25 if n % 20 else 26) for n in range(1, 201)}
+    with ThreadPoolExecutor(16) as pool:
+        values = dict(zip(curves, pool.map(lambda n: upload(sample, n, curves[n]), curves)))
+
+        def exclude(n):
+            call(f"/samples/{sample}/runs/{n}/exclusion", {"reason": "é" * 2000}, copy=n % 2)
+            del values[n]
+
+        list(pool.map(exclude, range(1, 151)))
+
+    mean = sum(values.values()) / len(values)
+    agreeing = [n for n, value in values.items() if abs(value - mean) / mean <= Fraction(1, 100)]
+    reported = rounded(sum(values[n] for n in agreeing) / len(agreeing), 9)
+    shown = call(f"/samples/{sample}")
+    assert len(shown["runs"]) == 200 and len(agreeing) == 47
+    assert shown["agreeing_runs"] == agreeing
+    assert shown["decision"]["reported_mol_per_l"] == reported, shown["decision"]
+
+    [line] = csv.DictReader(io.StringIO(fetch(f"/results.csv?day={shown['decided_at'][:10]}")))
+    assert line["code"] == "full" and Fraction(line["reported_mol_per_l"]) == reported, line
+
+
+servers = [
+    subprocess.Popen([os.environ["PROGRAM"]], env={**os.environ, "PORT": str(port), "ADMIN_TOKEN": TOKEN})
+    for port in PORTS
+]
+try:
+    wait_until_up(0)
+    wait_until_up(1)
+    check_longest_curve(random.Random(1))
+    check_fullest_sample(random.Random(2))
+finally:
+    for server in servers:
+        server.terminate()
+        server.wait()
