@@ -33,7 +33,7 @@ fn export_day(_: Supervisor, wanted: Wanted) -> http.Response {
   next_day = wanted.day.plus_days(1) else fail error.bad_request("that day is out of range")
   (from, until) = (lab_zone.start_of_day(wanted.day), lab_zone.start_of_day(next_day))
 
-  var sheet = csv.Writer.for_people(',', [:codes])
+  var sheet = csv.Writer.for_people(',')
   sheet.write_header<AcceptedResult>()
   db.each_batch(
     """

@@ -364,6 +364,13 @@ test "a sample's code can't run as a spreadsheet's formula, or add a column" {
   })
 }
 
+test "an ordinary code is exported as it is, and leading zeros are protected" {
+  with_server(() => {
+    for code in ["LOT-41", "007"] { _ = upload(admin(), new_sample(code, required: 1), 1, 25) }
+    expect exported_codes("2027-03-01") == ["LOT-41", "'007"]
+  })
+}
+
 // ## Faults and stray statements
 
 fn is_refused(statement: sql.Statement) -> Bool {
