@@ -14,3 +14,18 @@
 5. Adding or excluding a run never erases a run's readings or a recorded reason.
 6. One run is never counted as two replicates because its upload was sent twice.
 7. Only a reviewer or a supervisor excludes a run, and only a supervisor exports results.
+
+## Other rules
+- Concentration = titrant concentration × endpoint volume × `analyte_moles` ÷ (`titrant_moles` × aliquot volume). There's no correction for a blank or a dilution.
+- Steps of volume may be uneven. The second difference is then the divided one, so a straight line never bends. The endpoint is interpolated linearly, and rounded to 0.0001 mL.
+- The spread limit is a percentage of the mean, on either side of it, from 0 to 100 with up to 4 places. A replicate that's exactly at the limit agrees.
+- Endpoints, concentrations and means round a half up. Agreement is judged against means that aren't rounded.
+- Whoever registers a sample sets its reaction (1 to 100 moles of each) and its criteria, and they can't be changed. Its code is unique, exactly as it's spelled. A code or an analyte has up to 100 characters.
+- The analyst numbers a sample's runs, from 1 to 200. A number that's taken gets 409, even if that run is excluded. The same readings under another number are another replicate.
+- A run has 1 to 10,000 readings, in up to 2 MB, and each volume is greater than the last.
+- Volumes are up to 1,000 mL with 4 places, potentials are within ±10,000 mV with 3, and concentrations are above 0 and up to 1,000 mol/L with 9. A number with more places gets 400, and so does a run whose result would be out of range.
+- A run with no endpoint is saved, with a null endpoint and concentration.
+- An exclusion is final, and a second one gets 409. Its reason isn't blank, and has up to 2,000 characters. A reviewer may exclude their own run.
+- A result is in the export of the day on which its decision last changed, whether in status, value or number of agreeing replicates. The export is in that order.
+- In the export, a ' goes before a code or an analyte that a spreadsheet would run as a formula or change as a number, such as =A1 or 007.
+- Everyone who is signed in sees every sample and run. Nothing is ever deleted.

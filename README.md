@@ -1,3 +1,60 @@
 # Titration replicate acceptance
 
-An HTTP service on Postgres for a quality-control lab. SPEC.md says what it's for.
+An HTTP service on Postgres for a quality-control lab. Analysts upload each run's readings. The service finds the endpoint where the curve's second derivative crosses zero, converts it to a concentration, and accepts the sample once enough replicates agree. Reviewers exclude bad runs, and supervisors export each day's accepted results. NOTES.md has the open questions and the finer rules.
+
+## Running it
+It needs Postgres 14 or later. `stet release` builds it into out/. For development, this builds it and serves it at http://127.0.0.1:8080 on a database of its own:
+
+    export ADMIN_TOKEN=$(openssl rand -hex 16)
+    stet run
+
+| Setting | |
+|-|-|
+| `ADMIN_TOKEN` | The first supervisor's token, of at least 16 bytes |
+| `DATABASE_URL` | The database, for a release. Several copies may share it |
+| `LAB_TIME_ZONE` | Where the export's days begin, such as Europe/Berlin. The default is UTC |
+| `HOST`, `PORT`, `HOSTS` | The address to listen on, and the names to answer to |
+
+In another shell with the same `ADMIN_TOKEN`:
+
+    api() { path=$1; shift; curl -s "127.0.0.1:8080$path" -H "Authorization: Bearer $ADMIN_TOKEN" "$@"; }
+    api /samples --json '{"code": "LOT-41", "analyte": "chloride", "required_replicates": 2, "spread_limit_percent": 0.5}'
+    for number in 1 2 3; do
+      api /samples/1/runs --json '{"number": '$number', "titrant_mol_per_l": 0.1, "aliquot_ml": 25, "readings": [
+        {"volume_ml": 24.2, "potential_mv": 194}, {"volume_ml": 24.3, "potential_mv": 233},
+        {"volume_ml": 24.4, "potential_mv": 316}, {"volume_ml": 24.5, "potential_mv": 340}]}'
+    done
+    api /samples/1/runs/2/exclusion --json '{"reason": "air bubble"}'
+    api "/results.csv?day=$(date -u +%F)"
+
+Each run ends at 24.3427 mL, and the export reports 0.097370800 mol/L from two replicates.
+
+## Routes
+A caller sends their token as a bearer token. The roles are `analyst`, `reviewer` and `supervisor`, and each may do all that those before it may.
+
+| Route | Role | |
+|-|-|-|
+| `POST /samples` | analyst | Registers a sample. Give `analyte_moles` and `titrant_moles` if the reaction isn't 1:1 |
+| `POST /samples/:id/runs` | analyst | Uploads a run. Replies with its endpoint, its concentration and the new decision |
+| `GET /samples` | analyst | Lists samples, by `code` or `status` if given. For the next page, pass `next` as `after` |
+| `GET /samples/:id` | analyst | Shows the decision, the runs, and which of them agree |
+| `GET /samples/:id/runs/:number` | analyst | Shows a run with its readings |
+| `POST /samples/:id/runs/:number/exclusion` | reviewer | Excludes a run for a `reason`. Replies with the new decision |
+| `GET /results.csv?day=YYYY-MM-DD` | supervisor | Exports that day's accepted results |
+| `POST /accounts` | supervisor | Adds an account with a `name` and a `role` |
+| `POST /accounts/:id/token` | supervisor | Gives the account a new token, which ends its last one |
+| `GET /healthz` | anyone | Says that the server is up |
+
+A decision's `status` is `too_few_replicates`, `disagreeing` or `accepted`. A write that's repeated with the same `idempotency-key` header gets its first reply, except that a token is made afresh.
+
+## What's proved, and what's tested
+These are proved of the calculations, whenever they return:
+- An endpoint lies between two adjacent readings where the second difference changes sign, and a curve has none exactly when there's no such change. Which change is chosen, and where between the two readings, is only tested.
+- A concentration balances the titrant that was added, to the nearest nmol/L. That only impossible ones are refused is tested.
+- A sample is accepted exactly when at least the required number of its included replicates are within the limit of the mean of all, and each of those is also within the limit of their own mean.
+- Only an accepted sample has a reported value. It's the mean of exactly those replicates, to the nearest nmol/L, and is never outside the range that was measured and included.
+- Each upload and exclusion leaves the decision up to date with the sample's runs. Neither removes a run, alters its result or replaces a reason.
+
+The database refuses any update or deletion of a reading, the deletion of a run, and any change to a run once it's excluded.
+
+The rest is only tested: that routes save what they're sent and show what's saved, the list of agreeing runs, roles, the export, repeated uploads, and changes that overlap or meet a crash. test/full_size.py also compares two running copies with a plain model, on the longest curve and the fullest sample.
