@@ -93,11 +93,12 @@ fn send_run(
   number: Int,
   readings: List<Reading>,
   aliquot: Str = "10",
+  titrant: Str = "0.1",
 ) -> Reply {
   client.post(
     "/samples/{id}/runs",
     """
-      \{"number": {number}, "titrant_mol_per_l": 0.1, "aliquot_ml": {aliquot},
+      \{"number": {number}, "titrant_mol_per_l": {titrant}, "aliquot_ml": {aliquot},
         "readings": {json.encode(readings)}}
       """,
   )
@@ -357,6 +358,18 @@ test "a day ends at the lab's midnight" {
   })
 }
 
+test "the export is in the order of the decisions, and not of the samples" {
+  with_server(() => {
+    ids = ["A", "B", "C"].map(code => new_sample(code, required: 1))
+    for at in [1, 2, 0] {
+      _ = upload(admin(), ids[at], 1, 25)
+      wait(1s)
+    }
+
+    expect exported_codes("2027-03-01") == ["B", "C", "A"]
+  })
+}
+
 test "a sample's code can't run as a spreadsheet's formula, or add a column" {
   with_server(() => {
     _ = upload(admin(), new_sample(`=1+1,"x"`, required: 1), 1, 25)
@@ -368,6 +381,58 @@ test "an ordinary code is exported as it is, and leading zeros are protected" {
   with_server(() => {
     for code in ["LOT-41", "007"] { _ = upload(admin(), new_sample(code, required: 1), 1, 25) }
     expect exported_codes("2027-03-01") == ["LOT-41", "'007"]
+  })
+}
+
+// ## From the request to the certificate
+
+// No two of these numbers are the same, and none is a default, so none can stand in for another.
+test "every field that's sent is used, shown and exported" {
+  with_server(() => {
+    (ann, rex) = (hire("ann", :analyst), hire("rex", :reviewer))
+    sample = `{"code": "OX-7", "analyte": "oxalate", "analyte_moles": 5, "titrant_moles": 4, "required_replicates": 2, "spread_limit_percent": 0.75}`
+    id = ann.post("/samples", sample).int_at("id")
+
+    // Each result is titrant * endpoint * 5 / (4 * aliquot).
+    runs: List<(Text, Milliliters, Text, Text)> = [
+      ("0.020000000", 24, "10.0000", "0.060000000"),
+      ("0.050000000", 19.24, "20.0000", "0.060125000"),
+      ("0.030000000", 40.3, "25.0000", "0.060450000"),
+      ("0.070000000", 8, "50.0000", "0.014000000"),
+    ]
+    for at, (titrant, endpoint, aliquot, result) in runs {
+      (number, readings) = (11 + at, readings_around(endpoint))
+      reply = send_run(ann, id, number, readings, aliquot, titrant)
+      expect reply.int_at("number") == number and reply.json_at("mol_per_l") == result
+
+      run = rex.get("/samples/{id}/runs/{number}")
+      expect run.json_at("titrant_mol_per_l") == titrant and run.json_at("aliquot_ml") == aliquot
+      expect run.json_at("endpoint_ml") == "{endpoint}" and run.json_at("mol_per_l") == result
+      expect run.json_at("readings") == json.encode(readings) and run.int_at("uploaded_by") == 2
+      expect run.int_at("number") == number
+      expect run.text_at("uploaded_at").starts_with("2027-03-01T09:0")
+    }
+
+    skip(1h)
+    expect exclude(rex, id, 14, "wrong burette").json_at("decision") == accepted(3, "0.060191667")
+    run = ann.get("/samples/{id}/runs/14")
+    expect run.text_at("exclusion_reason") == "wrong burette" and run.int_at("excluded_by") == 3
+    decided_at = run.text_at("excluded_at")
+    expect decided_at.starts_with("2027-03-01T10:0")
+
+    for (reply, at) in [(ann.get("/samples/{id}"), ""), (ann.get("/samples"), "items.0.")] {
+      expect reply.text_at("{at}code") == "OX-7" and reply.text_at("{at}analyte") == "oxalate"
+      expect reply.int_at("{at}analyte_moles") == 5 and reply.int_at("{at}titrant_moles") == 4
+      expect reply.int_at("{at}required_replicates") == 2
+      expect reply.json_at("{at}spread_limit_percent") == "0.7500"
+      expect reply.json_at("{at}decision") == accepted(3, "0.060191667")
+      expect reply.text_at("{at}decided_at") == decided_at
+    }
+
+    expect admin().get("/results.csv?day=2027-03-01").body.trim_prefix("\u{feff}").lines() == [
+      "code,analyte,reported_mol_per_l,agreeing_replicates,required_replicates,spread_limit_percent,decided_at",
+      "OX-7,oxalate,0.060191667,3,2,0.7500,{decided_at}",
+    ]
   })
 }
 
