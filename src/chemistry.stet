@@ -20,13 +20,18 @@ pub fn Reaction.concentration(
   endpoint: Volume,
   aliquot: Aliquot,
 ) -> Concentration? {
+  spec added = titrant.units * endpoint.units * @analyte_moles
+  spec per_unit = aliquot.units * @titrant_moles
+
+  claim never panics
+
   // The amounts of titrant and analyte balance, to within half of the result's last place.
   claim if result is some(analyte) {
-    added = titrant.units * endpoint.units * @analyte_moles
-    (2 * analyte.units - 1) * aliquot.units * @titrant_moles
-      <= 2 * added
-      < (2 * analyte.units + 1) * aliquot.units * @titrant_moles
+    (2 * analyte.units - 1) * per_unit <= 2 * added < (2 * analyte.units + 1) * per_unit
   }
+
+  // There's an answer unless it would round to 0, or to more than 1000 mol/L.
+  claim (result is not none) == (per_unit <= 2 * added < (2 * 1_000_000_000_000 + 1) * per_unit)
 
   numerator = i128(titrant.units) * endpoint.units * @analyte_moles
   denominator = aliquot.units * @titrant_moles
