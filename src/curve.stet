@@ -17,6 +17,10 @@ pub data Curve { readings: List<Reading> }
 
 // Returns none unless each reading's volume is greater than the last.
 pub fn Curve.from_readings(readings: [Reading]) -> Curve? {
+  claim (result is not none)
+    == every at in 1..readings.size { readings[at - 1].volume_ml < readings[at].volume_ml }
+  claim if result is some(curve) { curve.readings == readings }
+
   for at in 1..readings.size {
     if readings[at - 1].volume_ml >= readings[at].volume_ml { return none }
   }
@@ -36,9 +40,20 @@ pub fn Curve.endpoint(self) -> Volume? {
 
   claim (result is none) == every at in 1..@readings.size - 2 { not is_sign_change(@readings, at) }
 
+  // It's at the steepest of the sign changes, where the second derivative interpolates to zero.
+  claim if result is some(volume) {
+    any at in 1..@readings.size - 2 {
+      is_steepest_change(@readings, at, @readings.size - 2) and is_zero_after(@readings, at, volume)
+    }
+  }
+
   var steepest: Int? = none
   for at in 1..@readings.size - 2 {
-    invariant if steepest is some(best) { 1 <= best < at and is_sign_change(@readings, best) }
+    invariant if steepest is some(best) {
+      1 <= best < at and is_steepest_change(@readings, best, at)
+    } else {
+      every earlier in 1..at { not is_sign_change(@readings, earlier) }
+    }
 
     if not @crosses_after(at) { continue }
     if steepest is some(best) and not @step(at).is_steeper_than(@step(best)) { continue }
@@ -68,6 +83,52 @@ spec fn is_sign_change(readings: [Reading], at: Int) -> Bool {
 }
 
 spec fn are_opposite(a: Int, b: Int) -> Bool { a < 0 < b or b < 0 < a }
+
+// Whether this is the steepest of the sign changes before `until`, and the first of any that tie.
+spec fn is_steepest_change(readings: [Reading], at: Int, until: Int) -> Bool {
+  is_sign_change(readings, at) and every other in 1..until {
+    if is_sign_change(readings, other) {
+      if other < at { is_steeper(readings, at, other) } else { not is_steeper(readings, other, at) }
+    }
+  }
+}
+
+// Compares the sizes of the slopes that follow two readings, with the divisions multiplied out.
+spec fn is_steeper(readings: [Reading], a: Int, b: Int) -> Bool {
+  rise(readings, a).abs() * width(readings, b, b + 1)
+    > rise(readings, b).abs() * width(readings, a, a + 1)
+}
+
+// Whether `volume` is the zero of the straight line between the second derivatives at this reading
+// and the next, to the nearest 0.0001 mL.
+spec fn is_zero_after(readings: [Reading], at: Int, volume: Volume) -> Bool {
+  if not (1 <= at < readings.size - 2) { return false }
+
+  // Each second derivative is its second difference over its `spacing`, so these are in proportion.
+  here = second_difference(readings, at).abs() * spacing(readings, at + 1)
+  next = second_difference(readings, at + 1).abs() * spacing(readings, at)
+  offset = volume.units - readings[at].volume_ml.units
+  is_rounded(offset, width(readings, at, at + 1) * here, here + next)
+}
+
+// Whether `n` is the whole number that's nearest to the fraction. A half goes up.
+spec fn is_rounded(n: Int, numerator: Int, denominator: Int) -> Bool {
+  (2 * n - 1) * denominator <= 2 * numerator < (2 * n + 1) * denominator
+}
+
+spec fn spacing(readings: [Reading], at: Int) -> Int {
+  width(readings, at - 1, at) * width(readings, at, at + 1) * width(readings, at - 1, at + 1)
+}
+
+spec fn width(readings: [Reading], from: Int, to: Int) -> Int {
+  if not (0 <= from <= to < readings.size) { return 0 }
+  readings[to].volume_ml.units - readings[from].volume_ml.units
+}
+
+spec fn rise(readings: [Reading], at: Int) -> Int {
+  if not (0 <= at < readings.size - 1) { return 0 }
+  readings[at + 1].potential_mv.units - readings[at].potential_mv.units
+}
 
 // The change from one reading to the next, in the last decimal place of each unit.
 type Step { volume: VolumeStep, potential: PotentialStep }
@@ -113,6 +174,7 @@ fn Curve.crosses_after(self, at: Int) -> Bool {
 fn Curve.zero_after(self, at: Int) -> Volume {
   require 1 <= at < @readings.size - 2 and @bend(at) != 0
   claim @readings[at].volume_ml <= result <= @readings[at + 1].volume_ml
+  claim is_zero_after(@readings, at, result)
 
   (before, across, after) = (@step(at - 1).volume, @step(at).volume, @step(at + 1).volume)
 
@@ -121,5 +183,24 @@ fn Curve.zero_after(self, at: Int) -> Volume {
   here = i128(@bend(at).abs()) * after * (across + after)
   next = i128(@bend(at + 1).abs()) * before * (before + across)
   offset = (across * here + (here + next) / 2) / (here + next)
-  Milliliters.units(@readings[at].volume_ml.units + Int(offset))
+  prove 0 <= offset <= across
+  zero: Volume = Milliliters.units(@readings[at].volume_ml.units + Int(offset))
+  prove is_zero_after(@readings, at, zero) by {
+    rounds_at_any_scale(offset, across, here, next)
+    prove spacing(@readings, at) == before * across * (before + across)
+    prove spacing(@readings, at + 1) == across * after * (across + after)
+    prove second_difference(@readings, at).abs() * spacing(@readings, at + 1) == across * here
+    prove second_difference(@readings, at + 1).abs() * spacing(@readings, at) == across * next
+  }
+
+  zero
+}
+
+// `zero_after` leaves out a factor of `across`, which both second derivatives have.
+proof fn rounds_at_any_scale(offset: Int, across: Int, here: Int, next: Int) {
+  require across > 0 and here > 0 and next >= 0
+  require offset == (across * here + (here + next) / 2) / (here + next)
+  claim is_rounded(offset, across * (across * here), across * here + across * next)
+
+  prove is_rounded(offset, across * here, here + next)
 }
