@@ -87,12 +87,38 @@ pub fn decide(runs: Map<Int, Run>, criteria: Criteria) -> Decision {
 
 // The numbers of the runs that `decide` counts as agreeing.
 pub fn agreeing_runs(runs: Map<Int, Run>, limit: SpreadLimit) -> List<Int> {
+  spec all = replicates(runs.values())
+
+  claim every number: Int {
+    result.has(number)
+      == (runs.get(number) is some(run)
+        and run.exclusion_reason is none
+        and run.mol_per_l is some(value)
+        and is_within(value, all, limit))
+  }
+
+  // Their concentrations are the very ones that `decide` counts and averages, each once.
+  claim result.size == near_their_mean(all, limit).size
+  claim result.filter_map(number => runs.get(number)?.mol_per_l) == near_their_mean(all, limit)
+
   included = Pool.of(runs, _ => true)
-  runs.filter_map((number, run) => if included.is_near(try run.replicate(), limit) {
+  proof filter_all(all, _ => true)
+  prove included.count == all.size and included.total == total(all)
+  proof numbered_run_by_run(runs, runs.entry_list(), value => included.is_near(value, limit))
+  proof filter_same(
+    all,
+    value => included.is_near(value, limit),
+    value => is_within(value, all, limit),
+  )
+  numbers = runs.filter_map((number, run) => if included.is_near(try run.replicate(), limit) {
     some(number)
   } else {
     none
   })
+
+  prove runs.entry_list().map(entry => entry.value) == runs.values()
+  prove numbers == numbers_where(runs.entry_list(), value => included.is_near(value, limit))
+  numbers
 }
 
 // The concentrations of the runs that have an endpoint and aren't excluded.
@@ -154,6 +180,37 @@ proof fn pooled_run_by_run(runs: [Run], test: fn(Concentration) -> Bool) {
     pooled_run_by_run(rest, test)
     prove replicates(runs) == replicates(rest) + replicates([last])
     filter_join(replicates(rest), replicates([last]), test)
+  }
+}
+
+spec fn numbers_where(entries: [MapEntry<Int, Run>], test: fn(Concentration) -> Bool) -> [Int] {
+  entries.filter_map(entry => if test(try entry.value.replicate()) {
+    some(entry.key)
+  } else {
+    none
+  })
+}
+
+proof fn numbered_run_by_run(
+  runs: Map<Int, Run>,
+  entries: [MapEntry<Int, Run>],
+  test: fn(Concentration) -> Bool,
+) {
+  require every entry in entries { runs.get(entry.key) == some(entry.value) }
+
+  spec numbers = numbers_where(entries, test)
+  spec values = replicates(entries.map(entry => entry.value)).filter(test)
+  claim numbers.size == values.size
+  claim numbers.filter_map(number => runs.get(number)?.mol_per_l) == values
+
+  if entries.last() is some(last) {
+    rest = entries[..entries.size - 1]
+    numbered_run_by_run(runs, rest, test)
+    earlier = rest.map(entry => entry.value)
+    prove entries.map(entry => entry.value) == earlier + [last.value]
+    prove replicates(earlier + [last.value]) == replicates(earlier) + replicates([last.value])
+    filter_join(replicates(earlier), replicates([last.value]), test)
+    prove numbers == numbers_where(rest, test) + numbers_where([last], test)
   }
 }
 
