@@ -37,6 +37,27 @@ Uploaded is Json { writes_null = true }
 data SavedReading is Row { sample_id: Int, run_number: Int, reading: Reading }
 
 fn upload(analyst: Analyst, edit tx: Tx, id: Int, new: NewRun) -> Created<Uploaded> {
+  // The run that's saved has what was sent, and a result that comes from the readings that were
+  // sent.
+  claim before workup.change_runs(_, sample_id, _, _) { sample_id == id }
+  claim if succeeds { workup.keep_rules returned _ }
+  claim every workup.keep_rules(saved, _, _) returned _ {
+    saved.sample is some(sample)
+      and saved.runs.get(new.number) is some(run)
+      and run.titrant_mol_per_l == new.titrant_mol_per_l
+      and run.aliquot_ml == new.aliquot_ml
+      and Curve.from_readings(new.readings) is some(sent)
+      and run.endpoint_ml == sent.endpoint()
+      and has_its_concentration(run, sample.reaction)
+  }
+
+  // Exactly those readings are saved with it.
+  claim if succeeds { Tx.insert_all_into<SavedReading> returned _ }
+  claim before Tx.insert_all_into<SavedReading>(_, _, rows) {
+    rows.map(row => row.reading) == new.readings
+      and every row in rows { row.sample_id == id and row.run_number == new.number }
+  }
+
   curve = Curve.from_readings(new.readings) else fail error.bad_request(
     "each reading's volume has to be greater than the last",
     code: "unordered_readings",
@@ -44,6 +65,22 @@ fn upload(analyst: Analyst, edit tx: Tx, id: Int, new: NewRun) -> Created<Upload
   (endpoint_ml, uploaded_by, now) = (curve.endpoint(), access.account_id(analyst), Clock.now())
 
   (mol_per_l, decision) = workup.change_runs(edit tx, id, now, (runs, reaction) => {
+    // It's refused only if its number is taken, as when it's sent twice, or its result is
+    // impossible.
+    claim fails
+      == ((old runs).has(new.number)
+        or (endpoint_ml is some(endpoint)
+          and reaction.concentration(new.titrant_mol_per_l, endpoint, new.aliquot_ml) is none))
+
+    // It adds one included run, and leaves the others alone.
+    claim if succeeds {
+      runs.get(new.number) is some(run) and run.exclusion_reason is none
+    }
+
+    claim every other: Int {
+      other == new.number or runs.get(other) == (old runs).get(other)
+    }
+
     if runs.has(new.number) {
       fail error.conflict("the sample already has a run with that number", code: "number_taken")
     }
@@ -65,6 +102,14 @@ fn upload(analyst: Analyst, edit tx: Tx, id: Int, new: NewRun) -> Created<Upload
     new.readings.map(reading => SavedReading { sample_id: id, run_number: new.number, reading })
   _ = tx.insert_all_into("reading", rows)
   Created(Uploaded { number: new.number, endpoint_ml, mol_per_l, decision })
+}
+
+// A run has a concentration exactly when it has an endpoint, and it follows from the run's own
+// fields.
+spec fn has_its_concentration(run: Run, reaction: Reaction) -> Bool {
+  endpoint = run.endpoint_ml else return run.mol_per_l is none
+  run.mol_per_l is not none
+    and run.mol_per_l == reaction.concentration(run.titrant_mol_per_l, endpoint, run.aliquot_ml)
 }
 
 fn NewRun.concentration_at(self, endpoint: Volume?, reaction: Reaction) -> Concentration? {
