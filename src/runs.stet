@@ -144,8 +144,19 @@ fn exclude(
   number: Int,
   new: NewExclusion,
 ) -> Created<Excluded> {
+  // The run that's named gets the reason that was sent.
+  claim before workup.change_runs(_, sample_id, _, _) { sample_id == id }
+  claim if succeeds { workup.keep_rules returned _ }
+  claim every workup.keep_rules(saved, _, _) returned _ {
+    saved.runs.get(number) is some(run) and run.exclusion_reason == some(new.reason)
+  }
+
   (excluded_by, now) = (access.account_id(reviewer.caller), Clock.now())
   (_, decision) = workup.change_runs(edit tx, id, now, (runs, _) => {
+    // Any included run can be excluded, and no other run is added or changed.
+    claim succeeds == ((old runs).get(number) is some(run) and run.exclusion_reason is none)
+    claim every other: Int { other == number or runs.get(other) == (old runs).get(other) }
+
     edit run = runs.get(number) else fail error.not_found()
     if run.exclusion_reason is not none {
       fail error.conflict("that run is already excluded", code: "already_excluded")

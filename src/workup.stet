@@ -63,6 +63,16 @@ fn keep_rules<T: Owned>(
 ) -> (T, Decision) {
   claim if succeeds { workup.is_up_to_date() }
 
+  // Only the sample's decision changes. Its date, and so the day of its export, moves only with it.
+  claim if succeeds {
+    (old workup).sample is some(before)
+      and workup.sample == some(Sample {
+        ..before,
+        decision: result.1,
+        decided_at: if result.1 == before.decision { before.decided_at } else { now },
+      })
+  }
+
   // No run is removed or rewritten. One that's included may be excluded, and that's final.
   claim every number: Int {
     if succeeds and (old workup).runs.get(number) is some(before) {
