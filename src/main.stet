@@ -17,6 +17,19 @@ import ./database
 import ./export
 import ./runs
 import ./samples
+import ./workup
+
+// Only these write to the database, so a new route can't go round the claims in workup.stet.
+claim never uses Db.write except [
+  accounts.add_account,
+  accounts.replace_token,
+  samples.register,
+  runs.upload,
+  workup.change_runs,
+]
+
+// These two have the claims that say which runs may be added, and which excluded.
+claim never uses workup.change_runs except [runs.upload, runs.exclude]
 
 fn add_routes(edit router: http.Router<Text>) {
   accounts.add_routes(edit router)

@@ -51,7 +51,8 @@ fn upload(analyst: Analyst, edit tx: Tx, id: Int, new: NewRun) -> Created<Upload
       and has_its_concentration(run, sample.reaction)
   }
 
-  // Exactly those readings are saved with it.
+  // Exactly those readings are saved with it, and nothing else is written.
+  claim never uses db.Db.write except [workup.change_runs, Tx.insert_all_into]
   claim if succeeds { Tx.insert_all_into<SavedReading> returned _ }
   claim before Tx.insert_all_into<SavedReading>(_, _, rows) {
     rows.map(row => row.reading) == new.readings
