@@ -31,6 +31,8 @@ pub fn Curve.from_readings(readings: [Reading]) -> Curve? {
 // Returns the volume at which the second derivative crosses zero. Noise and buffering add other
 // crossings, so this takes the one where the curve is steepest.
 pub fn Curve.endpoint(self) -> Volume? {
+  claim never panics
+
   claim if result is some(volume) {
     any at in 1..@readings.size - 2 {
       is_sign_change(@readings, at)
@@ -151,6 +153,7 @@ fn Curve.step(self, at: Int) -> Step {
 fn Curve.bend(self, at: Int) -> Int {
   require 1 <= at < @readings.size - 1
   claim result == second_difference(@readings, at)
+  claim result.abs() <= 400_000_000_000_000
 
   (before, after) = (@step(at - 1), @step(at))
   after.potential * before.volume - before.potential * after.volume
@@ -173,6 +176,7 @@ fn Curve.crosses_after(self, at: Int) -> Bool {
 // Interpolates the second derivative between this reading and the next, and returns its zero.
 fn Curve.zero_after(self, at: Int) -> Volume {
   require 1 <= at < @readings.size - 2 and @bend(at) != 0
+  claim never panics
   claim @readings[at].volume_ml <= result <= @readings[at + 1].volume_ml
   claim is_zero_after(@readings, at, result)
 
@@ -182,25 +186,50 @@ fn Curve.zero_after(self, at: Int) -> Volume {
   // beside it. These are the sizes of the two, over a common denominator.
   here = i128(@bend(at).abs()) * after * (across + after)
   next = i128(@bend(at + 1).abs()) * before * (before + across)
-  offset = (across * here + (here + next) / 2) / (here + next)
-  prove 0 <= offset <= across
-  zero: Volume = Milliliters.units(@readings[at].volume_ml.units + Int(offset))
-  prove is_zero_after(@readings, at, zero) by {
-    rounds_at_any_scale(offset, across, here, next)
-    prove spacing(@readings, at) == before * across * (before + across)
-    prove spacing(@readings, at + 1) == across * after * (across + after)
-    prove second_difference(@readings, at).abs() * spacing(@readings, at + 1) == across * here
-    prove second_difference(@readings, at + 1).abs() * spacing(@readings, at) == across * next
-  }
-
+  offset = share_of(across, here, next)
+  zero: Volume = Milliliters.units(@readings[at].volume_ml.units + offset)
+  proof rounds_at_any_scale(offset, across, here, next)
+  proof common_denominator(@readings, at, zero, here, next)
   zero
 }
 
-// `zero_after` leaves out a factor of `across`, which both second derivatives have.
-proof fn rounds_at_any_scale(offset: Int, across: Int, here: Int, next: Int) {
-  require across > 0 and here > 0 and next >= 0
-  require offset == (across * here + (here + next) / 2) / (here + next)
-  claim is_rounded(offset, across * (across * here), across * here + across * next)
+// A bend is under 2^49, and the two widths that scale it are under 2^48 together.
+const max_weight: i128 = 1 << 97
 
-  prove is_rounded(offset, across * here, here + next)
+// Divides a step in the ratio `here` to `next`, and returns the first part.
+fn share_of(step: VolumeStep, here: i128, next: i128) -> Int {
+  require 0 < here <= max_weight and 0 <= next <= max_weight
+  claim never panics
+  claim 0 <= result <= step
+  claim is_rounded(result, step * here, here + next)
+
+  Int((step * here + (here + next) / 2) / (here + next))
+}
+
+proof fn rounds_at_any_scale(offset: Int, across: Int, here: Int, next: Int) {
+  require across > 0 and is_rounded(offset, across * here, here + next)
+  claim is_rounded(offset, across * (across * here), across * here + across * next)
+}
+
+// `zero_after` leaves out the width of the step itself, which is a factor of both spacings.
+proof fn common_denominator(readings: [Reading], at: Int, zero: Volume, here: Int, next: Int) {
+  spec before = width(readings, at - 1, at)
+  spec across = width(readings, at, at + 1)
+  spec after = width(readings, at + 1, at + 2)
+
+  require 1 <= at < readings.size - 2
+  require here == second_difference(readings, at).abs() * after * (across + after)
+  require next == second_difference(readings, at + 1).abs() * before * (before + across)
+  require is_rounded(
+    zero.units - readings[at].volume_ml.units,
+    across * (across * here),
+    across * here + across * next,
+  )
+
+  claim is_zero_after(readings, at, zero)
+
+  prove spacing(readings, at) == before * across * (before + across)
+  prove spacing(readings, at + 1) == across * after * (across + after)
+  prove second_difference(readings, at).abs() * spacing(readings, at + 1) == across * here
+  prove second_difference(readings, at + 1).abs() * spacing(readings, at) == across * next
 }
