@@ -37,10 +37,10 @@ pub fn decide(runs: Map<Int, Run>, criteria: Criteria) -> Decision {
     == (agreeing.size >= criteria.required_replicates
       and every value in agreeing { is_within(value, agreeing, limit) })
 
-  // Only an accepted sample has a value, which is the mean to within half of its last place.
+  // Only an accepted sample has a value, which is the mean to its last place. A half goes up.
   claim (result.reported_mol_per_l is not none) == (result.status is :accepted)
   claim if result.reported_mol_per_l is some(mean) {
-    2 * (mean.units * agreeing.size - total(agreeing)).abs() <= agreeing.size
+    -agreeing.size < 2 * (mean.units * agreeing.size - total(agreeing)) <= agreeing.size
   }
 
   // A certificate never shows a value that's above, or below, all that was measured and included.
