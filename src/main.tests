@@ -438,31 +438,55 @@ test "every field that's sent is used, shown and exported" {
 
 // ## Faults and stray statements
 
-fn is_refused(statement: sql.Statement) -> Bool {
+// Commits the statements together, or returns the name of the database's rule that refused them.
+// Any other refusal fails the test, so that a foreign key or a typo can't pass for a rule.
+fn broken_rule(statements: [sql.Statement]) -> Text? {
   with db.Pool = db.new_pool(), db.Db = test_db.of_scene() {
-    db.transaction(tx => tx.execute(statement)) catch _ { return true }
+    db.transaction(tx => for statement in statements { tx.execute(statement) }) catch e {
+      reason = "{e.reason}"
+      expect reason.starts_with("it broke the rule ")
+      return copy reason.trim_prefix("it broke the rule ")
+    }
   }
 
-  false
+  none
 }
 
 test "the database refuses to erase a reading, a run or a reason" {
   with_server(() => {
     id = new_sample("A")
-    for number in [1, 2] { _ = upload(admin(), id, number, 25) }
+    for number in [1, 2] {
+      _ = send_run(admin(), id, number, copy readings_around(25)[..3])
+    }
+
     _ = exclude(admin(), id, 1)
 
-    expect is_refused("delete from reading")
-    expect is_refused("update reading set potential_mv = 0")
-    expect is_refused("delete from run")
-    expect is_refused("update run set exclusion_reason = 'other' where number = 1")
-    expect is_refused(
-      "update run set exclusion_reason = null, excluded_by = null, excluded_at = null where number = 1"
-    )
-    expect is_refused("update run set mol_per_l = 1 where number = 2")
-    expect not is_refused(
-      "update run set exclusion_reason = 'spill', excluded_by = 1, excluded_at = now() where number = 2"
-    )
+    expect broken_rule(["delete from reading"]) == "reading_is_kept"
+    expect broken_rule(["update reading set potential_mv = 0"]) == "reading_is_final"
+
+    // This run has no readings, whose foreign key would keep it anyway.
+    bare_run: sql.Statement = """
+      insert into run (sample_id, number, titrant_mol_per_l, aliquot_ml, uploaded_by, uploaded_at)
+      values ({id}, 3, 0.1, 10, 1, now())
+      """
+    expect broken_rule([bare_run]) is none
+    expect broken_rule(["delete from run where number = 3"]) == "run_is_kept"
+
+    rewrites: List<sql.Statement> = [
+      "update run set exclusion_reason = 'other' where number = 1",
+      "update run set excluded_at = now() + interval '1 day' where number = 1",
+      "update run set exclusion_reason = null, excluded_by = null, excluded_at = null where number = 1",
+      "update run set mol_per_l = 1 where number = 2",
+      "update run set endpoint_ml = 1 where number = 2",
+      "update run set titrant_mol_per_l = 1 where number = 2",
+      "update run set aliquot_ml = 1 where number = 2",
+      "update run set uploaded_at = now() + interval '1 day' where number = 2",
+      "update run set number = 4 where number = 3",
+    ]
+    for rewrite in rewrites { expect broken_rule([rewrite]) == "run_is_only_excluded" }
+    expect broken_rule([
+      "update run set exclusion_reason = 'spill', excluded_by = 1, excluded_at = now() where number = 2",
+    ]) is none
   })
 }
 
