@@ -96,6 +96,20 @@ pub Migrations is db.Schema {
             old.endpoint_ml, old.mol_per_l, old.uploaded_by, old.uploaded_at)
         """,
     ),
+    db_rules.on_delete("sample_is_kept", "sample", "false"),
+    db_rules.on_update(
+      "sample_is_only_decided",
+      "sample",
+      """
+        (new.id, new.code, new.analyte, new.analyte_moles, new.titrant_moles,
+            new.required_replicates, new.spread_limit_percent)
+          = (old.id, old.code, old.analyte, old.analyte_moles, old.titrant_moles,
+            old.required_replicates, old.spread_limit_percent)
+          and (new.decided_at = old.decided_at
+            or (new.status, new.agreeing_replicates, new.reported_mol_per_l)
+              is distinct from (old.status, old.agreeing_replicates, old.reported_mol_per_l))
+        """,
+    ),
   ]
 
   // The whole lab shares these.

@@ -490,6 +490,25 @@ test "the database refuses to erase a reading, a run or a reason" {
   })
 }
 
+test "the database refuses to change what was registered, or to move a result to another day" {
+  with_server(() => {
+    _ = new_sample("A")
+    expect broken_rule(["delete from sample"]) == "sample_is_kept"
+
+    rewrites: List<sql.Statement> = [
+      "update sample set id = 9",
+      "update sample set code = 'B'",
+      "update sample set analyte = 'chloride'",
+      "update sample set analyte_moles = 2",
+      "update sample set titrant_moles = 2",
+      "update sample set required_replicates = 1",
+      "update sample set spread_limit_percent = 50",
+      "update sample set decided_at = decided_at + interval '1 day'",
+    ]
+    for rewrite in rewrites { expect broken_rule([rewrite]) == "sample_is_only_decided" }
+  })
+}
+
 test "whatever fails, retried changes are saved once and in full" {
   set_time_limit(5m)
   with_server(() => {
