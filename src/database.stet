@@ -110,6 +110,41 @@ pub Migrations is db.Schema {
               is distinct from (old.status, old.agreeing_replicates, old.reported_mol_per_l))
         """,
     ),
+
+    // This says in SQL what `acceptance.decide` does, so the two have to change together. It only
+    // multiplies, since Postgres would round a quotient.
+    db_rules.always(
+      "decision_is_current",
+      "sample",
+      """
+        exists (
+          select from (
+            select count(*) as included,
+              count(*) filter (where replicate.is_near) as agreeing,
+              sum(replicate.value) filter (where replicate.is_near) as total,
+              min(replicate.value) filter (where replicate.is_near) as lowest,
+              max(replicate.value) filter (where replicate.is_near) as highest
+            from (
+              select run.mol_per_l as value,
+                100 * abs(run.mol_per_l * count(*) over () - sum(run.mol_per_l) over ())
+                  <= sample.spread_limit_percent * sum(run.mol_per_l) over () as is_near
+              from run
+              where run.sample_id = sample.id
+                and run.exclusion_reason is null and run.mol_per_l is not null
+            ) replicate
+          ) pool
+          where sample.agreeing_replicates = pool.agreeing
+            and sample.status = case
+              when pool.included < sample.required_replicates then 'too_few_replicates'
+              when pool.agreeing >= sample.required_replicates
+                and 100 * greatest(pool.highest * pool.agreeing - pool.total,
+                    pool.total - pool.lowest * pool.agreeing)
+                  <= sample.spread_limit_percent * pool.total then 'accepted'
+              else 'disagreeing' end
+            and sample.reported_mol_per_l is not distinct from case when sample.status = 'accepted'
+              then div(2e9 * pool.total + pool.agreeing, 2 * pool.agreeing) * 1e-9 end)
+        """,
+    ),
   ]
 
   // The whole lab shares these.

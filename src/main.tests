@@ -436,6 +436,92 @@ test "every field that's sent is used, shown and exported" {
   })
 }
 
+// ## Against a plain model
+// Results are about 100 nmol/L, so many are exactly at a limit, and many means end in a half.
+
+type Nanomoles = Int where 97 <= it <= 103
+type FewRuns = Int where 1 <= it <= 6
+type Action = add(FewRuns, Nanomoles) | add_flat(FewRuns) | exclude(FewRuns)
+type Actions = List<Action> where it.size <= 12
+type FewReplicates = Int where 1 <= it <= 3
+type SmallPercent = Int where 0 <= it <= 2
+
+// Returns the numbers of the agreeing runs, and the decision's JSON.
+fn model_decision(values: Map<Int, Int>, required: Int, percent: Int) -> (List<Int>, Text) {
+  numbers = values.keys().sorted().filter(n => is_near_mean(values[n], values.values(), percent))
+  agreeing = numbers.map(number => values[number])
+  if agreeing.size >= required and agreeing.all(value => is_near_mean(value, agreeing, percent)) {
+    mean = (F64(agreeing.sum()) / F64(agreeing.size)).round().to_int() else panic("it's small")
+    return (numbers, accepted(agreeing.size, "0.{mean.zero_pad(9)}"))
+  }
+
+  status = if values.size < required { "too_few_replicates" } else { "disagreeing" }
+  (
+    numbers,
+    "\{\"status\":\"{status}\",\"agreeing_replicates\":{agreeing.size},\"reported_mol_per_l\":null}",
+  )
+}
+
+fn is_near_mean(value: Int, values: [Int], percent: Int) -> Bool {
+  (100 - percent) * values.sum() <= 100 * value * values.size <= (100 + percent) * values.sum()
+}
+
+// A database rule that's stricter than `decide` would show here, as a 500.
+fn compare_with_model(code: Str, actions: [Action], required: Int, percent: Int) {
+  id = register(admin(), code, required, "{percent}").int_at("id")
+  var taken = Set<Int>(), excluded = Set<Int>(), included = Map<Int, Int>()
+  for action in actions {
+    match action {
+      :add(number, value) => {
+        readings = readings_around(Milliliters(value))
+        reply = send_run(admin(), id, number, readings, aliquot: "1", titrant: "0.000000001")
+        expect reply.status() == if taken.has(number) { 409 } else { 201 }
+        if taken.add(number) { included[number] = value }
+      }
+      :add_flat(number) => {
+        reply = send_run(admin(), id, number, copy readings_around(25)[..3])
+        expect reply.status() == if taken.add(number) { 201 } else { 409 }
+      }
+      :exclude(number) => {
+        wanted = if not taken.has(number) { 404 } else if excluded.add(number) { 201 } else { 409 }
+        expect exclude(admin(), id, number).status() == wanted
+        _ = included.swap_remove(number)
+      }
+    }
+
+    (numbers, decision) = model_decision(included, required, percent)
+    shown = admin().get("/samples/{id}")
+    expect shown.json_at("decision") == decision and shown.int_at("runs.size") == taken.size
+    expect shown.json_at("agreeing_runs") == json.encode(numbers)
+  }
+}
+
+test "the server decides as a plain model does" (
+  actions: Actions,
+  required: FewReplicates,
+  percent: SmallPercent,
+) {
+  set_time_limit(5m)
+  with_server(() => compare_with_model("A", actions, required, percent))
+}
+
+test "the server decides as the model does at each edge of the rule" {
+  cases: List<(List<Nanomoles>, Int, Int)> = [
+    ([99, 100, 101], 3, 1),           // Both ends are exactly at the limit.
+    ([100, 101], 2, 1),               // The mean ends in a half.
+    ([100, 100, 101], 3, 0),          // None is exactly at the mean.
+    ([100, 100, 100, 103], 1, 1),     // One is left out.
+    ([99, 99, 99, 101, 102], 2, 1),   // The highest that agrees is too far from their own mean.
+    ([101, 101, 101, 99, 98], 4, 1),  // So is the lowest.
+  ]
+  with_server(
+    () => for at, (values, required, percent) in cases {
+      adds = List.filled_by(values.size, i => Action.add(i + 1, values[i]))
+      compare_with_model("case {at}", adds + [Action.exclude(1)], required, percent)
+    }
+  )
+}
+
 // ## Faults and stray statements
 
 // Commits the statements together, or returns the name of the database's rule that refused them.
@@ -506,6 +592,37 @@ test "the database refuses to change what was registered, or to move a result to
       "update sample set decided_at = decided_at + interval '1 day'",
     ]
     for rewrite in rewrites { expect broken_rule([rewrite]) == "sample_is_only_decided" }
+  })
+}
+
+test "the database refuses a decision that doesn't follow from the runs" {
+  with_server(() => {
+    (agrees, disagrees) = (new_sample("A", required: 2), new_sample("B", required: 2))
+    for number in [1, 2] { _ = upload(admin(), agrees, number, 25) }
+    _ = upload(admin(), disagrees, 1, 25)
+    _ = upload(admin(), disagrees, 2, 30)
+
+    strays: List<sql.Statement> = [
+      "update sample set reported_mol_per_l = 0.250000001 where id = {agrees}",
+      "update sample set reported_mol_per_l = null where id = {agrees}",
+      "update sample set agreeing_replicates = 3 where id = {agrees}",
+      "update sample set status = 'disagreeing', reported_mol_per_l = null where id = {agrees}",
+      "update sample set status = 'accepted' where id = {disagrees}",
+      "update sample set status = 'too_few_replicates' where id = {disagrees}",
+      "update sample set reported_mol_per_l = 0.275 where id = {disagrees}",
+      "update run set exclusion_reason = 'spill', excluded_by = 1, excluded_at = now() where number = 2",
+      """
+        insert into run
+          (sample_id, number, titrant_mol_per_l, aliquot_ml, endpoint_ml, mol_per_l, uploaded_by, uploaded_at)
+        values ({agrees}, 3, 0.1, 10, 25, 0.25, 1, now())
+        """,
+      """
+        insert into sample (code, analyte, analyte_moles, titrant_moles, required_replicates,
+          spread_limit_percent, status, agreeing_replicates, reported_mol_per_l)
+        values ('C', 'chloride', 1, 1, 1, 1, 'accepted', 1, 0.25)
+        """,
+    ]
+    for stray in strays { expect broken_rule([stray]) == "decision_is_current" }
   })
 }
 
