@@ -145,6 +145,42 @@ pub Migrations is db.Schema {
               then div(2e9 * pool.total + pool.agreeing, 2 * pool.agreeing) * 1e-9 end)
         """,
     ),
+
+    // A run's readings are saved by the transaction that adds it, and by no later one. Runs from
+    // before this step have a null.
+    db.step(
+      "add_saved_in",
+      """
+        alter table run add saved_in xid8;
+        alter table run alter saved_in set default pg_current_xact_id()
+        """,
+    ),
+    db_rules.on_update(
+      "run_is_saved_once",
+      "run",
+      "new.saved_in is not distinct from old.saved_in",
+    ),
+
+    // db_rules can't ask which transaction this is.
+    db.step(
+      "reading_comes_with_its_run",
+      """
+        create function reading_comes_with_its_run() returns trigger language plpgsql as $$
+        begin
+          if exists (
+            select from (select distinct sample_id, run_number from added) reading
+              join run on run.sample_id = reading.sample_id and run.number = reading.run_number
+            where run.saved_in is distinct from pg_current_xact_id()
+          ) then
+            raise check_violation using constraint = 'reading_comes_with_its_run';
+          end if;
+          return null;
+        end $$;
+        create trigger reading_comes_with_its_run after insert on reading
+          referencing new table as added
+          for each statement execute function reading_comes_with_its_run()
+        """,
+    ),
   ]
 
   // The whole lab shares these.

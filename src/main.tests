@@ -529,9 +529,10 @@ test "the server decides as the model does at each edge of the rule" {
 fn broken_rule(statements: [sql.Statement]) -> Text? {
   with db.Pool = db.new_pool(), db.Db = test_db.of_scene() {
     db.transaction(tx => for statement in statements { tx.execute(statement) }) catch e {
-      reason = "{e.reason}"
-      expect reason.starts_with("it broke the rule ")
-      return copy reason.trim_prefix("it broke the rule ")
+      detail = "{e.detail()}"
+      name =
+        detail.strip_prefix("it broke the rule ") else detail.cut_text("(violates ").1 else detail
+      return copy name.trim_suffix(")")
     }
   }
 
@@ -573,6 +574,36 @@ test "the database refuses to erase a reading, a run or a reason" {
     expect broken_rule([
       "update run set exclusion_reason = 'spill', excluded_by = 1, excluded_at = now() where number = 2",
     ]) is none
+  })
+}
+
+fn add_reading(number: Int) -> sql.Statement { "insert into reading values (1, {number}, 40, 500)" }
+
+test "the database refuses to add a reading to a run that's already saved" {
+  with_server(() => {
+    _ = send_run(admin(), new_sample("A"), 1, copy readings_around(25)[..3])
+    expect broken_rule([add_reading(1)]) == "reading_comes_with_its_run"
+
+    // Writing the run in the same transaction doesn't make it new.
+    expect broken_rule(["update run set number = number", add_reading(1)])
+      == "reading_comes_with_its_run"
+    expect broken_rule(["update run set saved_in = default", add_reading(1)]) == "run_is_saved_once"
+  })
+}
+
+test "a database from before these rules is upgraded, and its runs are kept by them" {
+  old_rows: Sql = """
+    insert into sample (code, analyte, analyte_moles, titrant_moles, required_replicates,
+      spread_limit_percent, status, agreeing_replicates, reported_mol_per_l)
+    values ('A', 'chloride', 1, 1, 1, 0.5, 'accepted', 1, 0.25);
+    insert into run values (1, 1, 0.1, 10, 25, 0.25, 1, now());
+    insert into reading
+    values (1, 1, 24.85, 100), (1, 1, 24.95, 120), (1, 1, 25.05, 320), (1, 1, 25.15, 340)
+    """
+  test_db.run(main, database.Migrations.steps[..12], inserts: [old_rows], () => {
+    expect broken_rule([add_reading(1)]) == "reading_comes_with_its_run"
+    expect upload(admin(), 1, 2, 25.02).json_at("decision") == accepted(2, "0.250100000")
+    expect exclude(admin(), 1, 1).json_at("decision") == accepted(1, "0.250200000")
   })
 }
 
