@@ -164,6 +164,35 @@ test "an upload that's refused saves nothing" {
   })
 }
 
+test "a number with too many places, or out of range, is refused and never rounded" {
+  with_server(() => {
+    id = new_sample("A")
+    for titrant in ["0", "0.1000000001", "1000.000000001"] {
+      expect send_run(admin(), id, 1, readings_around(25), "1000", titrant).status() == 400
+    }
+
+    for aliquot in ["10.00001", "1000.0001"] {
+      expect send_run(admin(), id, 1, readings_around(25), aliquot).status() == 400
+    }
+
+    for (volume, potential, status) in [
+      ("1.00001", "1", 400),
+      ("-0.0001", "1", 400),
+      ("1000.0001", "1", 400),
+      ("1", "1.0001", 400),
+      ("1", "10000.001", 400),
+      ("1", "-10000.001", 400),
+      ("1000", "-10000", 201),
+    ] {
+      body = """
+        \{"number": 200, "titrant_mol_per_l": 1000, "aliquot_ml": 1000,
+          "readings": [\{"volume_ml": {volume}, "potential_mv": {potential}}]}
+        """
+      expect admin().post("/samples/{id}/runs", body).status() == status
+    }
+  })
+}
+
 test "a run that's sent twice counts once" {
   with_server(() => {
     id = new_sample("A", required: 2)
@@ -355,6 +384,25 @@ test "a day ends at the lab's midnight" {
     skip(10m)
     _ = upload(admin(), ids[1], 1, 25)
     expect exported_codes("2027-03-01") == ["before"] and exported_codes("2027-03-02") == ["after"]
+  })
+}
+
+test "midnight is in one day only, even when the clocks go back" {
+  // In Berlin, 2026-10-25 has 25 hours. Each code is the time of its decision, in UTC.
+  results: Sql = """
+    with added as (
+      insert into sample (code, analyte, analyte_moles, titrant_moles, required_replicates,
+        spread_limit_percent, status, agreeing_replicates, reported_mol_per_l, decided_at)
+      select 'at ' || t, 'chloride', 1, 1, 1, 1, 'accepted', 1, 0.25, ('2026-10-' || t || 'Z')::timestamptz
+      from unnest(array['24 21:59:59.999', '24 22:00', '25 22:59:59.999', '25 23:00']) t
+      returning id, decided_at)
+    insert into run select id, 1, 0.1, 10, 25, 0.25, 1, decided_at from added
+    """
+  settings = ["LAB_TIME_ZONE=Europe/Berlin"]
+  test_db.run(main, database.Migrations.steps, settings: settings, inserts: [results], () => {
+    expect exported_codes("2026-10-24") == ["at 24 21:59:59.999"]
+    expect exported_codes("2026-10-25") == ["at 24 22:00", "at 25 22:59:59.999"]
+    expect exported_codes("2026-10-26") == ["at 25 23:00"]
   })
 }
 

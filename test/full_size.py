@@ -62,15 +62,18 @@ def noisy_curve(rng, count, center):
 
 def register(code, required):
     criteria = {"required_replicates": required, "spread_limit_percent": 1}
-    return call("/samples", {"code": code, "analyte": "chloride", **criteria})["id"]
+    reaction = {"analyte_moles": 5, "titrant_moles": 2}
+    return call("/samples", {"code": code, "analyte": "oxalate", **reaction, **criteria})["id"]
 
 
 def upload(sample, number, readings):
-    run = {"number": number, "titrant_mol_per_l": 0.1, "aliquot_ml": 25, "readings": readings}
+    # A stronger titrant goes with a larger aliquot, so that the runs still agree.
+    titrant, aliquot = [(0.02, 5), (0.04, 10), (0.1, 25)][number % 3]
+    run = {"number": number, "titrant_mol_per_l": titrant, "aliquot_ml": aliquot, "readings": readings}
     reply = call(f"/samples/{sample}/runs", run, copy=number % 2)
     endpoint = model_endpoint(readings)
     assert reply["endpoint_ml"] == endpoint, (reply, endpoint)
-    assert reply["mol_per_l"] == rounded(endpoint / 250, 9), reply
+    assert reply["mol_per_l"] == rounded(Fraction(str(titrant)) * endpoint * 5 / (2 * aliquot), 9), reply
     return reply["mol_per_l"]
 
 
@@ -102,6 +105,7 @@ def check_fullest_sample(rng):
 
     [line] = csv.DictReader(io.StringIO(fetch(f"/results.csv?day={shown['decided_at'][:10]}")))
     assert line["code"] == "full" and Fraction(line["reported_mol_per_l"]) == reported, line
+    assert (line["agreeing_replicates"], line["required_replicates"]) == ("47", "3"), line
 
 
 servers = [
