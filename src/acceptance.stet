@@ -208,7 +208,6 @@ proof fn numbered_run_by_run(
     numbered_run_by_run(runs, rest, test)
     earlier = rest.map(entry => entry.value)
     prove entries.map(entry => entry.value) == earlier + [last.value]
-    prove replicates(earlier + [last.value]) == replicates(earlier) + replicates([last.value])
     filter_join(replicates(earlier), replicates([last.value]), test)
     prove numbers == numbers_where(rest, test) + numbers_where([last], test)
   }

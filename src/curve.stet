@@ -228,8 +228,6 @@ proof fn common_denominator(readings: [Reading], at: Int, zero: Volume, here: In
 
   claim is_zero_after(readings, at, zero)
 
-  prove spacing(readings, at) == before * across * (before + across)
-  prove spacing(readings, at + 1) == across * after * (across + after)
   prove second_difference(readings, at).abs() * spacing(readings, at + 1) == across * here
   prove second_difference(readings, at + 1).abs() * spacing(readings, at) == across * next
 }
