@@ -14,6 +14,8 @@
 5. Adding or excluding a run never erases a run's readings or a recorded reason.
 6. One run is never counted as two replicates because its upload was sent twice.
 7. Only a reviewer or a supervisor excludes a run, and only a supervisor exports results.
+8. A run's endpoint and concentration follow from the readings, titrant and aliquot that are saved with it. No reading is added later.
+9. The runs that are shown as agreeing are those that the decision counts.
 
 ## Other rules
 - Concentration = titrant concentration × endpoint volume × `analyte_moles` ÷ (`titrant_moles` × aliquot volume). There's no correction for a blank or a dilution.
@@ -26,6 +28,6 @@
 - Volumes are up to 1,000 mL with 4 places, potentials are within ±10,000 mV with 3, and concentrations are above 0 and up to 1,000 mol/L with 9. A number with more places gets 400, and so does a run whose result would be out of range.
 - A run with no endpoint is saved, with a null endpoint and concentration.
 - An exclusion is final, and a second one gets 409. Its reason isn't blank, and has up to 2,000 characters. A reviewer may exclude their own run.
-- A result is in the export of the day on which its decision last changed, whether in status, value or number of agreeing replicates. The export is in that order.
+- A result is in the export of the day on which its decision last changed, whether in status, value or number of agreeing replicates. The export is in that order. A change is dated just before it waits for its turn at the sample, so one that's saved in the first seconds after midnight can belong to the day before.
 - In the export, a ' goes before a code or an analyte that a spreadsheet would run as a formula or change as a number, such as =A1 or 007.
 - Everyone who is signed in sees every sample and run. Nothing is ever deleted.
