@@ -40,6 +40,7 @@ fn upload(analyst: Analyst, edit tx: Tx, id: Int, new: NewRun) -> Created<Upload
   // The run that's saved has what was sent, and a result that comes from the readings that were
   // sent.
   claim before workup.change_runs(_, sample_id, _, _) { sample_id == id }
+  claim workup.change_runs.calls.size <= 1
   claim if succeeds { workup.keep_rules returned _ }
   claim every workup.keep_rules(saved, _, _) returned _ {
     saved.sample is some(sample)
@@ -147,6 +148,7 @@ fn exclude(
 ) -> Created<Excluded> {
   // The run that's named gets the reason that was sent.
   claim before workup.change_runs(_, sample_id, _, _) { sample_id == id }
+  claim workup.change_runs.calls.size <= 1
   claim if succeeds { workup.keep_rules returned _ }
   claim every workup.keep_rules(saved, _, _) returned _ {
     saved.runs.get(number) is some(run) and run.exclusion_reason == some(new.reason)
