@@ -311,6 +311,23 @@ test "uploads and an exclusion at the same time all count in the decision" {
   })
 }
 
+// ## Tokens that are replaced
+
+test "a supervisor whose token is replaced can't get another with a request that's under way" {
+  with_server(() => {
+    sue = hire("sue", :supervisor)
+    (_, late) = tasks.all(
+      () => {
+        wait(500ms)
+        expect admin().post("/accounts/2/token", "").status() == 201
+      },
+      () => sue.with_slow_body(1s).post("/accounts/2/token", "\{}"),
+    )
+
+    expect late.status() == 401
+  })
+}
+
 // ## Exports
 // A scene begins on 2027-03-01, just after 09:00 UTC.
 
