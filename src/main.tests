@@ -7,7 +7,7 @@ import tasks
 import server/access_test { Customer }
 import server/db { Schema }
 import server/request_search
-import server/scenarios { Reply, TestClient, anonymous, as_user, kill, start, wait }
+import server/scenarios { Reply, TestClient, anonymous, as_user, kill, served_routes, start, wait }
 import server/test_db
 import ./curve { Milliliters, Reading }
 
@@ -325,6 +325,68 @@ test "a supervisor whose token is replaced can't get another with a request that
     )
 
     expect late.status() == 401
+  })
+}
+
+// A request for each route that writes. Any of them would be saved in the scene below.
+table Write   | route: Str                            | body: Str {
+  add_account | "/accounts"                           | `{"name": "eve", "role": "supervisor"}`
+  renew       | "/accounts/:id/token"                 | `{}`
+  register    | "/samples"                            | `{"code": "B", "analyte": "x", "required_replicates": 1, "spread_limit_percent": 1}`
+  upload      | "/samples/:id/runs"                   | `{"number": 2, "titrant_mol_per_l": 1, "aliquot_ml": 1, "readings": [{"volume_ml": 1, "potential_mv": 1}]}`
+  exclude     | "/samples/:id/runs/:number/exclusion" | `{"reason": "spite"}`
+}
+
+test "those are all of the routes that write" {
+  with_server(() => {
+    writes = served_routes().filter(((method, _)) => method != "GET").map(((_, route)) => route)
+    expect writes.sorted() == Write.all.map(write => copy write.route).sorted()
+  })
+}
+
+// Takes a lock in the scene's database, as a slow transaction would, and keeps it for a while.
+fn hold(lock: sql.Statement, time: Duration) {
+  with db.Pool = db.new_pool(), db.Db = test_db.of_scene() {
+    db.transaction_no_retry(tx => {
+      _ = tx.execute_and_count(lock)
+      wait(time)
+    })
+  }
+}
+
+fn everything_saved() -> List<List<Text?>> {
+  test_db.rows("""
+    select account::text from account union all select sample::text from sample
+    union all select run::text from run order by 1
+    """)
+}
+
+type Delay = in_its_body | in_the_database
+
+test "nothing is saved with a token once its replacement has been answered" {
+  (write, delay) = (each(Write.all), each(Delay.all))
+  with_server(() => {
+    // Sue's account and the sample both have the id 2.
+    (sue, _, id) = (hire("sue", :supervisor), new_sample("first"), new_sample("A"))
+    _ = upload(admin(), id, 1, 25)
+    path = write.route.replace(":id", "{id}").replace(":number", "1")
+    client = if delay is :in_its_body { sue.with_slow_body(1s) } else { sue }
+
+    (saved, late, _) = tasks.all(
+      () => {
+        wait(500ms)
+        expect admin().post("/accounts/2/token", "").status() == 201
+        everything_saved()
+      },
+      () => {
+        wait(100ms)
+        client.post(path, write.body)
+      },
+      () => if delay is :in_the_database { hold("lock table sample in exclusive mode", 2s) },
+    )
+
+    expect everything_saved() == saved
+    expect late.status() == if delay is :in_its_body { 401 } else { 201 }
   })
 }
 
