@@ -16,6 +16,7 @@
 7. Only a reviewer or a supervisor excludes a run, and only a supervisor exports results.
 8. A run's endpoint and concentration follow from the readings, titrant and aliquot that are saved with it. No reading is added later.
 9. The runs that are shown as agreeing are those that the decision counts.
+10. Once a token's replacement has been answered, nothing more is saved with that token. The replacement waits for writes that have already begun.
 
 ## Other rules
 - Concentration = titrant concentration × endpoint volume × `analyte_moles` ÷ (`titrant_moles` × aliquot volume). There's no correction for a blank or a dilution.

@@ -8,3 +8,6 @@ limits src/main.stet
   // Accounts are reached through access.stet. A sample's group has no owner, so its key is unchecked.
   only src/access, src/database may use server/tables
   only src/workup may use db.unchecked
+
+  // A route takes a caller from access.stet, since the library's don't hold a token during a write.
+  nobody may use http.SignedIn.admit, http.Staff.admit, http.MaybeStaff.admit, verbs.HasRole.admit

@@ -1,51 +1,119 @@
 // Who is calling, and which tables they may reach.
 
+import error
 import json { Json }
 import keys
 import sql { Row }
 import server/auth
+import server/db { Tx }
 import server/http { SignedIn, Staff }
 import server/tables
 import server/verbs
 
-// ## Callers
-// A handler's first parameter is one of these. Each role may do all that the lower ones may.
+// ## Signing in
 
-pub type Analyst = SignedIn<Text>
-pub type Reviewer = verbs.HasRole<Text, reviewer_rank>
-pub type Supervisor = Staff<Text>
-
-// In order of rank, since the library knows a role by its number.
+// In order of rank, since the library knows a role by its number. Each role may do all that the
+// lower ones may.
 pub type Role = analyst | reviewer | supervisor
 pub Role is Json
 pub Role is Row
 
-pub const reviewer_rank = 1
-expect reviewer_rank == Int(Role.reviewer)
+// Who sent a request, and with which of the stored tokens. The admin's token isn't one of those.
+pub type Bearer { account_id: Int, token_hash: [u8; 32]? }
+
+fn Bearer.name(self) -> Text { "{@account_id}" }
 
 // The first migration adds this account, which is a supervisor.
-const admin_id: Str = "1"
+const admin_id = 1
 
 data TokenOwner is Row { id: Int, role: Role }
 
 // The admin's token is a setting. Every other is stored, as its hash.
-pub fn sign_in(request: http.SignInRequest, admin_token: keys.Key) -> auth.SignIn<Text> {
+pub fn sign_in(request: http.SignInRequest, admin_token: keys.Key) -> auth.SignIn<Bearer> {
   proof = auth.verify_key("ADMIN_TOKEN", request.bearer(), admin_token) catch e {
     return auth.key_unavailable(e)
   }
 
   if proof is not none {
-    return auth.by_proof_lookup(proof, _ => :found(copy admin_id, Int(Role.supervisor)))
+    admin = Bearer { account_id: admin_id, token_hash: none }
+    return auth.by_proof_lookup_with_id(
+      proof,
+      _ => :found(admin, Int(Role.supervisor)),
+      Bearer.name,
+    )
   }
 
-  auth.by_hash(request.bearer(), hash => {
-    owner = Accounts.whole().find_by_token<TokenOwner>("token_hash", hash) else return :unknown
-    :found("{owner.id}", Int(owner.role))
-  })
+  auth.by_hash_with_id(request.bearer(), find_bearer, Bearer.name)
 }
 
-pub fn account_id(caller: SignedIn<Text>) -> Int {
-  caller.id.to_int() else panic("sign_in gives each caller their account's id")
+fn find_bearer(take hash: [u8; 32]) -> auth.LookupResult<Bearer> {
+  owner = Accounts.whole().find_by_token<TokenOwner>("token_hash", hash) else return :unknown
+  :found(Bearer { account_id: owner.id, token_hash: hash }, Int(owner.role))
+}
+
+// Signing in comes before a write's transaction, so this checks the token again, and keeps it from
+// being replaced until that ends. The lock is an advisory one because those are granted in turn.
+// With `for share`, overlapping writes could keep a replacement waiting for ever.
+fn hold_token(edit tx: Tx, caller: SignedIn<Bearer>) {
+  hash = caller.id.token_hash else return
+  _ = tx.one<Int>("select 1 from pg_advisory_xact_lock_shared({caller.id.account_id})")
+  own = Accounts.readable(caller.owner())
+  if tx.one<Int>("select id from {own} where token_hash = {hash}") is none {
+    fail error.new(401, code: "token_replaced")
+  }
+}
+
+// Waits for the writes that hold the account's last token. Fails with 404 if there's no account.
+pub fn set_token(edit tx: Tx, supervisor: Supervisor, account_id: Int, hash: [u8; 32]) {
+  _ = tx.one<Int>("select 1 from pg_advisory_xact_lock({account_id})")
+  tx.must_change("update {accounts(supervisor)} set token_hash = {hash} where id = {account_id}")
+}
+
+// ## Callers
+// A handler's first parameter is one of these. A route that writes can't take a Reader.
+
+pub type AnyReader = Reader<analyst_rank>
+pub type SupervisingReader = Reader<supervisor_rank>
+pub type Analyst = Writer<analyst_rank>
+pub type Reviewer = Writer<reviewer_rank>
+
+pub const analyst_rank = 0
+pub const reviewer_rank = 1
+pub const supervisor_rank = 2
+expect Role.all[reviewer_rank] is :reviewer and Role.all[supervisor_rank] is :supervisor
+
+pub check Reader<rank> {}
+
+pub Reader<rank> is verbs.Caller<Bearer> {
+  checks = []
+  role = rank
+  may_write = false
+  never_refuses = true
+  fn admit(take _by: SignedIn<Bearer>, _given: (), edit _tx: verbs.NoDatabase) -> Reader<rank> {
+    Reader {}
+  }
+}
+
+pub check Writer<rank> { pub account_id: Int }
+
+pub Writer<rank> is verbs.Caller<Bearer> {
+  checks = ["current token"]
+  role = rank
+  fn admit(take by: SignedIn<Bearer>, _given: (), edit tx: Tx) -> Writer<rank> {
+    hold_token(edit tx, by)
+    Writer { account_id: by.id.account_id }
+  }
+}
+
+// A writer who may reach everyone's accounts.
+pub check Supervisor { staff: Staff<Bearer> }
+
+pub Supervisor is verbs.Caller<Bearer> {
+  checks = ["current token"]
+  fn admit(take by: Staff<Bearer>, _given: (), edit tx: Tx) -> Supervisor {
+    hold_token(edit tx, http.caller_of_staff(by))
+    Supervisor { staff: by }
+  }
 }
 
 // ## Tables
@@ -58,7 +126,7 @@ Accounts is tables.OfMember {
 }
 
 pub fn accounts(supervisor: Supervisor) -> sql.Writable<Accounts, sql.Everyone> {
-  Accounts.whole().for_staff(supervisor)
+  Accounts.whole().for_staff(supervisor.staff)
 }
 
 // The whole lab shares its runs, though they name accounts. Only workup.stet changes them.

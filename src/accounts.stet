@@ -6,9 +6,9 @@ import server/db { Tx }
 import server/http { Created }
 import server/row
 import server/verbs { Verbs }
-import ./access { Role, Supervisor }
+import ./access { Bearer, Role, Supervisor }
 
-pub fn add_routes(edit router: http.Router<Text>) {
+pub fn add_routes(edit router: http.Router<Bearer>) {
   router.change("POST /accounts", add_account)
 
   // A token is never stored, so a retry can't be sent the same one. It gets a new one.
@@ -27,11 +27,9 @@ fn add_account(supervisor: Supervisor, edit tx: Tx, new: NewAccount) -> Created<
     """)))
 }
 
-// The account's last token stops working. `must_change` fails with 404 if no row matches.
+// The account's last token stops working.
 fn replace_token(supervisor: Supervisor, edit tx: Tx, id: Int) -> http.Response {
   token = auth.new_token()
-  tx.must_change(
-    "update {access.accounts(supervisor)} set token_hash = {token.hash} where id = {id}"
-  )
+  access.set_token(edit tx, supervisor, id, token.hash)
   http.json_with_token(201, "token", token)
 }

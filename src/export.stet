@@ -10,10 +10,10 @@ import server/http
 import server/sheets
 import server/verbs { Verbs }
 import ./acceptance { SpreadLimit }
-import ./access { Supervisor }
+import ./access { Bearer, SupervisingReader }
 import ./chemistry { Concentration }
 
-pub fn add_routes(edit router: http.Router<Text>) { router.read("GET /results.csv", export_day) }
+pub fn add_routes(edit router: http.Router<Bearer>) { router.read("GET /results.csv", export_day) }
 
 data Wanted is http.Query { day: Date }
 
@@ -28,7 +28,7 @@ data AcceptedResult is csv.Csv, Row {
 }
 
 // A result belongs to the day, in the lab's time zone, on which its decision last changed.
-fn export_day(_: Supervisor, wanted: Wanted) -> http.Response {
+fn export_day(_: SupervisingReader, wanted: Wanted) -> http.Response {
   lab_zone = settings.Given<Zone>.get()
   next_day = wanted.day.plus_days(1) else fail error.bad_request("that day is out of range")
   (from, until) = (lab_zone.start_of_day(wanted.day), lab_zone.start_of_day(next_day))

@@ -11,7 +11,7 @@ import zone { Zone }
 import server/config
 import server/db { Db }
 import server/http
-import ./access { Role }
+import ./access { Bearer, Role }
 import ./accounts
 import ./database
 import ./export
@@ -31,7 +31,7 @@ claim never uses Db.write except [
 // These two have the claims that say which runs may be added, and which excluded.
 claim never uses workup.change_runs except [runs.upload, runs.exclude]
 
-fn add_routes(edit router: http.Router<Text>) {
+fn add_routes(edit router: http.Router<Bearer>) {
   accounts.add_routes(edit router)
   samples.add_routes(edit router)
   runs.add_routes(edit router)

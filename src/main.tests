@@ -354,6 +354,11 @@ fn hold(lock: sql.Statement, time: Duration) {
   }
 }
 
+fn after(delay: Duration, call: fn() -> Reply) -> Reply {
+  wait(delay)
+  call()
+}
+
 fn everything_saved() -> List<List<Text?>> {
   test_db.rows("""
     select account::text from account union all select sample::text from sample
@@ -378,15 +383,26 @@ test "nothing is saved with a token once its replacement has been answered" {
         expect admin().post("/accounts/2/token", "").status() == 201
         everything_saved()
       },
-      () => {
-        wait(100ms)
-        client.post(path, write.body)
-      },
+      () => after(100ms, () => client.post(path, write.body)),
       () => if delay is :in_the_database { hold("lock table sample in exclusive mode", 2s) },
     )
 
     expect everything_saved() == saved
     expect late.status() == if delay is :in_its_body { 401 } else { 201 }
+  })
+}
+
+test "later writes can't keep a token's replacement waiting" {
+  with_server(() => {
+    sue = hire("sue", :supervisor)
+    (_, first, replaced, later) = tasks.all(
+      () => hold("lock table sample in exclusive mode", 2s),
+      () => after(100ms, () => register(sue, "A")),
+      () => after(500ms, () => admin().post("/accounts/2/token", "")),
+      () => after(1s, () => sue.post("/accounts", Write.add_account.body)),
+    )
+
+    expect first.status() == 201 and replaced.status() == 201 and later.status() == 401
   })
 }
 

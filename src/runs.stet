@@ -7,13 +7,13 @@ import server/db { Tx }
 import server/http { Created }
 import server/verbs { Verbs }
 import ./acceptance { Decision }
-import ./access { Analyst, Reviewer }
+import ./access { Analyst, AnyReader, Bearer, Reviewer }
 import ./chemistry { Aliquot, Concentration, Reaction }
 import ./curve { Curve, Reading, Volume }
 import ./titration { Reason, Run, RunNumber }
 import ./workup
 
-pub fn add_routes(edit router: http.Router<Text>) {
+pub fn add_routes(edit router: http.Router<Bearer>) {
   router.with(http.Options { max_body: 2_000_000, cpu: 2s }, group => {
     group.change("POST /samples/:id/runs", upload)
   })
@@ -64,7 +64,7 @@ fn upload(analyst: Analyst, edit tx: Tx, id: Int, new: NewRun) -> Created<Upload
     "each reading's volume has to be greater than the last",
     code: "unordered_readings",
   )
-  (endpoint_ml, uploaded_by, now) = (curve.endpoint(), access.account_id(analyst), Clock.now())
+  (endpoint_ml, uploaded_by, now) = (curve.endpoint(), analyst.account_id, Clock.now())
 
   (mol_per_l, decision) = workup.change_runs(edit tx, id, now, (runs, reaction) => {
     // It's refused only if its number is taken, as when it's sent twice, or its result is
@@ -126,7 +126,7 @@ fn NewRun.concentration_at(self, endpoint: Volume?, reaction: Reaction) -> Conce
 
 data RunDetail is Json { number: Int, run: Flat<Run>, readings: List<Reading> }
 
-fn show(_: Analyst, edit tx: Tx, id: Int, number: Int) -> RunDetail {
+fn show(_: AnyReader, edit tx: Tx, id: Int, number: Int) -> RunDetail {
   run = error.found(
     tx.one<Run>("select * from {access.runs()} where sample_id = {id} and number = {number}")
   )
@@ -154,7 +154,7 @@ fn exclude(
     saved.runs.get(number) is some(run) and run.exclusion_reason == some(new.reason)
   }
 
-  (excluded_by, now) = (access.account_id(reviewer.caller), Clock.now())
+  (excluded_by, now) = (reviewer.account_id, Clock.now())
   (_, decision) = workup.change_runs(edit tx, id, now, (runs, _) => {
     // Any included run can be excluded, and no other run is added or changed.
     claim succeeds == ((old runs).get(number) is some(run) and run.exclusion_reason is none)

@@ -8,12 +8,12 @@ import server/http { Created }
 import server/owned
 import server/verbs { Verbs }
 import ./acceptance { Criteria, Decision, ReplicateCount, SpreadLimit, Status }
-import ./access { Analyst }
+import ./access { Analyst, AnyReader, Bearer }
 import ./chemistry { Moles, Reaction }
 import ./titration { Run }
 import ./workup { Name, Sample }
 
-pub fn add_routes(edit router: http.Router<Text>) {
+pub fn add_routes(edit router: http.Router<Bearer>) {
   router.change("POST /samples", register)
   router.read("GET /samples", list)
   router.query("GET /samples/:id", show)
@@ -55,7 +55,7 @@ data SampleView is Json, Row {
 
 data Filter is http.Query { code: Text? = none, status: Status? = none }
 
-fn list(_: Analyst, filter: Filter, paging: owned.Wanted<100>) -> Page<SampleView> {
+fn list(_: AnyReader, filter: Filter, paging: owned.Wanted<100>) -> Page<SampleView> {
   var rows: sql.Rows<SampleView> = "select * from sample"
   if filter.code is some(code) { rows = rows.where("code = {code}") }
   if filter.status is some(status) { rows = rows.where("status = {status}") }
@@ -70,7 +70,7 @@ data SampleDetail is Json {
   runs: List<NumberedRun>,
 }
 
-fn show(_: Analyst, edit tx: Tx, id: Int) -> SampleDetail {
+fn show(_: AnyReader, edit tx: Tx, id: Int) -> SampleDetail {
   sample = error.found(tx.one<SampleView>("select * from sample where id = {id}"))
   runs = tx.all<NumberedRun>("select * from {access.runs()} where sample_id = {id} order by number")
   agreeing_runs = acceptance.agreeing_runs(
