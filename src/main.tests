@@ -328,6 +328,14 @@ test "a supervisor whose token is replaced can't get another with a request that
   })
 }
 
+test "the admin's token is a setting, so no route replaces it" {
+  with_server(() => {
+    refused = hire("sue", :supervisor).post("/accounts/1/token", "")
+    expect refused.status() == 409 and refused.contains("token_is_a_setting")
+    expect admin().get("/samples").status() == 200
+  })
+}
+
 // A request for each route that writes. Any of them would be saved in the scene below.
 table Write   | route: Str                            | body: Str {
   add_account | "/accounts"                           | `{"name": "eve", "role": "supervisor"}`
