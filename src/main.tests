@@ -336,6 +336,31 @@ test "the admin's token is a setting, so no route replaces it" {
   })
 }
 
+type AccountId = Int where 1 <= it <= 4
+type AccountIds = List<AccountId> where it.size <= 4
+
+test "only the token that an account was given last works" (renewed: AccountIds) {
+  set_time_limit(5m)
+  with_server(() => {
+    // Each account's tokens, oldest first.
+    var given: List<List<TestClient>> = [[admin()]]
+    for role in Role.all { given.push([hire(role.name, role)]) }
+
+    for id in renewed {
+      reply = admin().post("/accounts/{id}/token", "")
+      if reply.status() == 201 {
+        given[id - 1].push(with_token("new", reply.text_at("token")))
+      }
+    }
+
+    for clients in given {
+      for at, client in clients {
+        expect client.get("/samples").status() == if at == clients.size - 1 { 200 } else { 401 }
+      }
+    }
+  })
+}
+
 // A request for each route that writes. Any of them would be saved in the scene below.
 table Write   | route: Str                            | body: Str {
   add_account | "/accounts"                           | `{"name": "eve", "role": "supervisor"}`
