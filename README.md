@@ -42,7 +42,7 @@ A caller sends their token as a bearer token. The roles are `analyst`, `reviewer
 | `POST /samples/:id/runs/:number/exclusion` | reviewer | Excludes a run for a `reason`. Replies with the new decision |
 | `GET /results.csv?day=YYYY-MM-DD` | supervisor | Exports that day's accepted results |
 | `POST /accounts` | supervisor | Adds an account with a `name` and a `role` |
-| `POST /accounts/:id/token` | supervisor | Gives the account a new token, which ends its last one |
+| `POST /accounts/:id/token` | supervisor | Gives the account a new token, which ends its last one. The first supervisor's changes only with `ADMIN_TOKEN` |
 | `GET /healthz` | anyone | Says that the server is up |
 
 A decision's `status` is `too_few_replicates`, `disagreeing` or `accepted`. A write that's repeated with the same `idempotency-key` header gets its first reply, except that a token is made afresh.

@@ -65,6 +65,10 @@ fn hold_token(edit tx: Tx, caller: SignedIn<Bearer>) {
 
 // Waits for the writes that hold the account's last token. Fails with 404 if there's no account.
 pub fn set_token(edit tx: Tx, supervisor: Supervisor, account_id: Int, hash: [u8; 32]) {
+  if account_id == admin_id {
+    fail error.conflict("to replace that token, change ADMIN_TOKEN", code: "token_is_a_setting")
+  }
+
   _ = tx.one<Int>("select 1 from pg_advisory_xact_lock({account_id})")
   tx.must_change("update {accounts(supervisor)} set token_hash = {hash} where id = {account_id}")
 }

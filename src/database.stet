@@ -181,6 +181,16 @@ pub Migrations is db.Schema {
           for each statement execute function reading_comes_with_its_run()
         """,
     ),
+
+    // The admin signs in with ADMIN_TOKEN alone, so that changing it shuts out everyone who had it.
+    db.step(
+      "admin_has_no_stored_token",
+      """
+        update account set token_hash = null where id = 1;
+        alter table account
+          add constraint admin_has_no_stored_token check (id <> 1 or token_hash is null)
+        """,
+    ),
   ]
 
   // The whole lab shares these.

@@ -336,6 +336,20 @@ test "the admin's token is a setting, so no route replaces it" {
   })
 }
 
+test "an upgrade ends a token that was stored for the admin, and keeps the others" {
+  (admins, anns) = ("0".repeat(32), "1".repeat(32))
+  old_rows: Sql = """
+    update account set token_hash = sha256(repeat('0', 32)::bytea);
+    insert into account (name, role, token_hash) values ('ann', 'analyst', sha256(repeat('1', 32)::bytea))
+    """
+  test_db.run(main, database.Migrations.steps[..12], inserts: [old_rows], () => {
+    expect with_token("old admin", admins).get("/samples").status() == 401
+    expect with_token("ann", anns).get("/samples").status() == 200
+    expect broken_rule(["update account set token_hash = 'x' where id = 1"])
+      == "admin_has_no_stored_token"
+  })
+}
+
 type AccountId = Int where 1 <= it <= 4
 type AccountIds = List<AccountId> where it.size <= 4
 
