@@ -4,6 +4,7 @@ import json
 import keys { FakeKeys }
 import sql
 import tasks
+import time
 import server/access_test { Customer }
 import server/db { Schema }
 import server/request_search
@@ -392,11 +393,11 @@ test "those are all of the routes that write" {
 }
 
 // Takes a lock in the scene's database, as a slow transaction would, and keeps it for a while.
-fn hold(lock: sql.Statement, time: Duration) {
+fn hold(lock: sql.Statement, span: Duration) {
   with db.Pool = db.new_pool(), db.Db = test_db.of_scene() {
     db.transaction_no_retry(tx => {
       _ = tx.execute_and_count(lock)
-      wait(time)
+      wait(span)
     })
   }
 }
@@ -467,10 +468,12 @@ fn exported(day: Str) -> List<Line> {
 
 fn exported_codes(day: Str) -> List<Text> { exported(day).map(line => line.code) }
 
+fn moment(text: Str) -> Moment { time.parse(text) else panic("it's a timestamp") }
+
 // Time passes quickest while the server is off.
-fn skip(time: Duration) {
+fn skip(span: Duration) {
   kill()
-  wait(time)
+  wait(span)
   start([])
 }
 
@@ -526,6 +529,26 @@ test "a day ends at the lab's midnight" {
     skip(10m)
     _ = upload(admin(), ids[1], 1, 25)
     expect exported_codes("2027-03-01") == ["before"] and exported_codes("2027-03-02") == ["after"]
+  })
+}
+
+test "a result that waits past midnight isn't put on a sheet that's already been exported" {
+  with_server(() => {
+    (id, midnight) = (new_sample("A", required: 1), moment("2027-03-02T00:00:00Z"))
+    skip(midnight - Clock.now() - 1m)
+    wait(midnight - Clock.now() - 1s)
+
+    (_, uploaded, _) = tasks.all(
+      () => hold("update sample set status = status", 2s),
+      () => after(100ms, () => upload(admin(), id, 1, 25)),
+      () => {
+        wait(1.5s)
+        expect exported_codes("2027-03-01") == []
+      },
+    )
+
+    expect uploaded.status() == 201
+    expect exported_codes("2027-03-01") == [] and exported_codes("2027-03-02") == ["A"]
   })
 }
 
