@@ -552,6 +552,43 @@ test "a result that waits past midnight isn't put on a sheet that's already been
   })
 }
 
+type Tenths = Int where 1 <= it <= 9
+type QueuedChange { sent_after: Tenths, is_exclusion: Bool }
+type QueuedChanges = List<QueuedChange> where 1 <= it.size <= 4
+
+test "changes that wait for a sample are dated in their turn" (changes: QueuedChanges) {
+  set_time_limit(5m)
+  with_server(() => {
+    // The runs all agree, so each change alters their number, and with it the decision.
+    id = new_sample("A", required: 1)
+    for number in 1..=5 { _ = upload(admin(), id, number, 25) }
+
+    free_at = Clock.now() + 1s
+    (_, replies) = tasks.all(
+      () => hold("update sample set status = status", 1s),
+      () => tasks.map_index(changes.size, at => after(100ms * changes[at].sent_after, () => {
+        if changes[at].is_exclusion { return exclude(admin(), id, 1 + at) }
+        upload(admin(), id, 6 + at, 25)
+      })),
+    )
+
+    expect replies.all(reply => reply.status() == 201)
+    dates = List.filled_by(
+      changes.size,
+      at => moment(
+        if changes[at].is_exclusion {
+          admin().get("/samples/{id}/runs/{1 + at}").text_at("excluded_at")
+        } else {
+          admin().get("/samples/{id}/runs/{6 + at}").text_at("uploaded_at")
+        }
+      ),
+    )
+
+    expect dates.all(date => free_at <= date <= Clock.now())
+    expect moment(admin().get("/samples/{id}").text_at("decided_at")) == dates.max()
+  })
+}
+
 test "midnight is in one day only, even when the clocks go back" {
   // In Berlin, 2026-10-25 has 25 hours. Each code is the time of its decision, in UTC.
   results: Sql = """
