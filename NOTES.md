@@ -29,6 +29,6 @@
 - Volumes are up to 1,000 mL with 4 places, potentials are within ±10,000 mV with 3, and concentrations are above 0 and up to 1,000 mol/L with 9. A number with more places gets 400, and so does a run whose result would be out of range.
 - A run with no endpoint is saved, with a null endpoint and concentration.
 - An exclusion is final, and a second one gets 409. Its reason isn't blank, and has up to 2,000 characters. A reviewer may exclude their own run.
-- A result is in the export of the day on which its decision last changed, whether in status, value or number of agreeing replicates. The export is in that order. A change is dated just before it waits for its turn at the sample, so one that's saved in the first seconds after midnight can belong to the day before.
+- A result is in the export of the day on which its decision last changed, whether in status, value or number of agreeing replicates. The export is in that order. A change is dated when its turn at the sample comes, by the clock of the copy that makes it. It shows once it's saved, a moment later, so export a day a little after midnight and not on the stroke.
 - In the export, a ' goes before a code or an analyte that a spreadsheet would run as a formula or change as a number, such as =A1 or 007.
 - Everyone who is signed in sees every sample and run. Nothing is ever deleted.

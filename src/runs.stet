@@ -39,7 +39,7 @@ data SavedReading is Row { sample_id: Int, run_number: Int, reading: Reading }
 fn upload(analyst: Analyst, edit tx: Tx, id: Int, new: NewRun) -> Created<Uploaded> {
   // The run that's saved has what was sent, and a result that comes from the readings that were
   // sent.
-  claim before workup.change_runs(_, sample_id, _, _) { sample_id == id }
+  claim before workup.change_runs(_, sample_id, _) { sample_id == id }
   claim workup.change_runs.calls.size <= 1
   claim if succeeds { workup.keep_rules returned _ }
   claim every workup.keep_rules(saved, _, _) returned _ {
@@ -64,9 +64,9 @@ fn upload(analyst: Analyst, edit tx: Tx, id: Int, new: NewRun) -> Created<Upload
     "each reading's volume has to be greater than the last",
     code: "unordered_readings",
   )
-  (endpoint_ml, uploaded_by, now) = (curve.endpoint(), analyst.account_id, Clock.now())
+  (endpoint_ml, uploaded_by) = (curve.endpoint(), analyst.account_id)
 
-  (mol_per_l, decision) = workup.change_runs(edit tx, id, now, (runs, reaction) => {
+  (mol_per_l, decision) = workup.change_runs(edit tx, id, (runs, reaction, now) => {
     // It's refused only if its number is taken, as when it's sent twice, or its result is
     // impossible.
     claim fails
@@ -147,15 +147,15 @@ fn exclude(
   new: NewExclusion,
 ) -> Created<Excluded> {
   // The run that's named gets the reason that was sent.
-  claim before workup.change_runs(_, sample_id, _, _) { sample_id == id }
+  claim before workup.change_runs(_, sample_id, _) { sample_id == id }
   claim workup.change_runs.calls.size <= 1
   claim if succeeds { workup.keep_rules returned _ }
   claim every workup.keep_rules(saved, _, _) returned _ {
     saved.runs.get(number) is some(run) and run.exclusion_reason == some(new.reason)
   }
 
-  (excluded_by, now) = (reviewer.account_id, Clock.now())
-  (_, decision) = workup.change_runs(edit tx, id, now, (runs, _) => {
+  excluded_by = reviewer.account_id
+  (_, decision) = workup.change_runs(edit tx, id, (runs, _, now) => {
     // Any included run can be excluded, and no other run is added or changed.
     claim succeeds == ((old runs).get(number) is some(run) and run.exclusion_reason is none)
     claim every other: Int { other == number or runs.get(other) == (old runs).get(other) }

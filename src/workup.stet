@@ -34,14 +34,14 @@ fn Workup.is_up_to_date(self) -> Bool {
   sample.decision == acceptance.decide(@runs, sample.criteria)
 }
 
-// Returns what `change` returns, and the sample's new decision. Fails with 404 if there's no such
-// sample.
+// Gives `change` the sample's runs, its reaction and the time. Returns what that returns, and the
+// sample's new decision. Fails with 404 if there's no such sample.
 pub fn change_runs<T: Owned>(
   edit tx: db.Tx,
   sample_id: Int,
-  now: Moment,
-  change: pure fn(edit Map<Int, Run>, Reaction) -> T fails error.Error,
+  change: pure fn(edit Map<Int, Run>, Reaction, Moment) -> T fails error.Error,
 ) -> (T, Decision) {
+  now = wait_for_turn(edit tx, sample_id)
   key = db_group.key(["{sample_id}"])
   (outcome, _) = db_group.update(
     edit tx,
@@ -55,11 +55,18 @@ pub fn change_runs<T: Owned>(
   outcome
 }
 
+// Returns the time once the sample is locked, so that its changes are dated in their order. The
+// group's own lock comes too late for that, since the function that it calls can't read the clock.
+fn wait_for_turn(edit tx: db.Tx, sample_id: Int) -> Moment {
+  _ = error.found(tx.one<Int>("select id from sample where id = {sample_id} for no key update"))
+  Clock.now()
+}
+
 // These claims are proved for each change that the program passes.
 fn keep_rules<T: Owned>(
   edit workup: Workup,
   now: Moment,
-  change: pure fn(edit Map<Int, Run>, Reaction) -> T fails error.Error,
+  change: pure fn(edit Map<Int, Run>, Reaction, Moment) -> T fails error.Error,
 ) -> (T, Decision) {
   claim if succeeds { workup.is_up_to_date() }
 
@@ -86,7 +93,7 @@ fn keep_rules<T: Owned>(
   }
 
   edit sample = workup.sample else fail error.not_found()
-  outcome = change(edit workup.runs, sample.reaction)
+  outcome = change(edit workup.runs, sample.reaction, now)
   decision = acceptance.decide(workup.runs, sample.criteria)
   if decision != sample.decision {
     sample.decision = decision
