@@ -41,6 +41,10 @@ pub fn change_runs<T: Owned>(
   sample_id: Int,
   change: pure fn(edit Map<Int, Run>, Reaction, Moment) -> T fails error.Error,
 ) -> (T, Decision) {
+  // It changes the sample that's named, and no other, as of the time that its turn came.
+  claim before db_group.key(values) { values == ["{sample_id}"] }
+  claim before keep_rules(_, date, _) { wait_for_turn(_, sample_id) returned date }
+
   now = wait_for_turn(edit tx, sample_id)
   key = db_group.key(["{sample_id}"])
   (outcome, _) = db_group.update(
