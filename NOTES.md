@@ -1,10 +1,15 @@
 # Notes
 
 ## Open questions about the spec
-- **Whose mean is "their mean"?** It could be the mean of all the included replicates, or of just those that agree. A sample has to pass on both readings. The agreeing replicates are those within the limit of the mean of all, and each of them also has to be within the limit of their own mean, which is the value reported. So a wild run isn't dropped silently: it pulls the mean, and can hold the sample back until a reviewer excludes it.
-- **Which sign change is the endpoint, if there are several?** The one where the curve is steepest, and the first of those if they tie. No change is too small to count, so a run that was stopped before its jump can get an endpoint from noise, and is for a reviewer to exclude.
+- **Should a curve with no jump have an endpoint?** Today any sign change will do, and the steepest is taken. So runs that were stopped early can agree on a wrong value, and be accepted. A weak acid of 0.1 mol/L, stopped at 20 of its 25 mL, is reported as 0.05, from the flattest point of its buffer region. One stray reading can also be steeper than the real jump. Only a reviewer catches these. The alternative is a least slope for each sample, which the lab would have to choose.
+- **Which sign change is the endpoint, if several are equally steep?** The first. Coarse potentials with fine steps make many ties, so the result is then always low: by 0.8% for a jump of 200 mV/mL, read to 1 mV every 0.02 mL. The alternative is the middle one of the ties.
 - **Is a second difference of zero a change of sign?** Only if the next one that isn't zero has the opposite sign to the last. The endpoint is then the first reading with a zero. On a long straight stretch that's its near end and not its middle, where no two adjacent readings differ in sign.
-- **Is an accepted result final once it's exported?** No. A later run or exclusion can change or withdraw it, and it then leaves the earlier day's export.
+- **Are the same readings under another number another replicate?** Yes, so one file that's uploaded as runs 1, 2 and 3 gets its sample accepted. The alternative is to refuse readings that the sample already has.
+- **Whose mean is "their mean"?** It could be the mean of all the included replicates, or of just those that agree. A sample has to pass on both readings. The agreeing replicates are those within the limit of the mean of all, and each of them also has to be within the limit of their own mean, which is the value reported. So a wild run pulls the mean, and can hold the sample back until a reviewer excludes it. But strays that leave enough near the mean are left out with no review: endpoints of 10, 15, 20, 20, 25 and 30 mL pass as two replicates that agree.
+- **Is an accepted result final once it's exported?** No. A later run or exclusion can change or withdraw it, and it then leaves the earlier day's export. No sheet shows that it was withdrawn.
+- **Do any of the lab's codes look like dates?** One such as MAR12 or OCT-7 is exported as it is, and a spreadsheet reads it as a date. The alternative is a ' before every code that has a digit, which Excel shows, as in 'LOT-41.
+- **Who sets a sample's criteria?** Whoever registers it, so an analyst can ask for one replicate within 100%. The export shows both numbers. The alternative is that only a reviewer registers samples.
+- **Does the record have to show who did what, by name?** Runs and exclusions show an account's id, and no route gives its name. A supervisor can also act as any account but the first, by taking a new token for it.
 
 ## Rules that must always hold
 1. An endpoint lies between two adjacent readings where the second difference changes sign. A curve with no such change has no endpoint.
@@ -12,19 +17,20 @@
 3. The reported value is the mean of exactly those replicates. A run that's excluded, or has no endpoint, has no say in it.
 4. A sample's decision is never out of date with its runs, even when several people work on it at once.
 5. Adding or excluding a run never erases a run's readings or a recorded reason.
-6. One run is never counted as two replicates because its upload was sent twice.
+6. One run is never counted as two replicates because its upload was sent twice, under the same number.
 7. Only a reviewer or a supervisor excludes a run, and only a supervisor exports results.
 8. A run's endpoint and concentration follow from the readings, titrant and aliquot that are saved with it. No reading is added later.
 9. The runs that are shown as agreeing are those that the decision counts.
 10. Once a token's replacement has been answered, nothing more is saved with that token. The replacement waits for writes that have already begun.
+11. An account has at most one token that works. The first supervisor's is `ADMIN_TOKEN`, and asking for another gets 409.
 
 ## Other rules
 - Concentration = titrant concentration × endpoint volume × `analyte_moles` ÷ (`titrant_moles` × aliquot volume). There's no correction for a blank or a dilution.
 - Steps of volume may be uneven. The second difference is then the divided one, so a straight line never bends. The endpoint is interpolated linearly, and rounded to 0.0001 mL.
 - The spread limit is a percentage of the mean, on either side of it, from 0 to 100 with up to 4 places. A replicate that's exactly at the limit agrees.
 - Endpoints, concentrations and means round a half up. Agreement is judged against means that aren't rounded.
-- Whoever registers a sample sets its reaction (1 to 100 moles of each) and its criteria, and they can't be changed. Its code is unique, exactly as it's spelled. A code or an analyte has up to 100 characters.
-- The analyst numbers a sample's runs, from 1 to 200. A number that's taken gets 409, even if that run is excluded. The same readings under another number are another replicate.
+- A sample's reaction (1 to 100 moles of each) and its criteria can't be changed. Its code is unique, exactly as it's spelled. A code or an analyte has up to 100 characters.
+- The analyst numbers a sample's runs, from 1 to 200. A number that's taken gets 409, even if that run is excluded.
 - A run has 1 to 10,000 readings, in up to 2 MB, and each volume is greater than the last.
 - Volumes are up to 1,000 mL with 4 places, potentials are within ±10,000 mV with 3, and concentrations are above 0 and up to 1,000 mol/L with 9. A number with more places gets 400, and so does a run whose result would be out of range.
 - A run with no endpoint is saved, with a null endpoint and concentration.

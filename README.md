@@ -50,7 +50,7 @@ A decision's `status` is `too_few_replicates`, `disagreeing` or `accepted`. A wr
 ## What's proved, and what's tested
 ### Proved
 Of the calculations, whenever they return:
-- An endpoint lies between two adjacent readings where the second difference changes sign, and a curve has none exactly when there's no such change. It's at the steepest change, or the first of those that tie, where the second derivative interpolates to zero, to the nearest 0.0001 mL.
+- An endpoint lies between two adjacent readings where the second difference changes sign, and a curve has none exactly when there's no such change. It's at the steepest change, or the first of those that tie, where the second derivative interpolates to zero, to the nearest 0.0001 mL. That may not be the equivalence point, if the curve has no jump or a stray reading (see NOTES.md).
 - A concentration balances the titrant that was added, to the nearest nmol/L. It's refused only if it would round to 0 or to more than 1,000 mol/L. Neither it nor an endpoint can overflow.
 - A sample is accepted exactly when at least the required number of its included replicates are within the limit of the mean of all, and each of those is also within the limit of their own mean.
 - Only an accepted sample has a reported value. It's the mean of exactly those replicates, to the nearest nmol/L, and is never outside the range that was measured and included.
@@ -59,25 +59,26 @@ Of the calculations, whenever they return:
 Of the changes:
 - An upload adds one run, under a number that was free, with the titrant, the aliquot and all the readings that were sent. Its endpoint comes from those readings, and its concentration from that endpoint, titrant and aliquot, and its sample's reaction.
 - An exclusion gives the run that's named the reason that was sent, and changes no other run.
-- Each of them leaves the decision up to date with the sample's runs, and moves its date only if it changed. Neither removes a run, alters its result, replaces a reason or changes what was registered.
+- Each of them goes to the sample that's named, leaves the decision up to date with its runs, and moves its date only if it changed. Neither removes a run, alters its result, replaces a reason or changes what was registered.
 - Only those two, registering a sample and the two routes for accounts write to the lab's tables.
 
-The proofs begin with a request that has been read, and end with the values that are handed to the database library. They don't cover that library's locking, loading and saving, what the SQL of registration and accounts does, or any reply.
+The proofs begin with a request that has been read, and end with the sample as `keep_rules` leaves it. They don't cover its way from there to the database, the locking and loading, what the SQL of registration and accounts does, or any reply.
 
 ### Checked by the database
 It refuses any of these, whichever program sends it:
 - A decision that doesn't follow from the sample's runs, by a second statement of the acceptance rule in SQL. That includes adding or excluding a replicate without deciding again.
-- A change to a sample's code, analyte, reaction or criteria, or to its date without its decision.
+- A change to a sample's code, analyte, reaction or criteria, or a statement that changes its date without its decision.
 - Deleting a sample, a run or a reading.
 - Changing a reading, or adding one to a run that an earlier transaction saved.
 - Any change to a run but its exclusion, and any at all once it's excluded.
 
-It doesn't work out endpoints or concentrations, so it would take a made-up run from another program if the decision allowed for it. And the database's owner can drop these rules.
+It doesn't work out endpoints or concentrations, so it would take a made-up run from another program if the decision allowed for it. Nor does it stop one from moving a date by changing the decision and then changing it back. And the database's owner can drop these rules.
 
 ### Only tested
 - That registration saves what it's sent, and that a run and an exclusion record who made them and when.
 - That routes accept a valid request, refuse one that's out of range, and show what's saved. That includes fetching the runs from which the agreeing ones are listed.
 - Roles, and the export's columns, order and days.
-- Retries, and changes that overlap or meet a crash.
+- That a token which has been replaced can't write, even in a request that had already begun.
+- Retries, changes that overlap or meet a crash, and the order of their dates.
 
 Generated uploads and exclusions are compared with a plain model. test/full_size.py also compares two running copies with one, on the longest curve and the fullest sample.
