@@ -3,13 +3,7 @@
 ## Open questions about the spec
 - **Should a curve with no jump have an endpoint?** Today any sign change will do, and the steepest is taken. So runs that were stopped early can agree on a wrong value, and be accepted. A weak acid of 0.1 mol/L, stopped at 20 of its 25 mL, is reported as 0.05, from the flattest point of its buffer region. One stray reading can also be steeper than the real jump. Only a reviewer catches these. The alternative is a least slope for each sample, which the lab would have to choose.
 - **Which sign change is the endpoint, if several are equally steep?** The first. Coarse potentials with fine steps make many ties, so the result is then always low: by 0.8% for a jump of 200 mV/mL, read to 1 mV every 0.02 mL. The alternative is the middle one of the ties.
-- **Is a second difference of zero a change of sign?** Only if the next one that isn't zero has the opposite sign to the last. The endpoint is then the first reading with a zero. On a long straight stretch that's its near end and not its middle, where no two adjacent readings differ in sign.
 - **Are the same readings under another number another replicate?** Yes, so one file that's uploaded as runs 1, 2 and 3 gets its sample accepted. The alternative is to refuse readings that the sample already has.
-- **Whose mean is "their mean"?** It could be the mean of all the included replicates, or of just those that agree. A sample has to pass on both readings. The agreeing replicates are those within the limit of the mean of all, and each of them also has to be within the limit of their own mean, which is the value reported. So a wild run pulls the mean, and can hold the sample back until a reviewer excludes it. But strays that leave enough near the mean are left out with no review: endpoints of 10, 15, 20, 20, 25 and 30 mL pass as two replicates that agree.
-- **Is an accepted result final once it's exported?** No. A later run or exclusion can change or withdraw it, and it then leaves the earlier day's export. No sheet shows that it was withdrawn.
-- **Do any of the lab's codes look like dates?** One such as MAR12 or OCT-7 is exported as it is, and a spreadsheet reads it as a date. The alternative is a ' before every code that has a digit, which Excel shows, as in 'LOT-41.
-- **Who sets a sample's criteria?** Whoever registers it, so an analyst can ask for one replicate within 100%. The export shows both numbers. The alternative is that only a reviewer registers samples.
-- **Does the record have to show who did what, by name?** Runs and exclusions show an account's id, and no route gives its name. A supervisor can also act as any account but the first, by taking a new token for it.
 
 ## Rules that must always hold
 1. An endpoint lies between two adjacent readings where the second difference changes sign. A curve with no such change has no endpoint.
@@ -27,8 +21,11 @@
 ## Other rules
 - Concentration = titrant concentration × endpoint volume × `analyte_moles` ÷ (`titrant_moles` × aliquot volume). There's no correction for a blank or a dilution.
 - Steps of volume may be uneven. The second difference is then the divided one, so a straight line never bends. The endpoint is interpolated linearly, and rounded to 0.0001 mL.
+- A second difference of zero is a change of sign only if the next one that isn't zero has the opposite sign to the last. The endpoint is then the first reading with a zero, even on a long straight stretch.
+- The agreeing replicates are those within the limit of the mean of all that are included. Each of them also has to be within the limit of their own mean, which is the value reported. So a wild run can hold a sample back until it's excluded, but strays that leave enough near the mean are left out with no review.
 - The spread limit is a percentage of the mean, on either side of it, from 0 to 100 with up to 4 places. A replicate that's exactly at the limit agrees.
 - Endpoints, concentrations and means round a half up. Agreement is judged against means that aren't rounded.
+- Whoever registers a sample sets its criteria.
 - A sample's reaction (1 to 100 moles of each) and its criteria can't be changed. Its code is unique, exactly as it's spelled. A code or an analyte has up to 100 characters.
 - The analyst numbers a sample's runs, from 1 to 200. A number that's taken gets 409, even if that run is excluded.
 - A run has 1 to 10,000 readings, in up to 2 MB, and each volume is greater than the last.
@@ -36,5 +33,7 @@
 - A run with no endpoint is saved, with a null endpoint and concentration.
 - An exclusion is final, and a second one gets 409. Its reason isn't blank, and has up to 2,000 characters. A reviewer may exclude their own run.
 - A result is in the export of the day on which its decision last changed, whether in status, value or number of agreeing replicates. The export is in that order. A change is dated when its turn at the sample comes, by the clock of the copy that makes it. It shows once it's saved, a moment later, so export a day a little after midnight and not on the stroke.
-- In the export, a ' goes before a code or an analyte that a spreadsheet would run as a formula or change as a number, such as =A1 or 007.
+- An exported result isn't final. A later run or exclusion can change or withdraw it, and it then leaves the earlier day's export. No sheet shows that it was withdrawn.
+- In the export, a ' goes before a code or an analyte that a spreadsheet would run as a formula or change as a number, such as =A1 or 007. A code that looks like a date, such as OCT-7, is exported as it is.
+- Runs and exclusions name accounts by id. A supervisor may replace the token of any account but the first.
 - Everyone who is signed in sees every sample and run. Nothing is ever deleted.
