@@ -25,8 +25,8 @@
 - The agreeing replicates are those within the limit of the mean of all that are included. Each of them also has to be within the limit of their own mean, which is the value reported. So a wild run can hold a sample back until it's excluded, but strays that leave enough near the mean are left out with no review.
 - The spread limit is a percentage of the mean, on either side of it, from 0 to 100 with up to 4 places. A replicate that's exactly at the limit agrees.
 - Endpoints, concentrations and means round a half up. Agreement is judged against means that aren't rounded.
-- Whoever registers a sample sets its criteria.
-- A sample's reaction (1 to 100 moles of each) and its criteria can't be changed. Its code is unique, exactly as it's spelled. A code or an analyte has up to 100 characters.
+- Whoever registers a sample sets its criteria and its least slope. That's from 0 to 1,000,000 mV/mL with up to 3 places, and is 0 if it's left out, or if the sample is older than the field. It's shown with the criteria, except in the export.
+- A sample's reaction (1 to 100 moles of each), its criteria and its least slope can't be changed. Its code is unique, exactly as it's spelled. A code or an analyte has up to 100 characters.
 - The analyst numbers a sample's runs, from 1 to 200. A number that's taken gets 409, even if that run is excluded.
 - A run has 1 to 10,000 readings, in up to 2 MB, and each volume is greater than the last.
 - Volumes are up to 1,000 mL with 4 places, potentials are within ±10,000 mV with 3, and concentrations are above 0 and up to 1,000 mol/L with 9. A number with more places gets 400, and so does a run whose result would be out of range.

@@ -67,7 +67,7 @@ The proofs begin with a request that has been read, and end with the sample as `
 ### Checked by the database
 It refuses any of these, whichever program sends it:
 - A decision that doesn't follow from the sample's runs, by a second statement of the acceptance rule in SQL. That includes adding or excluding a replicate without deciding again.
-- A change to a sample's code, analyte, reaction or criteria, or a statement that changes its date without its decision.
+- A change to a sample's code, analyte, reaction, criteria or least slope, or a statement that changes its date without its decision.
 - Deleting a sample, a run or a reading.
 - Changing a reading, or adding one to a run that an earlier transaction saved.
 - Any change to a run but its exclusion, and any at all once it's excluded.

@@ -7,6 +7,8 @@ pub type Milliliters = Decimal(4)
 pub type Millivolts = Decimal(3)
 pub type Volume = Milliliters where 0 <= it <= 1000
 pub type Potential = Millivolts where -10_000 <= it <= 10_000
+pub type MillivoltsPerMilliliter = Decimal(3)
+pub type LeastSlope = MillivoltsPerMilliliter where 0 <= it <= 1_000_000
 
 pub data Reading { volume_ml: Volume, potential_mv: Potential }
 pub Reading is Json

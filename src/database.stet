@@ -191,6 +191,15 @@ pub Migrations is db.Schema {
           add constraint admin_has_no_stored_token check (id <> 1 or token_hash is null)
         """,
     ),
+    db.step(
+      "add_least_slope",
+      "alter table sample add least_slope_mv_per_ml numeric not null default 0",
+    ),
+    db_rules.on_update(
+      "least_slope_is_final",
+      "sample",
+      "new.least_slope_mv_per_ml = old.least_slope_mv_per_ml",
+    ),
   ]
 
   // The whole lab shares these.

@@ -76,6 +76,29 @@ fn new_sample(code: Str, required: Int = 3) -> Int {
   register(admin(), code, required).int_at("id")
 }
 
+fn register_with_slope(code: Str, least_slope: Str) -> Reply {
+  admin().post(
+    "/samples",
+    """
+      \{"code": "{code}", "analyte": "acetic acid", "required_replicates": 2,
+        "spread_limit_percent": 1, "least_slope_mv_per_ml": {least_slope}}
+      """,
+  )
+}
+
+test "a sample's least slope is from 0 to 1,000,000, and is 0 if it's left out" {
+  with_server(() => {
+    expect admin().get("/samples/{new_sample("A")}").json_at("least_slope_mv_per_ml") == "0.000"
+    for slope in ["0", "0.001", "1000000"] {
+      expect register_with_slope("slope {slope}", slope).status() == 201
+    }
+
+    for slope in ["-1", "-0.001", "0.0001", "1000000.001"] {
+      expect register_with_slope("B", slope).status() == 400
+    }
+  })
+}
+
 // ## Uploads
 
 // A curve whose endpoint is halfway between its middle two readings.
@@ -640,7 +663,7 @@ test "an ordinary code is exported as it is, and leading zeros are protected" {
 test "every field that's sent is used, shown and exported" {
   with_server(() => {
     (ann, rex) = (hire("ann", :analyst), hire("rex", :reviewer))
-    sample = `{"code": "OX-7", "analyte": "oxalate", "analyte_moles": 5, "titrant_moles": 4, "required_replicates": 2, "spread_limit_percent": 0.75}`
+    sample = `{"code": "OX-7", "analyte": "oxalate", "analyte_moles": 5, "titrant_moles": 4, "required_replicates": 2, "spread_limit_percent": 0.75, "least_slope_mv_per_ml": 62.5}`
     id = ann.post("/samples", sample).int_at("id")
 
     // Each result is titrant * endpoint * 5 / (4 * aliquot).
@@ -675,6 +698,7 @@ test "every field that's sent is used, shown and exported" {
       expect reply.int_at("{at}analyte_moles") == 5 and reply.int_at("{at}titrant_moles") == 4
       expect reply.int_at("{at}required_replicates") == 2
       expect reply.json_at("{at}spread_limit_percent") == "0.7500"
+      expect reply.json_at("{at}least_slope_mv_per_ml") == "62.500"
       expect reply.json_at("{at}decision") == accepted(3, "0.060191667")
       expect reply.text_at("{at}decided_at") == decided_at
     }
@@ -873,6 +897,7 @@ test "the database refuses to change what was registered, or to move a result to
       "update sample set decided_at = decided_at + interval '1 day'",
     ]
     for rewrite in rewrites { expect broken_rule([rewrite]) == "sample_is_only_decided" }
+    expect broken_rule(["update sample set least_slope_mv_per_ml = 1"]) == "least_slope_is_final"
   })
 }
 

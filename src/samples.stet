@@ -10,6 +10,7 @@ import server/verbs { Verbs }
 import ./acceptance { Criteria, Decision, ReplicateCount, SpreadLimit, Status }
 import ./access { Analyst, AnyReader, Bearer }
 import ./chemistry { Moles, Reaction }
+import ./curve { LeastSlope }
 import ./titration { Run }
 import ./workup { Name, Sample }
 
@@ -26,6 +27,7 @@ data NewSample is Json {
   titrant_moles: Moles = 1,
   required_replicates: ReplicateCount,
   spread_limit_percent: SpreadLimit,
+  least_slope_mv_per_ml: LeastSlope = 0,
 }
 
 data Registered is Json, Row { id: Int }
@@ -33,10 +35,10 @@ data Registered is Json, Row { id: Int }
 fn register(_: Analyst, edit tx: Tx, new: NewSample) -> Created<Registered> {
   Created(
     tx.execute_one<Registered>("""
-      insert into sample
-        (code, analyte, analyte_moles, titrant_moles, required_replicates, spread_limit_percent)
+      insert into sample (code, analyte, analyte_moles, titrant_moles,
+        required_replicates, spread_limit_percent, least_slope_mv_per_ml)
       values ({new.code}, {new.analyte}, {new.analyte_moles}, {new.titrant_moles},
-        {new.required_replicates}, {new.spread_limit_percent})
+        {new.required_replicates}, {new.spread_limit_percent}, {new.least_slope_mv_per_ml})
       on conflict (code) do nothing returning id
       """)
       else fail error.conflict("another sample has that code", code: "code_taken")
@@ -49,6 +51,7 @@ data SampleView is Json, Row {
   analyte: Name,
   reaction: Flat<Reaction>,
   criteria: Flat<Criteria>,
+  least_slope_mv_per_ml: LeastSlope,
   decision: Decision,
   decided_at: Moment,
 }

@@ -6,6 +6,7 @@ import server/db
 import server/db_group
 import ./acceptance { Criteria, Decision }
 import ./chemistry { Reaction }
+import ./curve { LeastSlope }
 import ./titration { Run }
 
 pub type Name = Text where 1 <= it.char_count() <= 100 and not it.is_blank()
@@ -15,6 +16,7 @@ pub data Sample {
   analyte: Name,
   reaction: Reaction,
   criteria: Criteria,
+  least_slope_mv_per_ml: LeastSlope,
   decision: Decision,
   decided_at: Moment,  // when the decision last changed
 }
