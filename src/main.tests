@@ -10,7 +10,7 @@ import server/db { Schema }
 import server/request_search
 import server/scenarios { Reply, TestClient, anonymous, as_user, kill, served_routes, start, wait }
 import server/test_db
-import ./curve { Milliliters, Reading }
+import ./curve { Milliliters, Millivolts, Reading }
 
 with scenarios
 
@@ -225,6 +225,75 @@ test "a run that's sent twice counts once" {
     expect upload(admin(), id, 1, 26).status() == 409
     expect count_rows("select * from run where endpoint_ml = 25") == 1
     expect count_rows("select * from reading") == 4
+  })
+}
+
+// ## Endpoints
+
+// Reads a curve that's written as volume:potential, as in "24.2:194 24.3:233".
+fn points(text: Str) -> List<Reading> {
+  text.words().map(point => {
+    (volume, potential) = point.cut(':')
+    Reading {
+      volume_ml: json.decode<Milliliters>(volume),
+      potential_mv: json.decode<Millivolts>(potential else panic("each point has a colon")),
+    }
+  })
+}
+
+fn raised(readings: [Reading], by: Millivolts) -> List<Reading> {
+  readings.map(reading => Reading { ..reading, potential_mv: reading.potential_mv + by })
+}
+
+const curve_a: Str = "24.2:194 24.3:233 24.4:316 24.5:340"
+
+// A weak acid of 0.1 mol/L, stopped at 20 of its 25 mL.
+const stopped_early: Str = "0:243.6 4:174.9 8:151.8 12:134.5 16:117.7 20:96.9"
+
+// It needs 2 replicates within 1%.
+fn pair_sample(code: Str) -> Int { register(admin(), code, 2, "1").int_at("id") }
+
+// Returns the run's endpoint and concentration, as JSON.
+fn titrate(id: Int, number: Int, readings: List<Reading>, aliquot: Str = "25") -> (Text, Text) {
+  reply = send_run(admin(), id, number, readings, aliquot)
+  expect reply.status() == 201
+  (reply.json_at("endpoint_ml"), reply.json_at("mol_per_l"))
+}
+
+fn decision_of(id: Int) -> Text { admin().get("/samples/{id}").json_at("decision") }
+
+fn too_few(count: Int) -> Text {
+  `{"status":"too_few_replicates","agreeing_replicates":` + "{count},\"reported_mol_per_l\":null}"
+}
+
+test "runs that never reached the jump have no endpoint, and aren't accepted" {
+  with_server(() => {
+    (id, early) = (pair_sample("A"), points(stopped_early))
+    expect titrate(id, 1, early) == ("null", "null")
+    expect titrate(id, 2, raised(early, 0.1)) == ("null", "null")
+    expect decision_of(id) == too_few(0)
+    expect titrate(id, 3, early + points("24:50.9 28:-281.1 32:-301.3"))
+      == ("25.9137", "0.103654800")
+
+    expect titrate(id, 4, points("1:0 2:5 3:6 4:11")) == ("null", "null")
+    expect titrate(id, 5, points("1:0 2:5 3:5 4:10")) == ("null", "null")
+  })
+}
+
+test "noise has an endpoint only if its sample's least slope allows it" {
+  with_server(() => {
+    noise = points("10:143 11:139 12:134 13:130 14:127")
+    expect titrate(pair_sample("A"), 1, noise) == ("11.5000", "0.046000000")
+    expect titrate(register_with_slope("B", "50").int_at("id"), 1, noise) == ("null", "null")
+  })
+}
+
+test "a step that's exactly at the least slope counts" {
+  with_server(() => {
+    expect titrate(register_with_slope("A", "830").int_at("id"), 1, points(curve_a))
+      == ("24.3427", "0.097370800")
+    expect titrate(register_with_slope("B", "830.001").int_at("id"), 1, points(curve_a))
+      == ("null", "null")
   })
 }
 
