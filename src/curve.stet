@@ -67,6 +67,30 @@ pub fn Curve.endpoint(self) -> Volume? {
   @zero_after(try steepest)
 }
 
+// Whether `volume` is on a step that's at least as steep as `least_slope`, and where the potential
+// moves faster than it did just before, and no slower than just after.
+pub spec fn is_in_a_jump(readings: [Reading], volume: Volume, least_slope: LeastSlope) -> Bool {
+  any at in 1..readings.size - 2 {
+    readings[at].volume_ml <= volume <= readings[at + 1].volume_ml
+      and is_steep_enough(readings, at, least_slope)
+      and lead(readings, at, at - 1) > 0
+      and lead(readings, at, at + 1) >= 0
+  }
+}
+
+// How much faster the potential moves after one reading than after another, in the direction that
+// it takes after the first, times a positive number.
+spec fn lead(readings: [Reading], at: Int, other: Int) -> Int {
+  gap = rise(readings, at) * width(readings, other, other + 1)
+    - rise(readings, other) * width(readings, at, at + 1)
+  if rise(readings, at) > 0 { gap } else if rise(readings, at) < 0 { -gap } else { 0 }
+}
+
+// |rise / 1,000| / (width / 10,000) >= least_slope.units / 1,000, with the divisions multiplied out.
+spec fn is_steep_enough(readings: [Reading], at: Int, least_slope: LeastSlope) -> Bool {
+  rise(readings, at).abs() * 10_000 >= least_slope.units * width(readings, at, at + 1)
+}
+
 // The second difference at a reading, times a positive number. With even steps of volume, that's
 // the usual `before - 2 * here + after`, and otherwise each side is weighted by the other's step.
 spec fn second_difference(readings: [Reading], at: Int) -> Int {

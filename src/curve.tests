@@ -71,3 +71,23 @@ test "a sampled sigmoid's endpoint is near its true center" (center: u8, is_fall
 
   expect curve_of(points).endpoint() is some(found) and (F64(found) - true_ml).abs() < 0.01
 }
+
+type Tenths = Int where 10 <= it <= 40
+type ReadingCount = Int where 4 <= it <= 24
+
+test "a weak acid or base that's stopped before its jump has no endpoint" (
+  step: Tenths,
+  count: ReadingCount,
+  is_base: Bool,
+) {
+  // This is the Henderson-Hasselbalch equation, for an equivalence point at 25 mL.
+  per_decade = if is_base { 59.16 } else { -59.16 }
+  points = List.filled_by(min(count, 249 / step), at => {
+    volume: Volume = Milliliters.units((at + 1) * step * 1000)
+    millivolts = 132.5 + per_decade * (F64(volume) / (25.0 - F64(volume))).log10()
+    potential: Potential = Millivolts.from_float(millivolts, :half_even) else panic("it's small")
+    (volume, potential)
+  })
+
+  expect curve_of(points).endpoint() is none
+}

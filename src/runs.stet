@@ -9,7 +9,7 @@ import server/verbs { Verbs }
 import ./acceptance { Decision }
 import ./access { Analyst, AnyReader, Bearer, Reviewer }
 import ./chemistry { Aliquot, Concentration, Reaction }
-import ./curve { Curve, Reading, Volume }
+import ./curve { Curve, Reading, Volume, is_in_a_jump }
 import ./titration { Reason, Run, RunNumber }
 import ./workup
 
@@ -50,6 +50,13 @@ fn upload(analyst: Analyst, edit tx: Tx, id: Int, new: NewRun) -> Created<Upload
       and Curve.from_readings(new.readings) is some(sent)
       and run.endpoint_ml == sent.endpoint()
       and has_its_concentration(run, sample.reaction)
+  }
+
+  // Its endpoint is never at a flattest point, or on a step that's too flat for its sample.
+  claim every workup.keep_rules(saved, _, _) returned _ {
+    if saved.sample is some(sample) and saved.runs.get(new.number)?.endpoint_ml is some(endpoint) {
+      is_in_a_jump(new.readings, endpoint, sample.least_slope_mv_per_ml)
+    }
   }
 
   // Exactly those readings are saved with it, and nothing else is written.
