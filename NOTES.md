@@ -1,12 +1,11 @@
 # Notes
 
 ## Open questions about the spec
-- **Should a curve with no jump have an endpoint?** Today any sign change will do, and the steepest is taken. So runs that were stopped early can agree on a wrong value, and be accepted. A weak acid of 0.1 mol/L, stopped at 20 of its 25 mL, is reported as 0.05, from the flattest point of its buffer region. One stray reading can also be steeper than the real jump. Only a reviewer catches these. The alternative is a least slope for each sample, which the lab would have to choose.
 - **Which sign change is the endpoint, if several are equally steep?** The first. Coarse potentials with fine steps make many ties, so the result is then always low: by 0.8% for a jump of 200 mV/mL, read to 1 mV every 0.02 mL. The alternative is the middle one of the ties.
 - **Are the same readings under another number another replicate?** Yes, so one file that's uploaded as runs 1, 2 and 3 gets its sample accepted. The alternative is to refuse readings that the sample already has.
 
 ## Rules that must always hold
-1. An endpoint lies between two adjacent readings where the second difference changes sign. A curve with no such change has no endpoint.
+1. An endpoint lies between two adjacent readings where the second difference changes sign. A curve with no such change has no endpoint. A new run's is never at a flattest point, or on a step that's flatter than its sample's least slope.
 2. A sample is accepted only when at least the required number of its included replicates are within the spread limit of their mean.
 3. The reported value is the mean of exactly those replicates. A run that's excluded, or has no endpoint, has no say in it.
 4. A sample's decision is never out of date with its runs, even when several people work on it at once.
@@ -17,10 +16,12 @@
 9. The runs that are shown as agreeing are those that the decision counts.
 10. Once a token's replacement has been answered, nothing more is saved with that token. The replacement waits for writes that have already begun.
 11. An account has at most one token that works. The first supervisor's is `ADMIN_TOKEN`, and asking for another gets 409.
+12. Runs and decisions that are already saved keep their values and dates, even if today's rules would give another endpoint. Their samples still take uploads and exclusions.
 
 ## Other rules
 - Concentration = titrant concentration × endpoint volume × `analyte_moles` ÷ (`titrant_moles` × aliquot volume). There's no correction for a blank or a dilution.
 - Steps of volume may be uneven. The second difference is then the divided one, so a straight line never bends. The endpoint is interpolated linearly, and rounded to 0.0001 mL.
+- A sign change's step is the two adjacent readings that its endpoint would lie between. The change counts only if it's from positive to negative on a rising step, or from negative to positive on a falling one, and the size of that step's slope, unrounded, is at least the sample's least slope. A level step never counts. A run with no change that counts has no endpoint.
 - A second difference of zero is a change of sign only if the next one that isn't zero has the opposite sign to the last. The endpoint is then the first reading with a zero, even on a long straight stretch.
 - The agreeing replicates are those within the limit of the mean of all that are included. Each of them also has to be within the limit of their own mean, which is the value reported. So a wild run can hold a sample back until it's excluded, but strays that leave enough near the mean are left out with no review.
 - The spread limit is a percentage of the mean, on either side of it, from 0 to 100 with up to 4 places. A replicate that's exactly at the limit agrees.

@@ -34,7 +34,7 @@ A caller sends their token as a bearer token. The roles are `analyst`, `reviewer
 
 | Route | Role | |
 |-|-|-|
-| `POST /samples` | analyst | Registers a sample. Give `analyte_moles` and `titrant_moles` if the reaction isn't 1:1 |
+| `POST /samples` | analyst | Registers a sample. Give `analyte_moles` and `titrant_moles` if the reaction isn't 1:1, and `least_slope_mv_per_ml` to keep noise from passing as a jump |
 | `POST /samples/:id/runs` | analyst | Uploads a run. Replies with its endpoint, its concentration and the new decision |
 | `GET /samples` | analyst | Lists samples, by `code` or `status` if given. For the next page, pass `next` as `after` |
 | `GET /samples/:id` | analyst | Shows the decision, the runs, and which of them agree |
@@ -47,17 +47,24 @@ A caller sends their token as a bearer token. The roles are `analyst`, `reviewer
 
 A decision's `status` is `too_few_replicates`, `disagreeing` or `accepted`. A write that's repeated with the same `idempotency-key` header gets its first reply, except that a token is made afresh.
 
+## Choosing a least slope
+The readings alone can't tell noise or a stray reading from a jump. With the default least slope of 0, a wobble of 1 mV gives a run an endpoint even if it never reached its jump, and such runs can agree. So give each sample a `least_slope_mv_per_ml`. It can't be changed later.
+
+Take a few good runs of the same method, at the same steps of volume, and divide each change of potential by its change of volume. Choose a value that's well above the steepest slope away from the jump, and well below the jump's own in the weakest sample that you expect. Half of the jump's is a fair start. Noise of ±0.5 mV over steps of 0.02 mL can add 50 mV/mL, and wider steps flatten the jump, so choose again if the steps change. If the value is too high, good runs get no endpoint.
+
+No least slope stops a stray reading that's steeper than the real jump. That run gets a wrong endpoint, and a reviewer has to exclude it.
+
 ## What's proved, and what's tested
 ### Proved
 Of the calculations, whenever they return:
-- An endpoint lies between two adjacent readings where the second difference changes sign, and a curve has none exactly when there's no such change. It's at the steepest change, or the first of those that tie, where the second derivative interpolates to zero, to the nearest 0.0001 mL. That may not be the equivalence point, if the curve has no jump or a stray reading (see NOTES.md).
+- An endpoint lies between two adjacent readings where the second difference changes sign, and a curve has none exactly when no such change counts. A change counts if it's at a steepest point and not a flattest, on a step that's at least as steep as the least slope. The endpoint is at the steepest change that counts, or the first of those that tie, where the second derivative interpolates to zero, to the nearest 0.0001 mL. That may not be the equivalence point, if the curve has noise or a stray reading (see above).
 - A concentration balances the titrant that was added, to the nearest nmol/L. It's refused only if it would round to 0 or to more than 1,000 mol/L. Neither it nor an endpoint can overflow.
 - A sample is accepted exactly when at least the required number of its included replicates are within the limit of the mean of all, and each of those is also within the limit of their own mean.
 - Only an accepted sample has a reported value. It's the mean of exactly those replicates, to the nearest nmol/L, and is never outside the range that was measured and included.
 - The list of agreeing runs names exactly the replicates that are counted as agreeing, and so, for an accepted sample, those behind its value.
 
 Of the changes:
-- An upload adds one run, under a number that was free, with the titrant, the aliquot and all the readings that were sent. Its endpoint comes from those readings, and its concentration from that endpoint, titrant and aliquot, and its sample's reaction.
+- An upload adds one run, under a number that was free, with the titrant, the aliquot and all the readings that were sent. Its endpoint comes from those readings and its sample's least slope, and its concentration from that endpoint, titrant and aliquot, and its sample's reaction.
 - An exclusion gives the run that's named the reason that was sent, and changes no other run.
 - Each of them goes to the sample that's named, leaves the decision up to date with its runs, and moves its date only if it changed. Neither removes a run, alters its result, replaces a reason or changes what was registered.
 - Only those two, registering a sample and the two routes for accounts write to the lab's tables.

@@ -30,9 +30,9 @@ pub fn Curve.from_readings(readings: [Reading]) -> Curve? {
   Curve { readings }
 }
 
-// Returns the volume at which the second derivative crosses zero. Noise and buffering add other
-// crossings, so this takes the one where the curve is steepest.
-pub fn Curve.endpoint(self) -> Volume? {
+// Returns the volume at which the second derivative crosses zero in a jump. Noise adds other jumps,
+// so this takes the steepest.
+pub fn Curve.endpoint(self, least_slope: LeastSlope) -> Volume? {
   claim never panics
 
   claim if result is some(volume) {
@@ -42,24 +42,28 @@ pub fn Curve.endpoint(self) -> Volume? {
     }
   }
 
-  claim (result is none) == every at in 1..@readings.size - 2 { not is_sign_change(@readings, at) }
+  claim if result is some(volume) { is_in_a_jump(@readings, volume, least_slope) }
 
-  // It's at the steepest of the sign changes, where the second derivative interpolates to zero.
+  claim (result is none)
+    == every at in 1..@readings.size - 2 { not counts(@readings, at, least_slope) }
+
+  // It's at the steepest change that counts, where the second derivative interpolates to zero.
   claim if result is some(volume) {
     any at in 1..@readings.size - 2 {
-      is_steepest_change(@readings, at, @readings.size - 2) and is_zero_after(@readings, at, volume)
+      is_steepest_change(@readings, at, @readings.size - 2, least_slope)
+        and is_zero_after(@readings, at, volume)
     }
   }
 
   var steepest: Int? = none
   for at in 1..@readings.size - 2 {
     invariant if steepest is some(best) {
-      1 <= best < at and is_steepest_change(@readings, best, at)
+      1 <= best < at and is_steepest_change(@readings, best, at, least_slope)
     } else {
-      every earlier in 1..at { not is_sign_change(@readings, earlier) }
+      every earlier in 1..at { not counts(@readings, earlier, least_slope) }
     }
 
-    if not @crosses_after(at) { continue }
+    if not @jumps_after(at, least_slope) { continue }
     if steepest is some(best) and not @step(at).is_steeper_than(@step(best)) { continue }
     steepest = at
   }
@@ -112,10 +116,25 @@ spec fn is_sign_change(readings: [Reading], at: Int) -> Bool {
 
 spec fn are_opposite(a: Int, b: Int) -> Bool { a < 0 < b or b < 0 < a }
 
-// Whether this is the steepest of the sign changes before `until`, and the first of any that tie.
-spec fn is_steepest_change(readings: [Reading], at: Int, until: Int) -> Bool {
-  is_sign_change(readings, at) and every other in 1..until {
-    if is_sign_change(readings, other) {
+// A sign change counts if it's from positive on a rising step, or from negative on a falling one,
+// and that step is steep enough.
+spec fn counts(readings: [Reading], at: Int, least_slope: LeastSlope) -> Bool {
+  is_sign_change(readings, at)
+    and ((rise(readings, at) > 0 and second_difference(readings, at) > 0)
+      or (rise(readings, at) < 0 and second_difference(readings, at) < 0))
+    and is_steep_enough(readings, at, least_slope)
+}
+
+// Whether this is the steepest of the changes that count before `until`, and the first of any that
+// tie.
+spec fn is_steepest_change(
+  readings: [Reading],
+  at: Int,
+  until: Int,
+  least_slope: LeastSlope,
+) -> Bool {
+  counts(readings, at, least_slope) and every other in 1..until {
+    if counts(readings, other, least_slope) {
       if other < at { is_steeper(readings, at, other) } else { not is_steeper(readings, other, at) }
     }
   }
@@ -167,6 +186,11 @@ fn Step.is_steeper_than(self, other: Step) -> Bool {
   @potential.abs() * other.volume > other.potential.abs() * @volume
 }
 
+// A slope and a potential both have 3 places, and a volume has 4.
+fn Step.reaches(self, slope: LeastSlope) -> Bool {
+  @potential.abs() * 10_000 >= slope.units * @volume
+}
+
 fn Curve.step(self, at: Int) -> Step {
   (from, to) = (@readings[at], @readings[at + 1])
   Step {
@@ -197,6 +221,16 @@ fn Curve.crosses_after(self, at: Int) -> Bool {
   }
 
   false
+}
+
+// The second derivative also crosses zero where the curve is flattest, as in a buffer region. There
+// the curve bends against the way that it's going.
+fn Curve.jumps_after(self, at: Int, least_slope: LeastSlope) -> Bool {
+  require 1 <= at < @readings.size - 2
+  claim result == counts(@readings, at, least_slope)
+
+  step = @step(at)
+  @crosses_after(at) and @bend(at).sign() == step.potential.sign() and step.reaches(least_slope)
 }
 
 // Interpolates the second derivative between this reading and the next, and returns its zero.

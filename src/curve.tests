@@ -18,45 +18,60 @@ test "a textbook's silver titration ends at 24.34 mL" {
     (24.5, 340),
     (24.6, 351),
   ])
-  expect curve.endpoint() == 24.3427
+  expect curve.endpoint(0) == 24.3427
 }
 
 test "a falling curve ends where its mirror image does" {
-  expect evenly([0, 10, 50, 70]).endpoint() == 1.6
-  expect evenly([0, -10, -50, -70]).endpoint() == 1.6
+  expect evenly([0, 10, 50, 70]).endpoint(0) == 1.6
+  expect evenly([0, -10, -50, -70]).endpoint(0) == 1.6
 }
 
 test "a curve that never bends both ways has no endpoint" {
-  expect evenly([]).endpoint() is none
-  expect evenly([0, 100, 110]).endpoint() is none
-  expect evenly([5, 5, 5, 5, 5]).endpoint() is none
-  expect evenly([0, 1, 4, 9, 16]).endpoint() is none
-  expect evenly([0, 1, 3, 5, 9]).endpoint() is none  // The second difference only touches zero.
-  expect evenly([0, 1, 3, 5, 7]).endpoint() is none
+  expect evenly([]).endpoint(0) is none
+  expect evenly([0, 100, 110]).endpoint(0) is none
+  expect evenly([5, 5, 5, 5, 5]).endpoint(0) is none
+  expect evenly([0, 1, 4, 9, 16]).endpoint(0) is none
+  expect evenly([0, 1, 3, 5, 9]).endpoint(0) is none  // The second difference only touches zero.
+  expect evenly([0, 1, 3, 5, 7]).endpoint(0) is none
 }
 
 test "uneven steps along a straight line aren't a bend" {
-  expect curve_of([(0, 0), (1, 10), (5, 50), (5.1, 51), (9, 90)]).endpoint() is none
+  expect curve_of([(0, 0), (1, 10), (5, 50), (5.1, 51), (9, 90)]).endpoint(0) is none
 }
 
 test "with uneven steps, the second derivative itself is interpolated" {
   // The slopes are 1, 10 and 2, so the second derivative is 6 at 2 mL and -3.2 at 3 mL.
-  expect curve_of([(0, 0), (2, 2), (3, 12), (7, 20)]).endpoint() == 2.6522
+  expect curve_of([(0, 0), (2, 2), (3, 12), (7, 20)]).endpoint(0) == 2.6522
 }
 
 test "a crossing through zeros is at the first of them" {
-  expect evenly([0, 10, 50, 90, 100]).endpoint() == 2
-  expect evenly([0, 10, 50, 90, 130, 140]).endpoint() == 2
+  expect evenly([0, 10, 50, 90, 100]).endpoint(0) == 2
+  expect evenly([0, 10, 50, 90, 130, 140]).endpoint(0) == 2
 }
 
 test "the steepest crossing wins, and the first if they tie" {
-  expect evenly([0, 1, 4, 5, 15, 115, 125, 126, 129, 130]).endpoint() == 4.5
-  expect evenly([0, 1, 51, 52, 102, 103]).endpoint() == 1.5
+  expect evenly([0, 1, 4, 5, 15, 115, 125, 126, 129, 130]).endpoint(0) == 4.5
+  expect evenly([0, 1, 51, 52, 102, 103]).endpoint(0) == 1.5
+}
+
+test "a crossing at a flattest point or on a level step doesn't count" {
+  expect evenly([0, 5, 6, 11]).endpoint(0) is none and evenly([0, -5, -6, -11]).endpoint(0) is none
+  expect evenly([0, 5, 5, 10]).endpoint(0) is none and evenly([0, -5, -5, -10]).endpoint(0) is none
+  expect evenly([0, 5, 6, 7, 12]).endpoint(0) is none  // This one is through a zero.
+}
+
+test "a slope is compared with the least by its size, and isn't rounded" {
+  heights: List<Potential> = [2, -2]
+  for height in heights {
+    // The slope is 0.666… mV/mL.
+    curve = curve_of([(0, 0), (3, 0), (6, height), (9, height)])
+    expect curve.endpoint(0.666) == 4.5 and curve.endpoint(0.667) is none
+  }
 }
 
 test "the widest values don't overflow" {
   curve = curve_of([(0, 10_000), (333, -10_000), (667, 10_000), (1000, -10_000)])
-  expect curve.endpoint() == 500
+  expect curve.endpoint(0) == 500 and curve.endpoint(1_000_000) is none
 }
 
 test "a sampled sigmoid's endpoint is near its true center" (center: u8, is_falling: Bool) {
@@ -69,7 +84,7 @@ test "a sampled sigmoid's endpoint is near its true center" (center: u8, is_fall
     (volume, potential)
   })
 
-  expect curve_of(points).endpoint() is some(found) and (F64(found) - true_ml).abs() < 0.01
+  expect curve_of(points).endpoint(0) is some(found) and (F64(found) - true_ml).abs() < 0.01
 }
 
 type Tenths = Int where 10 <= it <= 40
@@ -89,5 +104,5 @@ test "a weak acid or base that's stopped before its jump has no endpoint" (
     (volume, potential)
   })
 
-  expect curve_of(points).endpoint() is none
+  expect curve_of(points).endpoint(0) is none
 }

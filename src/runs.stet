@@ -48,7 +48,7 @@ fn upload(analyst: Analyst, edit tx: Tx, id: Int, new: NewRun) -> Created<Upload
       and run.titrant_mol_per_l == new.titrant_mol_per_l
       and run.aliquot_ml == new.aliquot_ml
       and Curve.from_readings(new.readings) is some(sent)
-      and run.endpoint_ml == sent.endpoint()
+      and run.endpoint_ml == sent.endpoint(sample.least_slope_mv_per_ml)
       and has_its_concentration(run, sample.reaction)
   }
 
@@ -71,15 +71,16 @@ fn upload(analyst: Analyst, edit tx: Tx, id: Int, new: NewRun) -> Created<Upload
     "each reading's volume has to be greater than the last",
     code: "unordered_readings",
   )
-  (endpoint_ml, uploaded_by) = (curve.endpoint(), analyst.account_id)
+  uploaded_by = analyst.account_id
 
-  (mol_per_l, decision) = workup.change_runs(edit tx, id, (runs, reaction, now) => {
+  ((endpoint_ml, mol_per_l), decision) = workup.change_runs(edit tx, id, (runs, sample, now) => {
     // It's refused only if its number is taken, as when it's sent twice, or its result is
     // impossible.
     claim fails
       == ((old runs).has(new.number)
-        or (endpoint_ml is some(endpoint)
-          and reaction.concentration(new.titrant_mol_per_l, endpoint, new.aliquot_ml) is none))
+        or (curve.endpoint(sample.least_slope_mv_per_ml) is some(endpoint)
+          and sample.reaction.concentration(new.titrant_mol_per_l, endpoint, new.aliquot_ml)
+            is none))
 
     // It adds one included run, and leaves the others alone.
     claim if succeeds {
@@ -94,17 +95,18 @@ fn upload(analyst: Analyst, edit tx: Tx, id: Int, new: NewRun) -> Created<Upload
       fail error.conflict("the sample already has a run with that number", code: "number_taken")
     }
 
-    found = new.concentration_at(endpoint_ml, reaction)
+    endpoint_ml = curve.endpoint(sample.least_slope_mv_per_ml)
+    mol_per_l = new.concentration_at(endpoint_ml, sample.reaction)
     runs[new.number] = Run {
       titrant_mol_per_l: new.titrant_mol_per_l,
       aliquot_ml: new.aliquot_ml,
       endpoint_ml,
-      mol_per_l: found,
+      mol_per_l,
       uploaded_by,
       uploaded_at: now,
     }
 
-    found
+    (endpoint_ml, mol_per_l)
   })
 
   rows =

@@ -36,12 +36,12 @@ fn Workup.is_up_to_date(self) -> Bool {
   sample.decision == acceptance.decide(@runs, sample.criteria)
 }
 
-// Gives `change` the sample's runs, its reaction and the time. Returns what that returns, and the
+// Gives `change` the sample's runs, the sample and the time. Returns what that returns, and the
 // sample's new decision. Fails with 404 if there's no such sample.
 pub fn change_runs<T: Owned>(
   edit tx: db.Tx,
   sample_id: Int,
-  change: pure fn(edit Map<Int, Run>, Reaction, Moment) -> T fails error.Error,
+  change: pure fn(edit Map<Int, Run>, Sample, Moment) -> T fails error.Error,
 ) -> (T, Decision) {
   // It changes the sample that's named, and no other, as of the time that its turn came.
   claim before db_group.key(values) { values == ["{sample_id}"] }
@@ -72,7 +72,7 @@ fn wait_for_turn(edit tx: db.Tx, sample_id: Int) -> Moment {
 fn keep_rules<T: Owned>(
   edit workup: Workup,
   now: Moment,
-  change: pure fn(edit Map<Int, Run>, Reaction, Moment) -> T fails error.Error,
+  change: pure fn(edit Map<Int, Run>, Sample, Moment) -> T fails error.Error,
 ) -> (T, Decision) {
   claim if succeeds { workup.is_up_to_date() }
 
@@ -99,7 +99,7 @@ fn keep_rules<T: Owned>(
   }
 
   edit sample = workup.sample else fail error.not_found()
-  outcome = change(edit workup.runs, sample.reaction, now)
+  outcome = change(edit workup.runs, sample, now)
   decision = acceptance.decide(workup.runs, sample.criteria)
   if decision != sample.decision {
     sample.decision = decision

@@ -8,6 +8,7 @@ from fractions import Fraction
 
 TOKEN = secrets.token_hex(16)
 PORTS = [int(os.environ["PORT"]), int(os.environ["PORT"]) + 1]
+LEAST_SLOPE = 100
 
 
 def fetch(path, body=None, copy=0):
@@ -47,6 +48,7 @@ def model_endpoint(readings):
     second = {i: 2 * (slope[i] - slope[i - 1]) / (v[i + 1] - v[i - 1]) for i in range(1, len(slope))}
     signed = [i for i in second if second[i] != 0]
     changes = [i for i, j in zip(signed, signed[1:]) if second[i] * second[j] < 0]
+    changes = [i for i in changes if slope[i] * second[i] > 0 and abs(slope[i]) >= LEAST_SLOPE]
     i = max(changes, key=lambda i: abs(slope[i]))
     return rounded(v[i] + (v[i + 1] - v[i]) * second[i] / (second[i] - second[i + 1]), 4)
 
@@ -61,7 +63,7 @@ def noisy_curve(rng, count, center):
 
 
 def register(code, required):
-    criteria = {"required_replicates": required, "spread_limit_percent": 1}
+    criteria = {"required_replicates": required, "spread_limit_percent": 1, "least_slope_mv_per_ml": LEAST_SLOPE}
     reaction = {"analyte_moles": 5, "titrant_moles": 2}
     return call("/samples", {"code": code, "analyte": "oxalate", **reaction, **criteria})["id"]
 
