@@ -297,6 +297,17 @@ test "a step that's exactly at the least slope counts" {
   })
 }
 
+test "of equally steep sign changes, the middle one is the endpoint, or the later of two" {
+  with_server(() => {
+    three = points("24:0 24.1:1 24.2:6 24.3:10 24.4:15 24.5:19 24.6:24 24.7:25")
+    expect titrate(pair_sample("A"), 1, three) == ("24.3500", "0.097400000")
+    two = points("24:0 24.1:1 24.2:6 24.3:10 24.4:15 24.5:16")
+    expect titrate(pair_sample("B"), 1, two).0 == "24.3200"
+    one_through_zeros = points("1:0 2:1 3:3 4:5 5:7 6:8")
+    expect titrate(pair_sample("C"), 1, one_through_zeros).0 == "3.0000"
+  })
+}
+
 // ## Looking at samples
 
 test "a sample shows its runs, and which of them its value comes from" {
