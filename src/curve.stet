@@ -48,10 +48,13 @@ pub fn Curve.endpoint(self, least_slope: LeastSlope) -> Volume? {
     == every at in 1..@readings.size - 2 { not counts(@readings, at, least_slope) }
 
   // It's at the steepest change that counts, where the second derivative interpolates to zero.
+  // Half of those that tie, rounded down, come before it.
   claim if result is some(volume) {
     any at in 1..@readings.size - 2 {
       is_steepest_change(@readings, at, @readings.size - 2, least_slope)
         and is_zero_after(@readings, at, volume)
+        and ties_before(@readings, at, least_slope)
+          == ties_before(@readings, @readings.size - 2, least_slope) / 2
     }
   }
 
@@ -125,8 +128,7 @@ spec fn counts(readings: [Reading], at: Int, least_slope: LeastSlope) -> Bool {
     and is_steep_enough(readings, at, least_slope)
 }
 
-// Whether this is the steepest of the changes that count before `until`, and the first of any that
-// tie.
+// Whether this is the steepest of the changes that count before `until`, or ties for that.
 spec fn is_steepest_change(
   readings: [Reading],
   at: Int,
@@ -134,10 +136,15 @@ spec fn is_steepest_change(
   least_slope: LeastSlope,
 ) -> Bool {
   counts(readings, at, least_slope) and every other in 1..until {
-    if counts(readings, other, least_slope) {
-      if other < at { is_steeper(readings, at, other) } else { not is_steeper(readings, other, at) }
-    }
+    if counts(readings, other, least_slope) { not is_steeper(readings, other, at) }
   }
+}
+
+// How many of the whole curve's steepest changes come before this reading.
+spec fn ties_before(readings: [Reading], at: Int, least_slope: LeastSlope) -> Int {
+  if at <= 1 { return 0 }
+  is_tie = is_steepest_change(readings, at - 1, readings.size - 2, least_slope)
+  ties_before(readings, at - 1, least_slope) + if is_tie { 1 } else { 0 }
 }
 
 // Compares the sizes of the slopes that follow two readings, with the divisions multiplied out.

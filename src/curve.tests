@@ -106,3 +106,17 @@ test "a weak acid or base that's stopped before its jump has no endpoint" (
 
   expect curve_of(points).endpoint(0) is none
 }
+
+type CoarseRise = Int where 0 <= it <= 4
+type CoarseRises = List<CoarseRise> where 1 <= it.size <= 12
+
+test "a symmetrical curve ends at its center, however many steps tie" (
+  half: CoarseRises,
+  is_falling: Bool,
+) {
+  // No step is steeper than the central one, and those beside it are flatter.
+  rises = half + [3, 4, 3] + half.reversed()
+  direction = if is_falling { -1 } else { 1 }
+  potentials = List.filled_by(rises.size + 1, at => Potential(direction * rises[..at].sum()))
+  expect evenly(potentials).endpoint(0) == Milliliters.units(rises.size * 5000)
+}
