@@ -1,7 +1,6 @@
 # Notes
 
 ## Open questions about the spec
-- **Which sign change is the endpoint, if several are equally steep?** The first. Coarse potentials with fine steps make many ties, so the result is then always low: by 0.8% for a jump of 200 mV/mL, read to 1 mV every 0.02 mL. The alternative is the middle one of the ties.
 - **Are the same readings under another number another replicate?** Yes, so one file that's uploaded as runs 1, 2 and 3 gets its sample accepted. The alternative is to refuse readings that the sample already has.
 
 ## Rules that must always hold
@@ -22,6 +21,7 @@
 - Concentration = titrant concentration × endpoint volume × `analyte_moles` ÷ (`titrant_moles` × aliquot volume). There's no correction for a blank or a dilution.
 - Steps of volume may be uneven. The second difference is then the divided one, so a straight line never bends. The endpoint is interpolated linearly, and rounded to 0.0001 mL.
 - A sign change's step is the two adjacent readings that its endpoint would lie between. The change counts only if it's from positive to negative on a rising step, or from negative to positive on a falling one, and the size of that step's slope, unrounded, is at least the sample's least slope. A level step never counts. A run with no change that counts has no endpoint.
+- The endpoint is at the steepest change that counts. Of several that tie, it's at the middle one in order of volume, or the later of the two in the middle.
 - A second difference of zero is a change of sign only if the next one that isn't zero has the opposite sign to the last. The endpoint is then the first reading with a zero, even on a long straight stretch.
 - The agreeing replicates are those within the limit of the mean of all that are included. Each of them also has to be within the limit of their own mean, which is the value reported. So a wild run can hold a sample back until it's excluded, but strays that leave enough near the mean are left out with no review.
 - The spread limit is a percentage of the mean, on either side of it, from 0 to 100 with up to 4 places. A replicate that's exactly at the limit agrees.

@@ -57,7 +57,7 @@ No least slope stops a stray reading that's steeper than the real jump. That run
 ## What's proved, and what's tested
 ### Proved
 Of the calculations, whenever they return:
-- An endpoint lies between two adjacent readings where the second difference changes sign, and a curve has none exactly when no such change counts. A change counts if it's at a steepest point and not a flattest, on a step that's at least as steep as the least slope. The endpoint is at the steepest change that counts, or the first of those that tie, where the second derivative interpolates to zero, to the nearest 0.0001 mL. That may not be the equivalence point, if the curve has noise or a stray reading (see above).
+- An endpoint lies between two adjacent readings where the second difference changes sign, and a curve has none exactly when no such change counts. A change counts if it's at a steepest point and not a flattest, on a step that's at least as steep as the least slope. The endpoint is at the steepest change that counts, or the middle one of those that tie (the later, if there are two), where the second derivative interpolates to zero, to the nearest 0.0001 mL. That may not be the equivalence point, if the curve has noise or a stray reading (see above).
 - A concentration balances the titrant that was added, to the nearest nmol/L. It's refused only if it would round to 0 or to more than 1,000 mol/L. Neither it nor an endpoint can overflow.
 - A sample is accepted exactly when at least the required number of its included replicates are within the limit of the mean of all, and each of those is also within the limit of their own mean.
 - Only an accepted sample has a reported value. It's the mean of exactly those replicates, to the nearest nmol/L, and is never outside the range that was measured and included.

@@ -31,7 +31,7 @@ pub fn Curve.from_readings(readings: [Reading]) -> Curve? {
 }
 
 // Returns the volume at which the second derivative crosses zero in a jump. Noise adds other jumps,
-// so this takes the steepest.
+// so this takes the steepest. Coarse readings make ties, and then it takes the middle one.
 pub fn Curve.endpoint(self, least_slope: LeastSlope) -> Volume? {
   claim never panics
 
@@ -58,6 +58,34 @@ pub fn Curve.endpoint(self, least_slope: LeastSlope) -> Volume? {
     }
   }
 
+  steepest = try @steepest_jump(least_slope)
+  var ties = List<Int>()
+  for at in 1..@readings.size - 2 {
+    invariant ties.size == ties_before(@readings, at, least_slope)
+    invariant if steepest < at { ties.size > 0 }
+    invariant every place, tie in ties {
+      1 <= tie < at
+        and is_steepest_change(@readings, tie, @readings.size - 2, least_slope)
+        and ties_before(@readings, tie, least_slope) == place
+    }
+
+    if @jumps_after(at, least_slope) and not @step(steepest).is_steeper_than(@step(at)) {
+      ties.push(at)
+    }
+  }
+
+  @zero_after(ties[ties.size / 2])
+}
+
+fn Curve.steepest_jump(self, least_slope: LeastSlope) -> Int? {
+  claim never panics
+  claim if result is some(best) {
+    1 <= best < @readings.size - 2
+      and is_steepest_change(@readings, best, @readings.size - 2, least_slope)
+  } else {
+    every at in 1..@readings.size - 2 { not counts(@readings, at, least_slope) }
+  }
+
   var steepest: Int? = none
   for at in 1..@readings.size - 2 {
     invariant if steepest is some(best) {
@@ -71,7 +99,7 @@ pub fn Curve.endpoint(self, least_slope: LeastSlope) -> Volume? {
     steepest = at
   }
 
-  @zero_after(try steepest)
+  steepest
 }
 
 // Whether `volume` is on a step that's at least as steep as `least_slope`, and where the potential

@@ -49,9 +49,14 @@ test "a crossing through zeros is at the first of them" {
   expect evenly([0, 10, 50, 90, 130, 140]).endpoint(0) == 2
 }
 
-test "the steepest crossing wins, and the first if they tie" {
+test "the steepest crossing wins, and the later of two that tie" {
   expect evenly([0, 1, 4, 5, 15, 115, 125, 126, 129, 130]).endpoint(0) == 4.5
-  expect evenly([0, 1, 51, 52, 102, 103]).endpoint(0) == 1.5
+  expect evenly([0, 1, 51, 52, 102, 103]).endpoint(0) == 3.5
+
+  // A flatter crossing isn't one of the ties, wherever it is, but a falling one can be.
+  expect evenly([0, 1, 11, 12, 22, 23, 73, 74, 124, 125, 175, 176]).endpoint(0) == 7.5
+  expect evenly([0, 1, 51, 52, 102, 103, 153, 154, 164, 165, 175, 176]).endpoint(0) == 3.5
+  expect evenly([0, 0, 50, 50, 0, 0, 50, 50]).endpoint(0) == 3.5
 }
 
 test "a crossing at a flattest point or on a level step doesn't count" {

@@ -49,7 +49,9 @@ def model_endpoint(readings):
     signed = [i for i in second if second[i] != 0]
     changes = [i for i, j in zip(signed, signed[1:]) if second[i] * second[j] < 0]
     changes = [i for i in changes if slope[i] * second[i] > 0 and abs(slope[i]) >= LEAST_SLOPE]
-    i = max(changes, key=lambda i: abs(slope[i]))
+    steepest = max(abs(slope[i]) for i in changes)
+    ties = [i for i in changes if abs(slope[i]) == steepest]
+    i = ties[len(ties) // 2]
     return rounded(v[i] + (v[i + 1] - v[i]) * second[i] / (second[i] - second[i + 1]), 4)
 
 
