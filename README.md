@@ -21,8 +21,8 @@ In another shell with the same `ADMIN_TOKEN`:
     api /samples --json '{"code": "LOT-41", "analyte": "chloride", "required_replicates": 2, "spread_limit_percent": 0.5}'
     for number in 1 2 3; do
       api /samples/1/runs --json '{"number": '$number', "titrant_mol_per_l": 0.1, "aliquot_ml": 25, "readings": [
-        {"volume_ml": 24.2, "potential_mv": 194}, {"volume_ml": 24.3, "potential_mv": 233},
-        {"volume_ml": 24.4, "potential_mv": 316}, {"volume_ml": 24.5, "potential_mv": 340}]}'
+        {"volume_ml": 24.2, "potential_mv": 194.'$number'}, {"volume_ml": 24.3, "potential_mv": 233.'$number'},
+        {"volume_ml": 24.4, "potential_mv": 316.'$number'}, {"volume_ml": 24.5, "potential_mv": 340.'$number'}]}'
     done
     api /samples/1/runs/2/exclusion --json '{"reason": "air bubble"}'
     api "/results.csv?day=$(date -u +%F)"

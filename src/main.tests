@@ -111,6 +111,11 @@ fn readings_around(endpoint: Milliliters) -> List<Reading> {
   ]
 }
 
+// This makes another run's readings, with the same endpoint.
+fn raised(readings: [Reading], by: Millivolts) -> List<Reading> {
+  readings.map(reading => Reading { ..reading, potential_mv: reading.potential_mv + by })
+}
+
 fn send_run(
   client: TestClient,
   id: Int,
@@ -128,9 +133,9 @@ fn send_run(
   )
 }
 
-// The concentration is a hundredth of the endpoint.
+// The concentration is a hundredth of the endpoint. Each number has readings of its own.
 fn upload(client: TestClient, id: Int, number: Int, endpoint: Milliliters) -> Reply {
-  send_run(client, id, number, readings_around(endpoint))
+  send_run(client, id, number, raised(readings_around(endpoint), Millivolts(number)))
 }
 
 fn accepted(count: Int, mean: Str) -> Text {
@@ -241,10 +246,6 @@ fn points(text: Str) -> List<Reading> {
   })
 }
 
-fn raised(readings: [Reading], by: Millivolts) -> List<Reading> {
-  readings.map(reading => Reading { ..reading, potential_mv: reading.potential_mv + by })
-}
-
 const curve_a: Str = "24.2:194 24.3:233 24.4:316 24.5:340"
 
 // A weak acid of 0.1 mol/L, stopped at 20 of its 25 mL.
@@ -322,7 +323,8 @@ test "a sample shows its runs, and which of them its value comes from" {
     expect sample.json_at("agreeing_runs") == "[1,3,4]" and sample.int_at("runs.size") == 4
     expect sample.json_at("runs.1.mol_per_l") == "0.252000000"
     expect sample.int_at("runs.1.uploaded_by") == 2
-    expect ann.get("/samples/{id}/runs/2").json_at("readings") == json.encode(readings_around(25.2))
+    expect ann.get("/samples/{id}/runs/2").json_at("readings")
+      == json.encode(raised(readings_around(25.2), 2))
 
     for path in ["/samples/{id + 1}", "/samples/{id}/runs/5", "/samples/{id + 1}/runs/1"] {
       expect ann.get(path).status() == 404
@@ -367,7 +369,7 @@ test "excluding a run decides again, and keeps its readings" {
     run = rex.get("/samples/{id}/runs/2")
     expect run.text_at("exclusion_reason") == "air bubble" and run.int_at("excluded_by") == 2
     expect run.json_at("endpoint_ml") == "30.0000"
-    expect run.json_at("readings") == json.encode(readings_around(30))
+    expect run.json_at("readings") == json.encode(raised(readings_around(30), 2))
 
     // An exclusion can withdraw an acceptance too.
     expect exclude(rex, id, 1).text_at("decision.status") == "too_few_replicates"
@@ -827,13 +829,13 @@ fn compare_with_model(code: Str, actions: [Action], required: Int, percent: Int)
   for action in actions {
     match action {
       :add(number, value) => {
-        readings = readings_around(Milliliters(value))
+        readings = raised(readings_around(Milliliters(value)), Millivolts(number))
         reply = send_run(admin(), id, number, readings, aliquot: "1", titrant: "0.000000001")
         expect reply.status() == if taken.has(number) { 409 } else { 201 }
         if taken.add(number) { included[number] = value }
       }
       :add_flat(number) => {
-        reply = send_run(admin(), id, number, copy readings_around(25)[..3])
+        reply = send_run(admin(), id, number, raised(readings_around(25)[..3], Millivolts(number)))
         expect reply.status() == if taken.add(number) { 201 } else { 409 }
       }
       :exclude(number) => {
@@ -897,7 +899,7 @@ test "the database refuses to erase a reading, a run or a reason" {
   with_server(() => {
     id = new_sample("A")
     for number in [1, 2] {
-      _ = send_run(admin(), id, number, copy readings_around(25)[..3])
+      _ = send_run(admin(), id, number, raised(readings_around(25)[..3], Millivolts(number)))
     }
 
     _ = exclude(admin(), id, 1)
