@@ -309,6 +309,103 @@ test "of equally steep sign changes, the middle one is the endpoint, or the late
   })
 }
 
+// ## The same readings twice
+
+fn is_same_as(reply: Reply, number: Int) -> Bool {
+  reply.status() == 409
+    and reply.text_at("code") == "same_readings"
+    and reply.text_at("error") == "run {number} already has those readings"
+}
+
+test "one file can't be uploaded as two runs of a sample" {
+  with_server(() => {
+    (id, a) = (pair_sample("A"), points(curve_a))
+    _ = titrate(id, 1, a)
+    expect send_run(admin(), id, 1, a, "25").text_at("code") == "number_taken"
+
+    respelled = `{"number": 2, "titrant_mol_per_l": 0.1, "aliquot_ml": 20, "readings": [{"volume_ml": 24.20, "potential_mv": 194}, {"volume_ml": 24.3, "potential_mv": 233}, {"volume_ml": 24.4, "potential_mv": 316}, {"volume_ml": 24.5, "potential_mv": 340}]}`
+    expect is_same_as(admin().post("/samples/{id}/runs", respelled), 1)
+    expect count_rows("select * from run") == 1 and count_rows("select * from reading") == 4
+    expect decision_of(id) == too_few(1)
+
+    _ = titrate(id, 2, points("24.2:194 24.3:233 24.4:316 24.5:340.001"))
+    expect decision_of(id) == accepted(2, "0.097370800")
+    _ = titrate(pair_sample("B"), 1, a)
+  })
+}
+
+test "the other refusals come before the same readings, and so does a retry's first reply" {
+  with_server(() => {
+    (id, a) = (pair_sample("A"), points(curve_a))
+    retrying = admin().with_header("idempotency-key", "up")
+    first = send_run(retrying, id, 1, a)
+    again = send_run(retrying, id, 1, a)
+    expect first.status() == 201 and again.status() == 201 and again.body == first.body
+
+    expect send_run(anonymous(), id, 2, a).status() == 401
+    expect send_run(admin(), id, 201, a).status() == 400
+    expect send_run(admin(), id, 2, a.reversed()).text_at("code") == "unordered_readings"
+    expect send_run(admin(), id, 2, a, "0.0001").text_at("code") == "impossible_concentration"
+    expect is_same_as(send_run(admin(), id, 2, a, titrant: "0.2"), 1)
+  })
+}
+
+test "an excluded run's readings may be uploaded once more, to put its aliquot right" {
+  with_server(() => {
+    (id, a) = (pair_sample("A"), points(curve_a))
+    _ = titrate(id, 1, a)
+    expect exclude(hire("rex", :reviewer), id, 1, "wrong aliquot").status() == 201
+    expect titrate(id, 2, a, aliquot: "20") == ("24.3427", "0.121713500")
+    expect is_same_as(send_run(admin(), id, 3, a, "25"), 2)
+
+    first = admin().get("/samples/{id}/runs/1")
+    expect first.json_at("readings") == json.encode(a)
+    expect first.text_at("exclusion_reason") == "wrong aliquot"
+  })
+}
+
+test "of eight uploads of one file at once, just one is saved" {
+  with_server(() => {
+    id = pair_sample("A")
+    replies = tasks.map_index(8, at => send_run(admin(), id, at + 1, points(curve_a), "25"))
+    saved = admin().get("/samples/{id}").int_at("runs.0.number")
+    expect replies.count(reply => reply.status() == 201) == 1
+    expect replies.count(reply => is_same_as(reply, saved)) == 7
+    expect decision_of(id) == too_few(1)
+  })
+}
+
+test "runs from before these rules keep their results, and their readings are compared" {
+  old_rows: Sql = """
+    with added as (
+      insert into sample (code, analyte, analyte_moles, titrant_moles, required_replicates,
+        spread_limit_percent, status, agreeing_replicates, reported_mol_per_l, decided_at)
+      values ('A', 'acetic acid', 1, 1, 2, 1, 'accepted', 2, 0.0497776, '2027-02-01T12:00Z')
+      returning id, decided_at),
+    runs as (
+      insert into run
+      select id, n, 0.1, 25, 12.4444, 0.0497776, 1, decided_at from added, unnest(array[2, 1]) n
+      returning sample_id, number)
+    insert into reading select sample_id, number, v, e from runs,
+      (values (0, 243.6), (4, 174.9), (8, 151.8), (12, 134.5), (16, 117.7), (20, 96.9)) p (v, e)
+    """
+  test_db.run(main, database.Migrations.steps[..19], inserts: [old_rows], () => {
+    early = points(stopped_early)
+    expect is_same_as(send_run(admin(), 1, 3, early, "25"), 1)
+    expect titrate(1, 4, raised(early, 0.1)) == ("null", "null")
+
+    sample = admin().get("/samples/1")
+    for at in 0..2 { expect sample.json_at("runs.{at}.endpoint_ml") == "12.4444" }
+    expect sample.json_at("decision") == accepted(2, "0.049777600")
+    expect moment(sample.text_at("decided_at")) == moment("2027-02-01T12:00:00Z")
+    expect sample.json_at("least_slope_mv_per_ml") == "0.000"
+
+    excluded = exclude(admin(), 1, 1)
+    expect excluded.status() == 201 and excluded.json_at("decision") == too_few(1)
+    expect is_same_as(send_run(admin(), 1, 3, early, "25"), 2)
+  })
+}
+
 // ## Looking at samples
 
 test "a sample shows its runs, and which of them its value comes from" {
