@@ -375,6 +375,68 @@ test "of eight uploads of one file at once, just one is saved" {
   })
 }
 
+// Each of these is nearly the first, and no two are the same.
+table File      | readings: Str {
+  whole         | "1:0 2:5 3:50 4:55"
+  cut_short     | "1:0 2:5 3:50"
+  begun_late    | "2:5 3:50 4:55"
+  continued     | "1:0 2:5 3:50 4:55 5:56"
+  other_volume  | "1:0 2.0001:5 3:50 4:55"
+  other_reading | "1:0 2:5 3:50.001 4:55"
+  swapped       | "1:0 2:50 3:5 4:55"
+}
+
+type Files = List<File> where 1 <= it.size <= 4
+
+// An earlier run may be excluded, and then some files are uploaded at once.
+type Round { is_second_sample: Bool, excluded: FewRuns?, files: Files }
+
+// A plain run draws only a few of these, so each is long enough to repeat a file.
+type Rounds = List<Round> where 5 <= it.size <= 8
+
+fn compare_files_with_model(rounds: [Round]) {
+  ids = [new_sample("A"), new_sample("B")]
+  var included: List<Map<File, Int>> = [Map(), Map()], sent = 0
+  for round in rounds {
+    at = if round.is_second_sample { 1 } else { 0 }
+    (id, first) = (ids[at], sent + 1)
+    if round.excluded is some(excluded) and exclude(admin(), id, excluded).status() == 201 {
+      included[at].retain((_, number) => number != excluded)
+    }
+
+    replies = tasks.map_index(round.files.size, i => {
+      send_run(admin(), id, first + i, points(round.files[i].readings), aliquot: "{first + i}")
+    })
+
+    sent += replies.size
+    for i, file in round.files {
+      if replies[i].status() != 201 { continue }
+      expect not included[at].has(file)
+      included[at][file] = first + i
+    }
+
+    for i, file in round.files {
+      expect included[at].get(file) is some(number)
+        and (number == first + i or is_same_as(replies[i], number))
+    }
+
+    expect count_rows("select * from run where exclusion_reason is null")
+      == included.sum(files => files.size)
+  }
+}
+
+test "a sample takes a file exactly when no included run has it" (rounds: Rounds) {
+  set_time_limit(5m)
+  with_server(() => compare_files_with_model(rounds))
+}
+
+test "files that are nearly the same are all taken, in either order, and once each" {
+  with_server(() => compare_files_with_model([false, true].flat_map(is_second_sample => {
+    files: List<File> = if is_second_sample { File.all.reversed() } else { File.all }
+    (files + files).map(file => Round { is_second_sample, excluded: none, files: [file] })
+  })))
+}
+
 test "runs from before these rules keep their results, and their readings are compared" {
   old_rows: Sql = """
     with added as (
