@@ -1,7 +1,7 @@
 # Notes
 
 ## Open questions about the spec
-- **Are the same readings under another number another replicate?** Yes, so one file that's uploaded as runs 1, 2 and 3 gets its sample accepted. The alternative is to refuse readings that the sample already has.
+None.
 
 ## Rules that must always hold
 1. An endpoint lies between two adjacent readings where the second difference changes sign. A curve with no such change has no endpoint. A new run's is never at a flattest point, or on a step that's flatter than its sample's least slope.
@@ -9,7 +9,7 @@
 3. The reported value is the mean of exactly those replicates. A run that's excluded, or has no endpoint, has no say in it.
 4. A sample's decision is never out of date with its runs, even when several people work on it at once.
 5. Adding or excluding a run never erases a run's readings or a recorded reason.
-6. One run is never counted as two replicates because its upload was sent twice, under the same number.
+6. One run is never counted as two replicates because its upload was sent twice. No upload gives a sample a second included run with the same readings, even when several arrive at once.
 7. Only a reviewer or a supervisor excludes a run, and only a supervisor exports results.
 8. A run's endpoint and concentration follow from the readings, titrant and aliquot that are saved with it. No reading is added later.
 9. The runs that are shown as agreeing are those that the decision counts.
@@ -29,6 +29,7 @@
 - Whoever registers a sample sets its criteria and its least slope. That's from 0 to 1,000,000 mV/mL with up to 3 places, and is 0 if it's left out, or if the sample is older than the field. It's shown with the criteria, except in the export.
 - A sample's reaction (1 to 100 moles of each), its criteria and its least slope can't be changed. Its code is unique, exactly as it's spelled. A code or an analyte has up to 100 characters.
 - The analyst numbers a sample's runs, from 1 to 200. A number that's taken gets 409, even if that run is excluded.
+- An upload gets 409 `same_readings`, and saves nothing, if an included run of that sample has exactly its readings, compared as numbers. The message gives the lowest such run's number. The titrant, the aliquot and the endpoint make no difference, and nor does the run's age. Every other refusal comes first, and a retry with its idempotency key gets its first reply. Once that run is excluded, its readings may be uploaded under a new number.
 - A run has 1 to 10,000 readings, in up to 2 MB, and each volume is greater than the last.
 - Volumes are up to 1,000 mL with 4 places, potentials are within ±10,000 mV with 3, and concentrations are above 0 and up to 1,000 mol/L with 9. A number with more places gets 400, and so does a run whose result would be out of range.
 - A run with no endpoint is saved, with a null endpoint and concentration.

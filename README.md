@@ -35,7 +35,7 @@ A caller sends their token as a bearer token. The roles are `analyst`, `reviewer
 | Route | Role | |
 |-|-|-|
 | `POST /samples` | analyst | Registers a sample. Give `analyte_moles` and `titrant_moles` if the reaction isn't 1:1, and `least_slope_mv_per_ml` to keep noise from passing as a jump |
-| `POST /samples/:id/runs` | analyst | Uploads a run. Replies with its endpoint, its concentration and the new decision |
+| `POST /samples/:id/runs` | analyst | Uploads a run. Replies with its endpoint, its concentration and the new decision. Gets 409 `same_readings` if an included run of the sample has those readings |
 | `GET /samples` | analyst | Lists samples, by `code` or `status` if given. For the next page, pass `next` as `after` |
 | `GET /samples/:id` | analyst | Shows the decision, the runs, and which of them agree |
 | `GET /samples/:id/runs/:number` | analyst | Shows a run with its readings |
@@ -65,6 +65,7 @@ Of the calculations, whenever they return:
 
 Of the changes:
 - An upload adds one run, under a number that was free, with the titrant, the aliquot and all the readings that were sent. Its endpoint comes from those readings and its sample's least slope, and its concentration from that endpoint, titrant and aliquot, and its sample's reaction.
+- An upload's readings are saved only after a search for an included run that has them, which follows the change to the sample and finds none. What that search finds is only tested.
 - An exclusion gives the run that's named the reason that was sent, and changes no other run.
 - Each of them goes to the sample that's named, leaves the decision up to date with its runs, and moves its date only if it changed. Neither removes a run, alters its result, replaces a reason or changes what was registered.
 - Only those two, registering a sample and the two routes for accounts write to the lab's tables.
@@ -79,13 +80,15 @@ It refuses any of these, whichever program sends it:
 - Changing a reading, or adding one to a run that an earlier transaction saved.
 - Any change to a run but its exclusion, and any at all once it's excluded.
 
-It doesn't work out endpoints or concentrations, so it would take a made-up run from another program if the decision allowed for it. Nor does it stop one from moving a date by changing the decision and then changing it back. And the database's owner can drop these rules.
+It doesn't work out endpoints or concentrations, or compare readings, so it would take a made-up or repeated run from another program if the decision allowed for it. Nor does it stop one from moving a date by changing the decision and then changing it back. And the database's owner can drop these rules.
 
 ### Only tested
 - That registration saves what it's sent, and that a run and an exclusion record who made them and when.
 - That routes accept a valid request, refuse one that's out of range, and show what's saved. That includes fetching the runs from which the agreeing ones are listed.
+- That an upload is refused exactly when an included run of its sample has the same readings, even if several arrive at once.
+- That runs and decisions which an earlier version saved keep their values and dates.
 - Roles, and the export's columns, order and days.
 - That a token which has been replaced can't write, even in a request that had already begun.
 - Retries, changes that overlap or meet a crash, and the order of their dates.
 
-Generated uploads and exclusions are compared with a plain model. test/full_size.py also compares two running copies with one, on the longest curve and the fullest sample.
+Generated uploads and exclusions are compared with a plain model. test/full_size.py also compares two running copies with one, on the longest curve and the fullest sample. test/readme_example.py runs the example above.

@@ -67,6 +67,12 @@ fn upload(analyst: Analyst, edit tx: Tx, id: Int, new: NewRun) -> Created<Upload
       and every row in rows { row.sample_id == id and row.run_number == new.number }
   }
 
+  // They're saved only if no included run has them, which is asked while the sample is locked.
+  claim before run_with_readings(_, _, _) { workup.change_runs returned _ }
+  claim before Tx.insert_all_into<SavedReading>(_, _, _) {
+    run_with_readings(_, id, new.readings) returned none
+  }
+
   curve = Curve.from_readings(new.readings) else fail error.bad_request(
     "each reading's volume has to be greater than the last",
     code: "unordered_readings",
@@ -74,7 +80,7 @@ fn upload(analyst: Analyst, edit tx: Tx, id: Int, new: NewRun) -> Created<Upload
   uploaded_by = analyst.account_id
 
   ((endpoint_ml, mol_per_l), decision) = workup.change_runs(edit tx, id, (runs, sample, now) => {
-    // It's refused only if its number is taken, as when it's sent twice, or its result is
+    // It's refused here only if its number is taken, as when it's sent twice, or its result is
     // impossible.
     claim fails
       == ((old runs).has(new.number)
@@ -109,10 +115,34 @@ fn upload(analyst: Analyst, edit tx: Tx, id: Int, new: NewRun) -> Created<Upload
     (endpoint_ml, mol_per_l)
   })
 
+  // This refusal comes last, and rolls the new run back. That run has no readings yet to match.
+  if run_with_readings(edit tx, id, new.readings) is some(number) {
+    fail error.conflict("run {number} already has those readings", code: "same_readings")
+  }
+
   rows =
     new.readings.map(reading => SavedReading { sample_id: id, run_number: new.number, reading })
   _ = tx.insert_all_into("reading", rows)
   Created(Uploaded { number: new.number, endpoint_ml, mol_per_l, decision })
+}
+
+// Returns the lowest number of an included run that has exactly these readings, which are in order
+// of volume. Looking up the middle one first saves reading all of most runs.
+fn run_with_readings(edit tx: Tx, sample_id: Int, readings: Readings) -> Int? {
+  middle = readings[readings.size / 2]
+  volumes = readings.map(reading => reading.volume_ml)
+  potentials = readings.map(reading => reading.potential_mv)
+  tx.one<Int>("""
+    select number from {access.runs()}
+    where sample_id = {sample_id} and exclusion_reason is null
+      and (select potential_mv = {middle.potential_mv} from reading
+        where sample_id = run.sample_id and run_number = run.number
+          and volume_ml = {middle.volume_ml})
+      and (select array_agg(volume_ml order by volume_ml) = {volumes}::numeric[]
+          and array_agg(potential_mv order by volume_ml) = {potentials}::numeric[]
+        from reading where sample_id = run.sample_id and run_number = run.number)
+    order by number limit 1
+    """)
 }
 
 // A run has a concentration exactly when it has an endpoint, and it follows from the run's own

@@ -2,7 +2,7 @@
 # Runs two copies of the built server on one database. It sends the longest curve, and fills a
 # sample with noisy runs through both copies at once. The answers are compared with a plain model
 # in exact fractions.
-import csv, io, json, math, os, random, secrets, subprocess, time, urllib.request
+import csv, io, json, math, os, random, secrets, subprocess, time, urllib.error, urllib.request
 from concurrent.futures import ThreadPoolExecutor
 from fractions import Fraction
 
@@ -82,9 +82,22 @@ def upload(sample, number, readings):
 
 
 def check_longest_curve(rng):
-    sample, readings = register("long", 2), noisy_curve(rng, 10_000, 25)
+    sample, readings = register("long", 3), noisy_curve(rng, 10_000, 25)
     upload(sample, 1, readings)
     assert call(f"/samples/{sample}/runs/1")["readings"] == exact(readings)
+
+    # Both copies get another long curve at once, which differs only in its last reading.
+    readings[-1]["potential_mv"] = 249
+
+    def refusal(number):
+        try:
+            upload(sample, number, readings)
+        except urllib.error.HTTPError as refused:
+            return refused.code, json.load(refused)["code"]
+
+    with ThreadPoolExecutor(8) as pool:
+        refusals = [each for each in pool.map(refusal, range(2, 10)) if each]
+    assert refusals == [(409, "same_readings")] * 7, refusals
 
 
 def check_fullest_sample(rng):
