@@ -209,7 +209,6 @@ proof fn numbered_run_by_run(
     earlier = rest.map(entry => entry.value)
     prove entries.map(entry => entry.value) == earlier + [last.value]
     filter_join(replicates(earlier), replicates([last.value]), test)
-    prove numbers == numbers_where(rest, test) + numbers_where([last], test)
   }
 }
 

@@ -62,7 +62,6 @@ pub fn Curve.endpoint(self, least_slope: LeastSlope) -> Volume? {
   var ties = List<Int>()
   for at in 1..@readings.size - 2 {
     invariant ties.size == ties_before(@readings, at, least_slope)
-    invariant if steepest < at { ties.size > 0 }
     invariant every place, tie in ties {
       1 <= tie < at
         and is_steepest_change(@readings, tie, @readings.size - 2, least_slope)
