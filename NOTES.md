@@ -1,7 +1,7 @@
 # Notes
 
 ## Open questions about the spec
-None.
+- **Is a step that goes against the curve a flattest point?** Today each step is judged by its own direction. So in the falling curve 0:0, 1:-100, 2:-99, 3:-199 (volume:potential), the rise of 1 mV counts, though it's flatter than both its neighbors. A least slope keeps it out. The alternative is to count only steps that go the same way as their neighbors.
 
 ## Rules that must always hold
 1. An endpoint lies between two adjacent readings where the second difference changes sign. A curve with no such change has no endpoint. A new run's is never at a flattest point, or on a step that's flatter than its sample's least slope.

@@ -52,12 +52,12 @@ The readings alone can't tell noise or a stray reading from a jump. With the def
 
 Take a few good runs of the same method, at the same steps of volume, and divide each change of potential by its change of volume. Choose a value that's well above the steepest slope away from the jump, and well below the jump's own in the weakest sample that you expect. Half of the jump's is a fair start. Noise of ±0.5 mV over steps of 0.02 mL can add 50 mV/mL, and wider steps flatten the jump, so choose again if the steps change. If the value is too high, good runs get no endpoint.
 
-No least slope stops a stray reading that's steeper than the real jump. That run gets a wrong endpoint, and a reviewer has to exclude it.
+No least slope stops a stray reading that's steeper than the real jump. That run gets a wrong endpoint, and a reviewer has to exclude it. Coarse readings can also put an endpoint off center, so read the potential as finely as the titrator allows.
 
 ## What's proved, and what's tested
 ### Proved
 Of the calculations, whenever they return:
-- An endpoint lies between two adjacent readings where the second difference changes sign, and a curve has none exactly when no such change counts. A change counts if it's at a steepest point and not a flattest, on a step that's at least as steep as the least slope. The endpoint is at the steepest change that counts, or the middle one of those that tie (the later, if there are two), where the second derivative interpolates to zero, to the nearest 0.0001 mL. That may not be the equivalence point, if the curve has noise or a stray reading (see above).
+- An endpoint lies between two adjacent readings where the second difference changes sign, and a curve has none exactly when no such change counts. A change counts if it's from positive on a rising step or from negative on a falling one, and that step is at least as steep as the least slope. So the potential moves faster there, in the step's own direction, than just before, and no slower than just after. The endpoint is at the steepest change that counts, or the middle one of those that tie (the later of two in the middle), where the second derivative interpolates to zero, to the nearest 0.0001 mL. That may not be the equivalence point, if the curve has noise or a stray reading (see above).
 - A concentration balances the titrant that was added, to the nearest nmol/L. It's refused only if it would round to 0 or to more than 1,000 mol/L. Neither it nor an endpoint can overflow.
 - A sample is accepted exactly when at least the required number of its included replicates are within the limit of the mean of all, and each of those is also within the limit of their own mean.
 - Only an accepted sample has a reported value. It's the mean of exactly those replicates, to the nearest nmol/L, and is never outside the range that was measured and included.
@@ -85,7 +85,7 @@ It doesn't work out endpoints or concentrations, or compare readings, so it woul
 ### Only tested
 - That registration saves what it's sent, and that a run and an exclusion record who made them and when.
 - That routes accept a valid request, refuse one that's out of range, and show what's saved. That includes fetching the runs from which the agreeing ones are listed.
-- That an upload is refused exactly when an included run of its sample has the same readings, even if several arrive at once.
+- That an upload which is otherwise valid is refused exactly when an included run of its sample has the same readings, even if several arrive at once.
 - That runs and decisions which an earlier version saved keep their values and dates.
 - Roles, and the export's columns, order and days.
 - That a token which has been replaced can't write, even in a request that had already begun.
