@@ -1,7 +1,7 @@
 # Notes
 
 ## Open questions about the spec
-- **Is a step that goes against the curve a flattest point?** Today each step is judged by its own direction. So in the falling curve 0:0, 1:-100, 2:-99, 3:-199 (volume:potential), the rise of 1 mV counts, though it's flatter than both its neighbors. A least slope keeps it out. The alternative is to count only steps that go the same way as their neighbors.
+- **Should a release need a second person, and not just a second account?** `own_runs` compares accounts. But any supervisor may add an account, or take a new token for another's (except the first), and so could release their own runs under another name. Nothing records who did either. The alternative is to leave accounts and tokens to someone who can't release.
 
 ## Rules that must always hold
 1. An endpoint lies between two adjacent readings where the second difference changes sign. A curve with no such change has no endpoint. A new run's is never at a flattest point, or on a step that's flatter than its sample's least slope.
@@ -10,17 +10,20 @@
 4. A sample's decision is never out of date with its runs, even when several people work on it at once.
 5. Adding or excluding a run never erases a run's readings or a recorded reason.
 6. One run is never counted as two replicates because its upload was sent twice. No upload gives a sample a second included run with the same readings, even when several arrive at once.
-7. Only a reviewer or a supervisor excludes a run, and only a supervisor exports results.
+7. Only a reviewer or a supervisor excludes a run, and only a supervisor releases a result, withdraws a release or exports a sheet.
 8. A run's endpoint and concentration follow from the readings, titrant and aliquot that are saved with it. No reading is added later.
 9. The runs that are shown as agreeing are those that the decision counts.
 10. Once a token's replacement has been answered, nothing more is saved with that token. The replacement waits for writes that have already begun.
 11. An account has at most one token that works. The first supervisor's is `ADMIN_TOKEN`, and asking for another gets 409.
-12. Runs and decisions that are already saved keep their values and dates, even if today's rules would give another endpoint. Their samples still take uploads and exclusions.
+12. Runs and decisions that are already saved keep their values and dates, even if today's rules would give another endpoint. Their samples still take uploads and exclusions, unless a release stands.
+13. A sample has at most one standing release. While it stands, the sample's runs and decision are just as they were released, even when several requests arrive at once.
+14. A release and a withdrawal are never erased or rewritten, so no row of a day's release sheet ever changes or goes.
+15. A release has the accepted value and runs that its supervisor sent, and that supervisor uploaded none of those runs.
 
 ## Other rules
 - Concentration = titrant concentration × endpoint volume × `analyte_moles` ÷ (`titrant_moles` × aliquot volume). There's no correction for a blank or a dilution.
 - Steps of volume may be uneven. The second difference is then the divided one, so a straight line never bends. The endpoint is interpolated linearly, and rounded to 0.0001 mL.
-- A sign change's step is the two adjacent readings that its endpoint would lie between. The change counts only if it's from positive to negative on a rising step, or from negative to positive on a falling one, and the size of that step's slope, unrounded, is at least the sample's least slope. A level step never counts. A run with no change that counts has no endpoint.
+- A sign change's step is the two adjacent readings that its endpoint would lie between. The change counts only if it's from positive to negative on a rising step, or from negative to positive on a falling one, and the size of that step's slope, unrounded, is at least the sample's least slope. A level step never counts. Each step is judged by its own direction, even if it goes against the curve, so the rise of 1 mV in 0:0, 1:-100, 2:-99, 3:-199 (volume:potential) counts unless a least slope keeps it out. A run with no change that counts has no endpoint.
 - The endpoint is at the steepest change that counts. Of several that tie, it's at the middle one in order of volume, or the later of the two in the middle.
 - A second difference of zero is a change of sign only if the next one that isn't zero has the opposite sign to the last. The endpoint is then the first reading with a zero, even on a long straight stretch.
 - The agreeing replicates are those within the limit of the mean of all that are included. Each of them also has to be within the limit of their own mean, which is the value reported. So a wild run can hold a sample back until it's excluded, but strays that leave enough near the mean are left out with no review.
@@ -34,8 +37,13 @@
 - Volumes are up to 1,000 mL with 4 places, potentials are within ±10,000 mV with 3, and concentrations are above 0 and up to 1,000 mol/L with 9. A number with more places gets 400, and so does a run whose result would be out of range.
 - A run with no endpoint is saved, with a null endpoint and concentration.
 - An exclusion is final, and a second one gets 409. Its reason isn't blank, and has up to 2,000 characters. A reviewer may exclude their own run.
-- A result is in the export of the day on which its decision last changed, whether in status, value or number of agreeing replicates. The export is in that order. A change is dated when its turn at the sample comes, by the clock of the copy that makes it. It shows once it's saved, a moment later, so export a day a little after midnight and not on the stroke.
-- An exported result isn't final. A later run or exclusion can change or withdraw it, and it then leaves the earlier day's export. No sheet shows that it was withdrawn.
-- In the export, a ' goes before a code or an analyte that a spreadsheet would run as a formula or change as a number, such as =A1 or 007. A code that looks like a date, such as OCT-7, is exported as it is.
-- Runs and exclusions name accounts by id. A supervisor may replace the token of any account but the first.
+- A result is in the export of the day on which its decision last changed, whether in status, value or number of agreeing replicates. The export is in that order. A change is dated when its turn at the sample comes, by the clock of the copy that makes it. It shows once it's saved, a moment later, so export a day a little after midnight and not on the stroke. Releasing and withdrawing change neither a decision nor its date.
+- The export of results has every accepted one, released or not. Unless a release stands, a later run or exclusion can change a result, and it then leaves the earlier day's export.
+- A release stands until it's withdrawn. One of an unknown sample gets 404. Otherwise it gets 409 for the first of these that applies, and saves nothing: `already_released` if one stands, `not_accepted`, `result_changed` if the value or the runs that were sent aren't exactly the sample's, `own_runs` if the caller uploaded an agreeing run, and `note_needed` if a run is left out and there's no note. A run is left out if it isn't excluded and doesn't agree, even if it has no endpoint.
+- A release's runs may be sent in any order, but a list that names one twice gets `result_changed`. Its note and a withdrawal's reason are limited like an exclusion's reason. A sample's releases are numbered from 1.
+- While a release stands, its sample's uploads and exclusions get 409 `released`, and save nothing. Every other refusal but `same_readings` comes first, and a retry with its idempotency key gets its first reply.
+- Any supervisor may withdraw a release. An unknown one gets 404, and one that's withdrawn gets 409 `already_withdrawn`. The sample may then be released again, changed or not.
+- A day's release sheet has a row for each release and each withdrawal that was made on it, in the order that they were made, whatever the copies' clocks say. They're dated as other changes are. The value and the counts are the release's. The account, its name at the time, the time and the remark are the event's own. Changing `LAB_TIME_ZONE` moves the bounds of past days too.
+- In both sheets, a ' goes before any text that a spreadsheet would run as a formula or change as a number, such as =A1 or 007. A code that looks like a date, such as OCT-7, is exported as it is.
+- Runs, exclusions, releases and withdrawals name accounts by id. A supervisor may replace the token of any account but the first.
 - Everyone who is signed in sees every sample and run. Nothing is ever deleted.
