@@ -80,6 +80,7 @@ pub type AnyReader = Reader<analyst_rank>
 pub type SupervisingReader = Reader<supervisor_rank>
 pub type Analyst = Writer<analyst_rank>
 pub type Reviewer = Writer<reviewer_rank>
+pub type SupervisingWriter = Writer<supervisor_rank>
 
 pub const analyst_rank = 0
 pub const reviewer_rank = 1
@@ -133,8 +134,14 @@ pub fn accounts(supervisor: Supervisor) -> sql.Writable<Accounts, sql.Everyone> 
   Accounts.whole().for_staff(supervisor.staff)
 }
 
-// The whole lab shares its runs, though they name accounts. Only workup.stet changes them.
+// The whole lab shares its runs and releases, though they name accounts. Only workup.stet changes
+// them.
 pub type Runs {}
 Runs is tables.Shared { name = "run" }
 
 pub fn runs() -> sql.Rows<Runs> { Runs.rows().read_only() }
+
+pub type Releases {}
+Releases is tables.Shared { name = "release" }
+
+pub fn releases() -> sql.Rows<Releases> { Releases.rows().read_only() }

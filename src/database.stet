@@ -200,6 +200,27 @@ pub Migrations is db.Schema {
       "sample",
       "new.least_slope_mv_per_ml = old.least_slope_mv_per_ml",
     ),
+    db.step(
+      "create_release",
+      """
+        create table release (
+          sample_id bigint not null references sample,
+          number bigint not null,
+          reported_mol_per_l numeric not null,
+          agreeing_runs jsonb not null,
+          left_out_runs jsonb not null,
+          excluded_runs jsonb not null,
+          note text,
+          released_by bigint not null references account,
+          released_at timestamptz not null,
+          withdrawal_reason text,
+          withdrawn_by bigint references account,
+          withdrawn_at timestamptz,
+          primary key (sample_id, number),
+          check (num_nulls(withdrawal_reason, withdrawn_by, withdrawn_at) in (0, 3)));
+        create unique index one_release_stands on release (sample_id) where withdrawn_at is null
+        """,
+    ),
   ]
 
   // The whole lab shares these.

@@ -15,6 +15,7 @@ import ./access { Bearer, Role }
 import ./accounts
 import ./database
 import ./export
+import ./releases
 import ./runs
 import ./samples
 import ./workup
@@ -25,6 +26,7 @@ claim never uses Db.write except [
   accounts.replace_token,
   samples.register,
   runs.upload,
+  workup.change_releases,
   workup.change_runs,
 ]
 
@@ -35,6 +37,7 @@ fn add_routes(edit router: http.Router<Bearer>) {
   accounts.add_routes(edit router)
   samples.add_routes(edit router)
   runs.add_routes(edit router)
+  releases.add_routes(edit router)
   export.add_routes(edit router)
   router.health("/healthz", () => true)
 }

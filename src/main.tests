@@ -576,6 +576,155 @@ test "uploads and an exclusion at the same time all count in the decision" {
   })
 }
 
+// ## Releases
+
+// With this aliquot, the concentration is the endpoint ÷ 250.
+fn run_at(client: TestClient, id: Int, number: Int, endpoint: Milliliters) -> Reply {
+  send_run(client, id, number, raised(readings_around(endpoint), Millivolts(number)), "25")
+}
+
+// A sample of chloride that needs 2 replicates within 1%, with a run at each endpoint.
+fn lot(uploader: TestClient, code: Str, endpoints: [Milliliters] = [25, 25.1]) -> Int {
+  body = """
+    \{"code": {json.quote(code)}, "analyte": "chloride", "required_replicates": 2,
+      "spread_limit_percent": 1}
+    """
+  id = uploader.post("/samples", body).int_at("id")
+  for at, endpoint in endpoints {
+    expect run_at(uploader, id, at + 1, endpoint).status() == 201
+  }
+
+  id
+}
+
+// Its runs 3 and 4 agree on 0.08002. Run 7 has no endpoint, and run 8 is excluded.
+fn scattered_lot(uploader: TestClient, code: Str) -> Int {
+  id = lot(uploader, code, [10, 15, 20, 20.01, 25, 30])
+  _ = send_run(uploader, id, 7, points("1:0 2:1 3:2 4:3"), "25")
+  _ = run_at(uploader, id, 8, 40)
+  expect exclude(admin(), id, 8).json_at("decision") == accepted(2, "0.080020000")
+  id
+}
+
+// The default value and runs are those of a default `lot`.
+fn release(
+  client: TestClient,
+  id: Int,
+  value: Str = "0.1002",
+  runs: List<Int> = [1, 2],
+  note: Str? = none,
+) -> Reply {
+  rest = if note is some(text) { ", \"note\": {json.quote(text)}" } else { "" }
+  client.post(
+    "/samples/{id}/releases",
+    "\{\"reported_mol_per_l\": {value}, \"agreeing_runs\": {json.encode(runs)}{rest}}",
+  )
+}
+
+fn is_conflict(reply: Reply, code: Str) -> Bool {
+  reply.status() == 409 and reply.text_at("code") == code
+}
+
+test "a supervisor releases an accepted result, once" {
+  with_server(() => {
+    (ann, rex, qa) = (hire("ann", :analyst), hire("rex", :reviewer), hire("QA one", :supervisor))
+    id = lot(ann, "LOT-1", [25])
+    expect is_conflict(release(qa, id, "0.1", [1]), "not_accepted")
+    expect run_at(ann, id, 2, 25.1).json_at("decision") == accepted(2, "0.100200000")
+    before = ann.get("/samples/{id}")
+    expect before.json_at("releases") == "[]"
+
+    skip(1h)
+    for client in [ann, rex] { expect release(client, id, runs: [2, 1]).status() == 403 }
+    expect release(qa, id + 1).status() == 404
+    retrying = qa.with_header("idempotency-key", "sign")
+    first = release(retrying, id, runs: [2, 1])
+    released_at = first.text_at("released_at")
+    expect first.status() == 201 and released_at.starts_with("2027-03-01T10:0")
+    expect first.body
+      == `{"number":1,"reported_mol_per_l":0.100200000,"agreeing_runs":[1,2],"left_out_runs":[],`
+        + `"excluded_runs":[],"note":null,"released_by":4,"released_at":`
+        + json.quote(released_at)
+        + `,"withdrawal_reason":null,"withdrawn_by":null,"withdrawn_at":null}`
+
+    expect is_conflict(release(qa, id, runs: [2, 1]), "already_released")
+    again = release(retrying, id, runs: [2, 1])
+    expect again.status() == 201 and again.body == first.body
+
+    shown = ann.get("/samples/{id}")
+    expect shown.json_at("releases") == "[{first.body}]"
+    for field in ["decision", "decided_at"] { expect shown.json_at(field) == before.json_at(field) }
+  })
+}
+
+test "a release needs exactly the sample's value and runs" {
+  with_server(() => {
+    id = lot(hire("ann", :analyst), "A")
+    for value in ["0.100200001", "0.100199999", "0", "-0.1002"] {
+      expect is_conflict(release(admin(), id, value), "result_changed")
+    }
+
+    wrong: List<List<Int>> = [[], [1], [1, 1], [1, 2, 2], [1, 2, 3], [0, 201]]
+    for runs in wrong {
+      expect is_conflict(release(admin(), id, runs: runs), "result_changed")
+    }
+
+    expect release(admin(), id, "0.1002000001").status() == 400
+    expect count_rows("select * from release") == 0
+    expect release(admin(), id, "0.100200000").status() == 201
+  })
+}
+
+test "a release that leaves a run out needs a note" {
+  with_server(() => {
+    (ann, qa) = (hire("ann", :analyst), hire("QA one", :supervisor))
+    id = scattered_lot(ann, "A")
+    expect is_conflict(release(qa, id, "0.08002", [3, 4]), "note_needed")
+    for note in ["", " \n", "é".repeat(2001)] {
+      expect release(qa, id, "0.08002", [3, 4], note).status() == 400
+    }
+
+    retrying = qa.with_header("idempotency-key", "sign")
+    noted = release(retrying, id, "0.08002", [3, 4], "=see deviation 12")
+    expect noted.status() == 201 and noted.text_at("note") == "=see deviation 12"
+    expect noted.json_at("left_out_runs") == "[1,2,5,6,7]"
+      and noted.json_at("excluded_runs") == "[8]"
+    expect release(retrying, id, "0.08002", [3, 4], "=see deviation 12").body == noted.body
+
+    // A run with no endpoint is enough.
+    other = lot(ann, "B")
+    _ = send_run(ann, other, 3, points("1:0 2:1 3:2 4:3"), "25")
+    expect is_conflict(release(qa, other), "note_needed")
+    expect release(qa, other, note: "é".repeat(2000)).json_at("left_out_runs") == "[3]"
+  })
+}
+
+test "a release gets the first refusal that applies" {
+  with_server(() => {
+    (ann, qa) = (hire("ann", :analyst), hire("QA one", :supervisor))
+    id = lot(qa, "A", [25])
+    _ = send_run(admin(), id, 3, points("1:0 2:1 3:2 4:3"), "25")
+    expect is_conflict(release(qa, id, "1"), "not_accepted")
+    _ = run_at(ann, id, 2, 25.1)
+    expect is_conflict(release(qa, id, "1"), "result_changed")
+    expect is_conflict(release(qa, id), "own_runs")
+
+    // The admin's own run is left out, so it doesn't stop them.
+    expect is_conflict(release(admin(), id), "note_needed")
+    expect release(admin(), id, note: "no jump").status() == 201
+    expect is_conflict(release(qa, id, "1"), "already_released")
+  })
+}
+
+test "of eight releases at once, just one is saved" {
+  with_server(() => {
+    id = lot(hire("ann", :analyst), "A")
+    replies = tasks.map_index(8, _ => release(admin(), id))
+    expect replies.count(reply => reply.status() == 201) == 1
+    expect replies.count(reply => is_conflict(reply, "already_released")) == 7
+  })
+}
+
 // ## Tokens that are replaced
 
 test "a supervisor whose token is replaced can't get another with a request that's under way" {
@@ -647,6 +796,7 @@ table Write   | route: Str                            | body: Str {
   register    | "/samples"                            | `{"code": "B", "analyte": "x", "required_replicates": 1, "spread_limit_percent": 1}`
   upload      | "/samples/:id/runs"                   | `{"number": 2, "titrant_mol_per_l": 1, "aliquot_ml": 1, "readings": [{"volume_ml": 1, "potential_mv": 1}]}`
   exclude     | "/samples/:id/runs/:number/exclusion" | `{"reason": "spite"}`
+  release     | "/samples/:id/releases"               | `{"reported_mol_per_l": 0.25, "agreeing_runs": [1]}`
 }
 
 test "those are all of the routes that write" {
@@ -674,7 +824,7 @@ fn after(delay: Duration, call: fn() -> Reply) -> Reply {
 fn everything_saved() -> List<List<Text?>> {
   test_db.rows("""
     select account::text from account union all select sample::text from sample
-    union all select run::text from run order by 1
+    union all select run::text from run union all select release::text from release order by 1
     """)
 }
 
@@ -684,7 +834,7 @@ test "nothing is saved with a token once its replacement has been answered" {
   (write, delay) = (each(Write.all), each(Delay.all))
   with_server(() => {
     // Sue's account and the sample both have the id 2.
-    (sue, _, id) = (hire("sue", :supervisor), new_sample("first"), new_sample("A"))
+    (sue, _, id) = (hire("sue", :supervisor), new_sample("first"), new_sample("A", required: 1))
     _ = upload(admin(), id, 1, 25)
     path = write.route.replace(":id", "{id}").replace(":number", "1")
     client = if delay is :in_its_body { sue.with_slow_body(1s) } else { sue }
@@ -1206,17 +1356,23 @@ fn set_up_team(name: Str) -> Customer {
   id = register(analyst, name, required: 1).int_at("id")
   for number in [1, 2, 3] { _ = upload(analyst, id, number, 25) }
   _ = exclude(reviewer, id, 1)
+  _ = release(supervisor, lot(analyst, "{name} lot"))
   _ = supervisor.get("/results.csv?day=2027-03-01")
   Customer {
     people: [supervisor, reviewer, analyst],
     refused: [
       (reviewer, "GET /results.csv"),
       (reviewer, "POST /accounts/*"),
+      (reviewer, "POST /samples/:id/releases/*"),
+      (analyst, "POST /samples/:id/releases/*"),
       (analyst, "GET /results.csv"),
       (analyst, "POST /accounts/*"),
       (analyst, "POST /samples/:id/runs/:number/exclusion"),
     ],
-    never_changes: [([analyst], "select * from run where exclusion_reason is not null")],
+    never_changes: [
+      ([analyst], "select * from run where exclusion_reason is not null"),
+      ([analyst, reviewer], "select * from release"),
+    ],
   }
 }
 

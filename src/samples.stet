@@ -11,6 +11,7 @@ import ./acceptance { Criteria, Decision, ReplicateCount, SpreadLimit, Status }
 import ./access { Analyst, AnyReader, Bearer }
 import ./chemistry { Moles, Reaction }
 import ./curve { LeastSlope }
+import ./releases { NumberedRelease }
 import ./titration { Run }
 import ./workup { Name, Sample }
 
@@ -71,6 +72,7 @@ data SampleDetail is Json {
   sample: Flat<SampleView>,
   agreeing_runs: List<Int>,
   runs: List<NumberedRun>,
+  releases: List<NumberedRelease>,
 }
 
 fn show(_: AnyReader, edit tx: Tx, id: Int) -> SampleDetail {
@@ -81,5 +83,8 @@ fn show(_: AnyReader, edit tx: Tx, id: Int) -> SampleDetail {
     sample.criteria.value.spread_limit_percent,
   )
 
-  SampleDetail { sample: Flat(sample), agreeing_runs, runs }
+  releases = tx.all<NumberedRelease>(
+    "select * from {access.releases()} where sample_id = {id} order by number"
+  )
+  SampleDetail { sample: Flat(sample), agreeing_runs, runs, releases }
 }

@@ -1,5 +1,5 @@
-// A sample together with its runs. Every change to them goes through `change_runs`, which locks
-// them and decides again.
+// A sample together with its runs and its releases. Every change to them goes through
+// `change_runs`, which decides again, or `change_releases`. Both take the sample's lock.
 import error
 import sql { Row }
 import server/db
@@ -7,6 +7,7 @@ import server/db_group
 import ./acceptance { Criteria, Decision }
 import ./chemistry { Reaction }
 import ./curve { LeastSlope }
+import ./signoff { Release }
 import ./titration { Run }
 
 pub type Name = Text where 1 <= it.char_count() <= 100 and not it.is_blank()
@@ -23,12 +24,17 @@ pub data Sample {
 
 pub Sample is Row
 
-// The runs' keys are their numbers.
-data Workup { sample: Sample? = none, runs: Map<Int, Run> = Map() }
+// The keys of the runs and the releases are their numbers.
+data Workup {
+  sample: Sample? = none,
+  runs: Map<Int, Run> = Map(),
+  releases: Map<Int, Release> = Map(),
+}
 
 fn Workup.tables(edit self, edit tables: db_group.Tables) {
   tables.row("sample (id)", edit @sample)
   tables.rows("run (sample_id, number)", edit @runs)
+  tables.rows("release (sample_id, number)", edit @releases)
 }
 
 fn Workup.is_up_to_date(self) -> Bool {
@@ -111,4 +117,34 @@ fn keep_rules<T: Owned>(
 
 spec fn measured(run: Run) -> Run {
   Run { ..run, exclusion_reason: none, excluded_by: none, excluded_at: none }
+}
+
+// Gives `change` the sample's releases, the sample, its runs and the time. Fails with 404 if
+// there's no such sample.
+pub fn change_releases<T: Owned>(
+  edit tx: db.Tx,
+  sample_id: Int,
+  change: pure fn(edit Map<Int, Release>, Sample, Map<Int, Run>, Moment) -> T fails error.Error,
+) -> T {
+  now = wait_for_turn(edit tx, sample_id)
+  key = db_group.key(["{sample_id}"])
+  (outcome, _) = db_group.update(
+    edit tx,
+    key,
+    Workup {},
+    Workup.tables,
+    Workup.is_up_to_date,
+    workup => { keep_release_rules(edit workup, now, change) },
+  )
+
+  outcome
+}
+
+fn keep_release_rules<T: Owned>(
+  edit workup: Workup,
+  now: Moment,
+  change: pure fn(edit Map<Int, Release>, Sample, Map<Int, Run>, Moment) -> T fails error.Error,
+) -> T {
+  sample = workup.sample else fail error.not_found()
+  change(edit workup.releases, sample, workup.runs, now)
 }

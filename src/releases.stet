@@ -1,0 +1,55 @@
+// The routes for a sample's releases.
+import error
+import format { Flat }
+import json { Json }
+import sql { Row }
+import server/db { Tx }
+import server/http { Created }
+import server/row_ids
+import server/verbs { Verbs }
+import ./access { Bearer, SupervisingWriter }
+import ./signoff { Checked, Refusal, Release }
+import ./workup
+
+pub fn add_routes(edit router: http.Router<Bearer>) {
+  router.change("POST /samples/:id/releases", release)
+}
+
+pub data NumberedRelease { number: Int, release: Flat<Release> }
+pub NumberedRelease is Json
+pub NumberedRelease is Row
+
+// A release is never deleted, so a retry may always be shown its text.
+NumberedRelease is row_ids.Searchable { skip release }
+
+fn release(
+  supervisor: SupervisingWriter,
+  edit tx: Tx,
+  id: Int,
+  checked: Checked,
+) -> Created<NumberedRelease> {
+  released_by = supervisor.account_id
+  Created(workup.change_releases(edit tx, id, (releases, sample, runs, now) => {
+    limit = sample.criteria.spread_limit_percent
+    signed = signoff.sign(
+      checked, releases, runs, sample.decision, limit, released_by, now,
+    ) catch refusal {
+      fail conflict(refusal)
+    }
+
+    number = 1 + (releases.keys().max() else 0)
+    releases[number] = signed
+    NumberedRelease { number, release: Flat(signed) }
+  }))
+}
+
+fn conflict(refusal: Refusal) -> error.Error {
+  match refusal {
+    :already_released => error.conflict("a release already stands", code: "already_released")
+    :not_accepted => error.conflict("the sample isn't accepted", code: "not_accepted")
+    :result_changed =>
+      error.conflict("the sample has another value or runs", code: "result_changed")
+    :own_runs => error.conflict("you uploaded one of the agreeing runs", code: "own_runs")
+    :note_needed => error.conflict("a run is left out, so give a note", code: "note_needed")
+  }
+}
