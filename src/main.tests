@@ -725,6 +725,57 @@ test "of eight releases at once, just one is saved" {
   })
 }
 
+test "a released sample takes no upload or exclusion" {
+  with_server(() => {
+    ann = hire("ann", :analyst)
+    (id, retrying) = (lot(ann, "LOT-1", [25]), ann.with_header("idempotency-key", "up"))
+    second = run_at(retrying, id, 2, 25.1)
+    expect release(admin(), id).status() == 201
+    saved = everything_saved()
+
+    first_readings = raised(readings_around(25), 1)
+    expect is_conflict(run_at(ann, id, 3, 25.2), "released")
+    expect is_conflict(send_run(ann, id, 3, first_readings, "25"), "released")
+    expect is_conflict(send_run(ann, id, 3, points("1:0 2:1 3:2 4:3")), "released")
+    expect is_conflict(exclude(admin(), id, 1), "released")
+
+    // The other refusals come first, and so does a retry's first reply.
+    expect is_conflict(run_at(ann, id, 2, 25.2), "number_taken")
+    expect send_run(ann, id, 3, first_readings.reversed()).text_at("code") == "unordered_readings"
+    expect send_run(ann, id, 3, first_readings, "0.0001").text_at("code")
+      == "impossible_concentration"
+    expect exclude(admin(), id, 9).status() == 404 and exclude(ann, id, 1).status() == 403
+    again = run_at(retrying, id, 2, 25.1)
+    expect again.status() == 201 and again.body == second.body
+    expect everything_saved() == saved
+
+    // Another sample is free until its own release.
+    other = scattered_lot(ann, "LOT-2")
+    expect release(admin(), other, "0.08002", [3, 4], "scatter").status() == 201
+    expect is_conflict(exclude(admin(), other, 8), "already_excluded")
+  })
+}
+
+test "of a release and an upload at once, just the first to get its turn is saved" {
+  (release_delay, upload_delay) = each((100ms, 100ms), (100ms, 200ms), (200ms, 100ms))
+  with_server(() => {
+    ann = hire("ann", :analyst)
+    id = lot(ann, "A")
+    (_, released, uploaded) = tasks.all(
+      () => hold("update sample set status = status", 1s),
+      () => after(release_delay, () => release(admin(), id)),
+      () => after(upload_delay, () => run_at(ann, id, 3, 25.2)),
+    )
+
+    if released.status() == 201 {
+      expect is_conflict(uploaded, "released") and decision_of(id) == accepted(2, "0.100200000")
+    } else {
+      expect is_conflict(released, "result_changed") and uploaded.status() == 201
+      expect count_rows("select * from release") == 0
+    }
+  })
+}
+
 // ## Tokens that are replaced
 
 test "a supervisor whose token is replaced can't get another with a request that's under way" {
@@ -824,7 +875,8 @@ fn after(delay: Duration, call: fn() -> Reply) -> Reply {
 fn everything_saved() -> List<List<Text?>> {
   test_db.rows("""
     select account::text from account union all select sample::text from sample
-    union all select run::text from run union all select release::text from release order by 1
+    union all select run::text from run union all select reading::text from reading
+    union all select release::text from release order by 1
     """)
 }
 

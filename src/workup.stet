@@ -43,7 +43,7 @@ fn Workup.is_up_to_date(self) -> Bool {
 }
 
 // Gives `change` the sample's runs, the sample and the time. Returns what that returns, and the
-// sample's new decision. Fails with 404 if there's no such sample.
+// sample's new decision. Fails with 404 if there's no such sample, and 409 if it's released.
 pub fn change_runs<T: Owned>(
   edit tx: db.Tx,
   sample_id: Int,
@@ -106,6 +106,12 @@ fn keep_rules<T: Owned>(
 
   edit sample = workup.sample else fail error.not_found()
   outcome = change(edit workup.runs, sample, now)
+
+  // The change's own refusals come before this one.
+  if signoff.is_released(workup.releases) {
+    fail error.conflict("the sample is released, so withdraw that first", code: "released")
+  }
+
   decision = acceptance.decide(workup.runs, sample.criteria)
   if decision != sample.decision {
     sample.decision = decision
