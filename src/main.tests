@@ -776,6 +776,96 @@ test "of a release and an upload at once, just the first to get its turn is save
   })
 }
 
+// ## Withdrawals
+
+fn withdraw(
+  client: TestClient,
+  id: Int,
+  number: Int,
+  reason: Str = "third run requested",
+) -> Reply {
+  body = json.object().text("reason", reason).finish()
+  client.post("/samples/{id}/releases/{number}/withdrawal", body)
+}
+
+test "a withdrawn release is kept, and its sample may change and be released again" {
+  with_server(() => {
+    (ann, rex, qa) = (hire("ann", :analyst), hire("rex", :reviewer), hire("QA one", :supervisor))
+    id = lot(ann, "LOT-1")
+    first = release(qa, id, runs: [2, 1])
+    decided_at = ann.get("/samples/{id}").text_at("decided_at")
+
+    skip(24h)
+    for client in [ann, rex] { expect withdraw(client, id, 1).status() == 403 }
+    for reason in ["", " \n", "é".repeat(2001)] {
+      expect withdraw(qa, id, 1, reason).status() == 400
+    }
+
+    withdrawn = withdraw(qa, id, 1)
+    expect withdrawn.status() == 201
+      and withdrawn.text_at("withdrawal_reason") == "third run requested"
+    expect withdrawn.int_at("withdrawn_by") == 4
+      and withdrawn.text_at("withdrawn_at").starts_with("2027-03-02T09:0")
+    expect withdrawn.body.cut_text("withdrawal_reason").0
+      == first.body.cut_text("withdrawal_reason").0
+    expect withdraw(qa, id, 2).status() == 404 and withdraw(qa, id + 1, 1).status() == 404
+    expect ann.get("/samples/{id}").text_at("decided_at") == decided_at
+
+    expect run_at(ann, id, 3, 25.2).json_at("decision") == accepted(3, "0.100400000")
+    expect is_conflict(release(qa, id, "0.1002", [1, 2, 3]), "result_changed")
+    expect is_conflict(release(qa, id, "0.1004", [1, 2]), "result_changed")
+    second = release(qa, id, "0.1004", [1, 2, 3])
+    expect second.status() == 201 and second.int_at("number") == 2
+    expect is_conflict(withdraw(qa, id, 1, "another reason"), "already_withdrawn")
+    expect is_conflict(run_at(ann, id, 4, 25.1), "released")
+    expect ann.get("/samples/{id}").json_at("releases") == "[{withdrawn.body},{second.body}]"
+  })
+}
+
+test "a supervisor can't release their own run, but may withdraw another's release of it" {
+  with_server(() => {
+    (ann, qa, sue) = (hire("ann", :analyst), hire("QA one", :supervisor), hire("sue", :supervisor))
+    id = lot(ann, "A", [25])
+    _ = run_at(qa, id, 2, 25.1)
+    expect is_conflict(release(qa, id), "own_runs")
+    expect release(sue, id).status() == 201
+
+    withdrawn = withdraw(qa, id, 1)
+    expect withdrawn.int_at("released_by") == 4 and withdrawn.int_at("withdrawn_by") == 3
+    expect exclude(qa, id, 2).status() == 201 and run_at(ann, id, 3, 25.2).status() == 201
+    second = release(qa, id, "0.1004", [1, 3])
+    expect second.status() == 201 and second.int_at("number") == 2
+    expect second.json_at("excluded_runs") == "[2]" and second.json_at("note") == "null"
+  })
+}
+
+test "a late retry gets its first reply, and releases or withdraws nothing" {
+  with_server(() => {
+    id = lot(hire("ann", :analyst), "A")
+    releasing = admin().with_header("idempotency-key", "sign")
+    withdrawing = admin().with_header("idempotency-key", "unsign")
+    (released, withdrawn) = (release(releasing, id, note: "checked"), withdraw(withdrawing, id, 1))
+    again = release(releasing, id, note: "checked")
+    expect again.status() == 201 and again.body == released.body
+
+    expect release(admin(), id).int_at("number") == 2
+    saved = everything_saved()
+    repeat = withdraw(withdrawing, id, 1)
+    expect repeat.status() == 201 and repeat.body == withdrawn.body and everything_saved() == saved
+  })
+}
+
+test "the first withdrawal stands, even if several come at once" {
+  with_server(() => {
+    id = lot(hire("ann", :analyst), "A")
+    _ = release(admin(), id)
+    replies = tasks.map_index(4, i => withdraw(admin(), id, 1, "reason {i}"))
+    expect replies.count(reply => is_conflict(reply, "already_withdrawn")) == 3
+    expect replies.find_where(reply => reply.status() == 201) is some(i)
+      and admin().get("/samples/{id}").text_at("releases.0.withdrawal_reason") == "reason {i}"
+  })
+}
+
 // ## Tokens that are replaced
 
 test "a supervisor whose token is replaced can't get another with a request that's under way" {
@@ -841,13 +931,14 @@ test "only the token that an account was given last works" (renewed: AccountIds)
 }
 
 // A request for each route that writes. Any of them would be saved in the scene below.
-table Write   | route: Str                            | body: Str {
-  add_account | "/accounts"                           | `{"name": "eve", "role": "supervisor"}`
-  renew       | "/accounts/:id/token"                 | `{}`
-  register    | "/samples"                            | `{"code": "B", "analyte": "x", "required_replicates": 1, "spread_limit_percent": 1}`
-  upload      | "/samples/:id/runs"                   | `{"number": 2, "titrant_mol_per_l": 1, "aliquot_ml": 1, "readings": [{"volume_ml": 1, "potential_mv": 1}]}`
-  exclude     | "/samples/:id/runs/:number/exclusion" | `{"reason": "spite"}`
-  release     | "/samples/:id/releases"               | `{"reported_mol_per_l": 0.25, "agreeing_runs": [1]}`
+table Write   | route: Str                                 | body: Str {
+  add_account | "/accounts"                                | `{"name": "eve", "role": "supervisor"}`
+  renew       | "/accounts/:id/token"                      | `{}`
+  register    | "/samples"                                 | `{"code": "B", "analyte": "x", "required_replicates": 1, "spread_limit_percent": 1}`
+  upload      | "/samples/:id/runs"                        | `{"number": 2, "titrant_mol_per_l": 1, "aliquot_ml": 1, "readings": [{"volume_ml": 1, "potential_mv": 1}]}`
+  exclude     | "/samples/:id/runs/:number/exclusion"      | `{"reason": "spite"}`
+  release     | "/samples/:id/releases"                    | `{"reported_mol_per_l": 0.25, "agreeing_runs": [1]}`
+  withdraw    | "/samples/:id/releases/:number/withdrawal" | `{"reason": "spite"}`
 }
 
 test "those are all of the routes that write" {
@@ -888,6 +979,7 @@ test "nothing is saved with a token once its replacement has been answered" {
     // Sue's account and the sample both have the id 2.
     (sue, _, id) = (hire("sue", :supervisor), new_sample("first"), new_sample("A", required: 1))
     _ = upload(admin(), id, 1, 25)
+    if write is :withdraw { _ = release(sue, id, "0.25", [1]) }
     path = write.route.replace(":id", "{id}").replace(":number", "1")
     client = if delay is :in_its_body { sue.with_slow_body(1s) } else { sue }
 
@@ -1408,7 +1500,10 @@ fn set_up_team(name: Str) -> Customer {
   id = register(analyst, name, required: 1).int_at("id")
   for number in [1, 2, 3] { _ = upload(analyst, id, number, 25) }
   _ = exclude(reviewer, id, 1)
-  _ = release(supervisor, lot(analyst, "{name} lot"))
+  released = lot(analyst, "{name} lot")
+  _ = release(supervisor, released, note: "checked")
+  _ = withdraw(supervisor, released, 1)
+  _ = release(supervisor, released)
   _ = supervisor.get("/results.csv?day=2027-03-01")
   Customer {
     people: [supervisor, reviewer, analyst],

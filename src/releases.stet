@@ -9,10 +9,12 @@ import server/row_ids
 import server/verbs { Verbs }
 import ./access { Bearer, SupervisingWriter }
 import ./signoff { Checked, Refusal, Release }
+import ./titration { Reason }
 import ./workup
 
 pub fn add_routes(edit router: http.Router<Bearer>) {
   router.change("POST /samples/:id/releases", release)
+  router.change("POST /samples/:id/releases/:number/withdrawal", withdraw)
 }
 
 pub data NumberedRelease { number: Int, release: Flat<Release> }
@@ -52,4 +54,27 @@ fn conflict(refusal: Refusal) -> error.Error {
     :own_runs => error.conflict("you uploaded one of the agreeing runs", code: "own_runs")
     :note_needed => error.conflict("a run is left out, so give a note", code: "note_needed")
   }
+}
+
+data NewWithdrawal is Json { reason: Reason }
+
+fn withdraw(
+  supervisor: SupervisingWriter,
+  edit tx: Tx,
+  id: Int,
+  number: Int,
+  new: NewWithdrawal,
+) -> Created<NumberedRelease> {
+  withdrawn_by = supervisor.account_id
+  Created(workup.change_releases(edit tx, id, (releases, _, _, now) => {
+    edit withdrawn = releases.get(number) else fail error.not_found()
+    if withdrawn.withdrawn_at is not none {
+      fail error.conflict("that release is already withdrawn", code: "already_withdrawn")
+    }
+
+    withdrawn.withdrawal_reason = new.reason
+    withdrawn.withdrawn_by = withdrawn_by
+    withdrawn.withdrawn_at = now
+    NumberedRelease { number, release: Flat(withdrawn) }
+  }))
 }
