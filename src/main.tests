@@ -866,6 +866,67 @@ test "the first withdrawal stands, even if several come at once" {
   })
 }
 
+// ## Finding releases
+
+fn listed_codes(query: Str) -> List<Text> {
+  reply = admin().get("/samples?{query}")
+  List.filled_by(reply.int_at("items.size"), at => reply.text_at("items.{at}.code"))
+}
+
+test "samples show whether a release stands, and are found by that" {
+  with_server(() => {
+    ann = hire("ann", :analyst)
+    ids = ["waiting", "released", "withdrawn", "again"].map(code => lot(ann, code))
+    _ = lot(ann, "unfinished", [25])
+    expect listed_codes("status=accepted&released=false").size == 4
+    expect listed_codes("released=true") == []
+
+    for id in ids[1..] { _ = release(admin(), id) }
+    for id in ids[2..] { _ = withdraw(admin(), id, 1) }
+    _ = release(admin(), ids[3])
+
+    all = ann.get("/samples")
+    expect all.int_at("items.size") == 5 and listed_codes("released=").size == 5
+    for at, shown in ["false", "true", "false", "true"] {
+      expect all.json_at("items.{at}.released") == shown
+      expect ann.get("/samples/{ids[at]}").json_at("released") == shown
+    }
+
+    expect listed_codes("released=true") == ["released", "again"]
+    expect listed_codes("released=false") == ["waiting", "withdrawn", "unfinished"]
+    expect listed_codes("status=accepted&released=false") == ["waiting", "withdrawn"]
+    expect listed_codes("code=again&released=true") == ["again"]
+    expect listed_codes("code=again&released=false") == []
+    next = ann.get("/samples?released=true&limit=1").text_at("next")
+    expect listed_codes("released=true&limit=1&after={next}") == ["again"]
+    expect ann.get("/samples?released=maybe").status() == 400
+  })
+}
+
+test "a sample from before releases has none, and its exported result outlasts them" {
+  old_rows: Sql = """
+    insert into account (name, role) values ('ann', 'analyst');
+    with added as (
+      insert into sample (code, analyte, analyte_moles, titrant_moles, required_replicates,
+        spread_limit_percent, status, agreeing_replicates, reported_mol_per_l, decided_at)
+      values ('A', 'chloride', 1, 1, 2, 1, 'accepted', 2, 0.1002, '2027-02-01T12:00Z')
+      returning id, decided_at)
+    insert into run select id, n, 0.1, 25, v, v / 250, 2, decided_at
+    from added, (values (2, 25.1), (1, 25)) r (n, v)
+    """
+  test_db.run(main, database.Migrations.steps[..21], inserts: [old_rows], () => {
+    sample = admin().get("/samples/1")
+    expect sample.json_at("released") == "false" and sample.json_at("releases") == "[]"
+    path = "/results.csv?day=2027-02-01"
+    sheet = admin().get(path).body
+    expect sheet.contains("A,chloride,0.100200000,2,")
+
+    expect release(admin(), 1).int_at("number") == 1 and admin().get(path).body == sheet
+    expect withdraw(admin(), 1, 1).status() == 201 and admin().get(path).body == sheet
+    expect release(admin(), 1).int_at("number") == 2 and admin().get(path).body == sheet
+  })
+}
+
 // ## Tokens that are replaced
 
 test "a supervisor whose token is replaced can't get another with a request that's under way" {

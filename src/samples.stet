@@ -55,14 +55,25 @@ data SampleView is Json, Row {
   least_slope_mv_per_ml: LeastSlope,
   decision: Decision,
   decided_at: Moment,
+  released: Bool,
 }
 
-data Filter is http.Query { code: Text? = none, status: Status? = none }
+// At most one of a sample's releases stands, so the join repeats no sample.
+fn views() -> sql.Rows<SampleView> {
+  """
+    select sample.*, release.sample_id is not null as released
+    from sample left join {access.releases()}
+      on release.sample_id = sample.id and release.withdrawn_at is null
+    """
+}
+
+data Filter is http.Query { code: Text? = none, status: Status? = none, released: Bool? = none }
 
 fn list(_: AnyReader, filter: Filter, paging: owned.Wanted<100>) -> Page<SampleView> {
-  var rows: sql.Rows<SampleView> = "select * from sample"
+  var rows = views()
   if filter.code is some(code) { rows = rows.where("code = {code}") }
   if filter.status is some(status) { rows = rows.where("status = {status}") }
+  if filter.released is some(released) { rows = rows.where("released = {released}") }
   db.page<SampleView>(rows, "id", paging.page())
 }
 
@@ -76,7 +87,7 @@ data SampleDetail is Json {
 }
 
 fn show(_: AnyReader, edit tx: Tx, id: Int) -> SampleDetail {
-  sample = error.found(tx.one<SampleView>("select * from sample where id = {id}"))
+  sample = error.found(tx.one<SampleView>("select * from {views()} where id = {id}"))
   runs = tx.all<NumberedRun>("select * from {access.runs()} where sample_id = {id} order by number")
   agreeing_runs = acceptance.agreeing_runs(
     Map.of(runs, each => (each.number, each.run.value)),
