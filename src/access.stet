@@ -145,3 +145,10 @@ pub type Releases {}
 Releases is tables.Shared { name = "release" }
 
 pub fn releases() -> sql.Rows<Releases> { Releases.rows().read_only() }
+
+pub type ReleaseEvents {}
+ReleaseEvents is tables.Shared { name = "release_event" }
+
+pub fn release_events(_: SupervisingReader) -> sql.Rows<ReleaseEvents> {
+  ReleaseEvents.rows().read_only()
+}

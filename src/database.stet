@@ -221,6 +221,43 @@ pub Migrations is db.Schema {
         create unique index one_release_stands on release (sample_id) where withdrawn_at is null
         """,
     ),
+
+    // Each release and each withdrawal adds a row for its day's sheet. The ids give their order,
+    // which times can't, since those may tie or come from different clocks.
+    db.step(
+      "create_release_event",
+      """
+        create table release_event (
+          id bigserial primary key,
+          sample_id bigint not null,
+          release_number bigint not null,
+          event text not null,
+          account_id bigint not null references account,
+          account_name text not null,
+          at timestamptz not null,
+          remark text,
+          unique (sample_id, release_number, event),
+          foreign key (sample_id, release_number) references release);
+        create index release_event_by_time on release_event (at);
+        create function add_release_event() returns trigger language plpgsql as $$
+        begin
+          if tg_op = 'INSERT' then
+            insert into release_event values (default, new.sample_id, new.number, 'released',
+              new.released_by, (select name from account where id = new.released_by),
+              new.released_at, new.note);
+          end if;
+          if new.withdrawn_at is not null then
+            insert into release_event values (default, new.sample_id, new.number, 'withdrawn',
+              new.withdrawn_by, (select name from account where id = new.withdrawn_by),
+              new.withdrawn_at, new.withdrawal_reason)
+            on conflict do nothing;
+          end if;
+          return null;
+        end $$;
+        create trigger add_release_event after insert or update on release
+          for each row execute function add_release_event()
+        """,
+    ),
   ]
 
   // The whole lab shares these.

@@ -8,7 +8,9 @@ import time
 import server/access_test { Customer }
 import server/db { Schema }
 import server/request_search
-import server/scenarios { Reply, TestClient, anonymous, as_user, kill, served_routes, start, wait }
+import server/scenarios {
+  Reply, TestClient, anonymous, as_user, kill, move_clock, served_routes, start, wait,
+}
 import server/test_db
 import ./curve { Milliliters, Millivolts, Reading }
 
@@ -1253,6 +1255,160 @@ test "an ordinary code is exported as it is, and leading zeros are protected" {
   })
 }
 
+// ## The release sheet
+
+// The sheet's lines, after its header.
+fn release_lines(day: Str) -> List<Text> {
+  reply = admin().get("/releases.csv?day={day}")
+  expect reply.status() == 200
+  lines = reply.body.trim_prefix("\u{feff}").lines().map(line => copy line)
+  expect lines[0]
+    == "event,code,analyte,release_number,reported_mol_per_l,agreeing_count,left_out_count,"
+      + "excluded_count,account_id,account_name,at,remark"
+  copy lines[1..]
+}
+
+data Event is csv.Csv {
+  event: Text,
+  code: Text,
+  analyte: Text,
+  release_number: Int,
+  account_name: Text,
+  at: Text,
+  remark: Text,
+}
+
+fn events(day: Str) -> List<Event> {
+  csv.decode<Event>(admin().get("/releases.csv?day={day}").body, ',')
+}
+
+fn event_names(day: Str) -> List<Text> {
+  events(day).map(row => "{row.event} {row.code} {row.release_number}")
+}
+
+test "a day's release sheet has that day's events, and later ones leave it alone" {
+  with_server(() => {
+    (ann, rex, qa) = (hire("ann", :analyst), hire("rex", :reviewer), hire("QA one", :supervisor))
+    id = lot(ann, "LOT-1")
+    first_at = release(qa, id).text_at("released_at")
+    first_day = qa.get("/releases.csv?day=2027-03-01").bytes()
+    expect release_lines("2027-03-01")
+      == ["released,LOT-1,chloride,1,0.100200000,2,0,0,4,QA one,{first_at},"]
+
+    skip(24h)
+    withdrawn_at = withdraw(qa, id, 1).text_at("withdrawn_at")
+    _ = run_at(ann, id, 3, 25.2)
+    wait(1s)
+    second_at = release(qa, id, "0.1004", [1, 2, 3]).text_at("released_at")
+    expect broken_rule(["update account set name = 'QA two' where id = 4"]) is none
+    expect qa.get("/releases.csv?day=2027-03-01").bytes() == first_day
+    expect release_lines("2027-03-02") == [
+      "withdrawn,LOT-1,chloride,1,0.100200000,2,0,0,4,QA one,{withdrawn_at},third run requested",
+      "released,LOT-1,chloride,2,0.100400000,3,0,0,4,QA one,{second_at},",
+    ]
+
+    for day in ["2027-02-28", "2027-03-03", "0001-01-01", "9999-12-30"] {
+      expect release_lines(day) == []
+    }
+
+    for query in ["", "?day=2027-02-30"] { expect qa.get("/releases.csv{query}").status() == 400 }
+    for client in [ann, rex] {
+      expect client.get("/releases.csv?day=2027-03-01").status() == 403
+    }
+  })
+}
+
+test "a row has its release's counts, and its own account, time and remark" {
+  with_server(() => {
+    (ann, qa) = (hire("ann", :analyst), hire("QA one", :supervisor))
+    id = scattered_lot(ann, "A")
+    released_at = release(qa, id, "0.08002", [3, 4], "=see deviation 12").text_at("released_at")
+    wait(1s)
+    withdrawn_at = withdraw(admin(), id, 1, "scatter").text_at("withdrawn_at")
+    _ = exclude(qa, id, 1)
+
+    lines = release_lines("2027-03-01").map(line => line.replace(`"`, ""))
+    expect lines == [
+      "released,A,chloride,1,0.080020000,2,5,1,3,QA one,{released_at},'=see deviation 12",
+      "withdrawn,A,chloride,1,0.080020000,2,5,1,1,admin,{withdrawn_at},scatter",
+    ]
+  })
+}
+
+test "each text in the release sheet is guarded as a code is in the results" {
+  text = each(`=1+1,"x"`, "007", "@a", "-a", "+a", "true", "1e5", "a\n=b", "OCT-7")
+  with_server(() => {
+    (ann, qa) = (hire("ann", :analyst), hire(text, :supervisor))
+    body = json.object()
+      .text("code", text)
+      .text("analyte", text)
+      .put("required_replicates", 1)
+      .put("spread_limit_percent", 1)
+      .finish()
+    id = ann.post("/samples", body).int_at("id")
+    _ = run_at(ann, id, 1, 25)
+    _ = release(qa, id, "0.1", [1], text)
+    _ = withdraw(qa, id, 1, text)
+
+    guarded = exported_codes("2027-03-01")[0]
+    expect (guarded == text) == (text == "OCT-7")
+    expect events("2027-03-01")
+        .flat_map(row => [row.code, row.analyte, row.account_name, row.remark])
+      == List.filled(8, guarded)
+  })
+}
+
+test "the release sheet is in the order of the events, even if the clock goes back" {
+  with_server(() => {
+    ann = hire("ann", :analyst)
+    (a, b) = (lot(ann, "A"), lot(ann, "B"))
+    step = each(0s, -1m)
+    for (id, withdrawn) in [(b, 0), (a, 0), (b, 1), (b, 0), (a, 1)] {
+      reply = if withdrawn > 0 { withdraw(admin(), id, withdrawn) } else { release(admin(), id) }
+      expect reply.status() == 201
+      move_clock(step)
+    }
+
+    expect event_names("2027-03-01")
+      == ["released B 1", "released A 1", "withdrawn B 1", "released B 2", "withdrawn A 1"]
+  })
+}
+
+test "a release that's slow to be saved doesn't turn up before rows that were exported" {
+  with_server(() => {
+    (ann, qa) = (hire("ann", :analyst), hire("QA one", :supervisor))
+    (a, b) = (lot(ann, "A"), lot(ann, "B"))
+
+    // The first release is dated, and then waits for the account that it refers to.
+    (_, _, _, early) = tasks.all(
+      () => hold("select from account where id = 3 for update", 2s),
+      () => after(100ms, () => release(qa, a)),
+      () => after(500ms, () => release(admin(), b)),
+      () => {
+        wait(1s)
+        release_lines("2027-03-01")
+      },
+    )
+
+    expect release_lines("2027-03-01")[..early.size] == early
+    expect event_names("2027-03-01") == ["released A 1", "released B 1"]
+    expect events("2027-03-01").map(row => moment(row.at)).is_sorted()
+  })
+}
+
+test "a release sheet's day ends at the lab's midnight" {
+  // That's 11:00 UTC.
+  test_db.run(main, database.Migrations.steps, settings: ["LAB_TIME_ZONE=Pacific/Auckland"], () => {
+    id = lot(hire("ann", :analyst), "A")
+    skip(115m)
+    _ = release(admin(), id)
+    skip(10m)
+    _ = withdraw(admin(), id, 1)
+    expect event_names("2027-03-01") == ["released A 1"]
+    expect event_names("2027-03-02") == ["withdrawn A 1"]
+  })
+}
+
 // ## From the request to the certificate
 
 // No two of these numbers are the same, and none is a default, so none can stand in for another.
@@ -1566,15 +1722,18 @@ fn set_up_team(name: Str) -> Customer {
   _ = withdraw(supervisor, released, 1)
   _ = release(supervisor, released)
   _ = supervisor.get("/results.csv?day=2027-03-01")
+  _ = supervisor.get("/releases.csv?day=2027-03-01")
   Customer {
     people: [supervisor, reviewer, analyst],
     refused: [
+      (reviewer, "GET /releases.csv"),
       (reviewer, "GET /results.csv"),
       (reviewer, "POST /accounts/*"),
       (reviewer, "POST /samples/:id/releases/*"),
-      (analyst, "POST /samples/:id/releases/*"),
+      (analyst, "GET /releases.csv"),
       (analyst, "GET /results.csv"),
       (analyst, "POST /accounts/*"),
+      (analyst, "POST /samples/:id/releases/*"),
       (analyst, "POST /samples/:id/runs/:number/exclusion"),
     ],
     never_changes: [

@@ -132,7 +132,8 @@ pub fn change_releases<T: Owned>(
   sample_id: Int,
   change: pure fn(edit Map<Int, Release>, Sample, Map<Int, Run>, Moment) -> T fails error.Error,
 ) -> T {
-  now = wait_for_turn(edit tx, sample_id)
+  _ = wait_for_turn(edit tx, sample_id)
+  now = wait_for_sheet(edit tx)
   key = db_group.key(["{sample_id}"])
   (outcome, _) = db_group.update(
     edit tx,
@@ -144,6 +145,14 @@ pub fn change_releases<T: Owned>(
   )
 
   outcome
+}
+
+// All samples' releases and withdrawals also take turns, so that they're dated, numbered and saved
+// in one order, and the sheet only grows at its end. A pair of keys can't clash with an account's
+// lock.
+fn wait_for_sheet(edit tx: db.Tx) -> Moment {
+  _ = tx.one<Int>("select 1 from pg_advisory_xact_lock(0, 0)")
+  Clock.now()
 }
 
 fn keep_release_rules<T: Owned>(
