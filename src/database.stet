@@ -258,6 +258,51 @@ pub Migrations is db.Schema {
           for each row execute function add_release_event()
         """,
     ),
+    db_rules.on_delete("release_is_kept", "release", "false"),
+    db_rules.on_update(
+      "release_is_only_withdrawn",
+      "release",
+      """
+        old.withdrawn_at is null
+          and (new.sample_id, new.number, new.reported_mol_per_l, new.agreeing_runs,
+            new.left_out_runs, new.excluded_runs, new.note, new.released_by, new.released_at)
+          is not distinct from (old.sample_id, old.number, old.reported_mol_per_l, old.agreeing_runs,
+            old.left_out_runs, old.excluded_runs, old.note, old.released_by, old.released_at)
+        """,
+    ),
+    db_rules.on_update("release_event_is_final", "release_event", "false"),
+    db_rules.on_delete("release_event_is_kept", "release_event", "false"),
+
+    // A standing release lists each of its sample's runs, so none can be added or excluded. That
+    // also stops a copy from before releases.
+    db_rules.always(
+      "standing_release_is_current",
+      "release",
+      """
+        release.withdrawn_at is not null or (
+          exists (
+            select from sample
+            where sample.id = release.sample_id
+              and sample.reported_mol_per_l = release.reported_mol_per_l
+              and sample.agreeing_replicates = jsonb_array_length(release.agreeing_runs))
+          and exists (
+            select from (
+              select
+                jsonb_agg(run.number order by run.number) filter (where run.exclusion_reason is null
+                  and release.agreeing_runs @> to_jsonb(run.number)
+                  and run.uploaded_by <> release.released_by) as agreeing,
+                jsonb_agg(run.number order by run.number) filter (where run.exclusion_reason is null
+                  and not release.agreeing_runs @> to_jsonb(run.number)) as left_out,
+                jsonb_agg(run.number order by run.number)
+                  filter (where run.exclusion_reason is not null) as excluded
+              from run
+              where run.sample_id = release.sample_id
+            ) listed
+            where release.agreeing_runs = listed.agreeing
+              and release.left_out_runs = coalesce(listed.left_out, '[]')
+              and release.excluded_runs = coalesce(listed.excluded, '[]')))
+        """,
+    ),
   ]
 
   // The whole lab shares these.

@@ -13,6 +13,7 @@ import server/scenarios {
 }
 import server/test_db
 import ./curve { Milliliters, Millivolts, Reading }
+import ./signoff { Release }
 
 with scenarios
 
@@ -1681,6 +1682,88 @@ test "the database refuses a decision that doesn't follow from the runs" {
         """,
     ]
     for stray in strays { expect broken_rule([stray]) == "decision_is_current" }
+  })
+}
+
+test "the database refuses to erase or rewrite a release, a withdrawal or a row of their sheet" {
+  with_server(() => {
+    id = lot(hire("ann", :analyst), "A")
+    _ = (release(admin(), id), withdraw(admin(), id, 1), release(admin(), id))
+
+    expect broken_rule(["delete from release_event"]) == "release_event_is_kept"
+    expect broken_rule(["update release_event set remark = 'other'"]) == "release_event_is_final"
+
+    // The events' foreign key would keep a release anyway.
+    no_key: sql.Statement =
+      "alter table release_event drop constraint release_event_sample_id_release_number_fkey"
+    expect broken_rule([no_key, "delete from release"]) == "release_is_kept"
+
+    rewrites: List<sql.Statement> = [
+      "update release set withdrawal_reason = 'other' where number = 1",
+      "update release set withdrawn_by = 2 where number = 1",
+      "update release set withdrawn_at = withdrawn_at + interval '1 day' where number = 1",
+      "update release set note = 'other' where number = 2",
+      "update release set released_at = released_at + interval '1 day' where number = 2",
+    ]
+    for rewrite in rewrites { expect broken_rule([rewrite]) == "release_is_only_withdrawn" }
+
+    // Nor can a withdrawal bring another change with it.
+    changes: List<sql.Fragment<Release>> = [
+      "reported_mol_per_l = 1",
+      "agreeing_runs = '[1]'",
+      "left_out_runs = '[1]'",
+      "excluded_runs = '[1]'",
+      "released_by = 2",
+    ]
+    for change in changes {
+      expect broken_rule([
+        """
+          update release set withdrawal_reason = 'x', withdrawn_by = 1, withdrawn_at = now(), {change}
+          where number = 2
+          """,
+      ]) == "release_is_only_withdrawn"
+    }
+  })
+}
+
+// A release of the first sample. Its agreeing, left-out and excluded runs are JSON.
+fn stray_release(number: Int, value: Str, runs: [Str], by: Int = 1) -> sql.Statement {
+  """
+    insert into release values (1, {number}, {value}::text::numeric, {runs[0]}::text::jsonb,
+      {runs[1]}::text::jsonb, {runs[2]}::text::jsonb, 'stray', {by}, now())
+    """
+}
+
+test "the database refuses a standing release that doesn't match its sample, or a second one" {
+  with_server(() => {
+    id = scattered_lot(hire("ann", :analyst), "A")
+    runs: List<Str> = ["[3,4]", "[1,2,5,6,7]", "[8]"]
+    mismatches: List<sql.Statement> = [
+      stray_release(1, "0.080020001", runs),
+      stray_release(1, "0.08002", runs, by: 2),
+      stray_release(1, "0.08002", ["[3]", "[1,2,4,5,6,7]", "[8]"]),
+      stray_release(1, "0.08002", ["[3,8]", "[1,2,4,5,6,7]", "[8]"]),
+      stray_release(1, "0.08002", ["[3,4]", "[1,2,5,6]", "[8]"]),
+      stray_release(1, "0.08002", ["[3,4]", "[1,2,5,6,7]", "[]"]),
+    ]
+    for stray in mismatches { expect broken_rule([stray]) == "standing_release_is_current" }
+    expect broken_rule([stray_release(1, "0.08002", runs)]) is none
+    expect broken_rule([stray_release(2, "0.08002", runs)]) == "one_release_stands"
+
+    // Neither of these would change the decision.
+    changes: List<sql.Statement> = [
+      "update run set exclusion_reason = 'spill', excluded_by = 1, excluded_at = now() where number = 7",
+      """
+        insert into run (sample_id, number, titrant_mol_per_l, aliquot_ml, uploaded_by, uploaded_at)
+        values ({id}, 9, 0.1, 10, 1, now())
+        """,
+    ]
+    for change in changes {
+      expect broken_rule([change]) == "standing_release_is_current"
+    }
+
+    expect withdraw(admin(), id, 1).status() == 201
+    expect broken_rule(changes) is none
   })
 }
 
