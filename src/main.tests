@@ -312,6 +312,14 @@ test "of equally steep sign changes, the middle one is the endpoint, or the late
   })
 }
 
+test "a step against the curve is judged by its own direction" {
+  with_server(() => {
+    against = points("0:0 1:-100 2:-99 3:-199")
+    expect titrate(pair_sample("A"), 1, against).0 == "1.5000"
+    expect titrate(register_with_slope("B", "1.001").int_at("id"), 1, against).0 == "null"
+  })
+}
+
 // ## The same readings twice
 
 fn is_same_as(reply: Reply, number: Int) -> Bool {
@@ -1549,6 +1557,172 @@ test "the server decides as the model does at each edge of the rule" {
   )
 }
 
+// Two supervisors do all of these. A run takes the lowest free number.
+type Person = Int where 0 <= it <= 1
+type Slip = nothing | other_value | one_more_run
+
+type Step =
+  | add(Person, Nanomoles?)
+  | exclude(FewRuns)
+  | release(Person, Slip, Bool)
+  | withdraw(Person, FewReplicates)
+
+type Steps = List<Step> where 6 <= it.size <= 14
+
+type ModelRun { by: Person, value: Int?, is_excluded: Bool = false }
+
+// The lists are the agreeing, the left-out and the excluded runs.
+type ModelRelease { value: Text, lists: List<List<Int>>, stands: Bool = true }
+
+// Returns how each step ended, as a status or a conflict's code.
+fn compare_releases_with_model(steps: [Step]) -> List<Text> {
+  people = [hire("sue", :supervisor), hire("sam", :supervisor)]
+  id = register(admin(), "A", 1, "2").int_at("id")
+  var runs = Map<Int, ModelRun>()
+  var made = List<ModelRelease>()
+  var rows = List<Text>()
+  var endings = List<Text>()
+  for step in steps {
+    is_released = made.any(each => each.stands)
+    (reply, wanted) = match step {
+      :add(by, value) => {
+        (number, whole) = (runs.size + 1, readings_around(Milliliters(value else 25)))
+        readings = raised(if value is none { whole[..3] } else { whole[..] }, Millivolts(number))
+        if not is_released { runs[number] = ModelRun { by, value } }
+        (
+          send_run(people[by], id, number, readings, "1", "0.000000001"),
+          if is_released { "released" } else { "201" },
+        )
+      }
+      :exclude(number) => {
+        ending = if not runs.has(number) {
+          "404"
+        } else if runs[number].is_excluded {
+          "already_excluded"
+        } else if is_released {
+          "released"
+        } else {
+          "201"
+        }
+
+        if ending == "201" { runs[number].is_excluded = true }
+        (exclude(people[0], id, number), ending)
+      }
+      :release(by, slip, has_note) => {
+        (next, is_accepted) = model_release(runs)
+        (agreeing, left_out) = (next.lists[0], next.lists[1])
+        value = if slip is :other_value { "1" } else { next.value }
+        sent = if slip is :one_more_run { agreeing + [runs.size] } else { agreeing.reversed() }
+        ending = if is_released {
+          "already_released"
+        } else if not is_accepted {
+          "not_accepted"
+        } else if slip is not :nothing {
+          "result_changed"
+        } else if agreeing.any(number => runs[number].by == by) {
+          "own_runs"
+        } else if not has_note and not left_out.is_empty() {
+          "note_needed"
+        } else {
+          "201"
+        }
+
+        if ending == "201" {
+          made.push(next)
+          rows.push("released A {made.size}")
+        }
+
+        (release(people[by], id, value, sent, if has_note { "seen" } else { none }), ending)
+      }
+      :withdraw(by, number) => {
+        ending = if number > made.size {
+          "404"
+        } else if made[number - 1].stands {
+          "201"
+        } else {
+          "already_withdrawn"
+        }
+
+        if ending == "201" {
+          made[number - 1].stands = false
+          rows.push("withdrawn A {number}")
+        }
+
+        (withdraw(people[by], id, number), ending)
+      }
+    }
+
+    expect wanted == if reply.status() == 409 { reply.text_at("code") } else { "{reply.status()}" }
+    endings.push(wanted)
+
+    shown = admin().get("/samples/{id}")
+    expect shown.json_at("released") == "{made.any(each => each.stands)}"
+    expect shown.int_at("runs.size") == runs.size and shown.int_at("releases.size") == made.size
+    for at, each in made {
+      expect shown.json_at("releases.{at}.reported_mol_per_l") == each.value
+      expect ["agreeing", "left_out", "excluded"].map(
+        kind => shown.json_at("releases.{at}.{kind}_runs")
+      ) == each.lists.map(list => json.encode(list))
+      expect (shown.json_at("releases.{at}.withdrawn_at") == "null") == each.stands
+    }
+  }
+
+  expect event_names("2027-03-01") == rows
+  endings
+}
+
+// Returns what a release of these runs would hold, and whether they're accepted.
+fn model_release(runs: Map<Int, ModelRun>) -> (ModelRelease, Bool) {
+  var values = Map<Int, Int>()
+  for number, run in runs {
+    if not run.is_excluded and run.value is some(value) { values[number] = value }
+  }
+
+  (agreeing, decision) = model_decision(values, 1, 2)
+  excluded = runs.keys().filter(number => runs[number].is_excluded)
+  left_out = runs.keys().filter(number => not (agreeing + excluded).has(number))
+  value = json.parse(decision).at("reported_mol_per_l").json()
+  is_accepted = value != "null"
+  (
+    ModelRelease {
+      value: if is_accepted { value } else { "1" },
+      lists: [agreeing, left_out, excluded],
+    },
+    is_accepted,
+  )
+}
+
+test "the server releases and withdraws as a plain model does" (steps: Steps) {
+  set_time_limit(5m)
+  with_server(() => { _ = compare_releases_with_model([Step.add(0, 100)] + steps) })
+}
+
+test "the server meets each of the model's refusals, and releases three times" {
+  cases: List<(Step, Text)> = [
+    (:release(1, :nothing, false), "not_accepted"),
+    (:add(0, 100), "201"),
+    (:release(0, :nothing, false), "own_runs"),
+    (:release(1, :one_more_run, false), "result_changed"),
+    (:release(1, :nothing, false), "201"),
+    (:add(1, none), "released"),
+    (:withdraw(0, 1), "201"),
+    (:add(1, none), "201"),
+    (:release(1, :nothing, false), "note_needed"),
+    (:release(1, :nothing, true), "201"),
+    (:release(1, :other_value, true), "already_released"),
+    (:exclude(2), "released"),
+    (:withdraw(0, 1), "already_withdrawn"),
+    (:withdraw(0, 3), "404"),
+    (:withdraw(1, 2), "201"),
+    (:exclude(2), "201"),
+    (:release(1, :nothing, false), "201"),
+    (:exclude(2), "already_excluded"),
+  ]
+  with_server(() => {
+    expect compare_releases_with_model(cases.map(each => each.0)) == cases.map(each => each.1)
+  })
+}
+
 // ## Faults and stray statements
 
 // Commits the statements together, or returns the name of the database's rule that refused them.
@@ -1790,6 +1964,28 @@ fn upload_and_exclude(clients: [TestClient], id: Int) -> List<Reply> {
   } else {
     exclude(clients[1], id, 1)
   })
+}
+
+test "whatever fails, a retried withdrawal and release are saved once, with their rows" {
+  set_time_limit(5m)
+  with_server(() => {
+    ann = hire("ann", :analyst)
+    (a, b) = (lot(ann, "A"), lot(ann, "B"))
+    _ = release(admin(), a)
+    _ = simulate(() => withdraw_and_release(a, b))
+    (withdrawn, released) = withdraw_and_release(a, b)
+    expect withdrawn.status() == 201 and released.status() == 201
+
+    expect listed_codes("released=true") == ["B"]
+    expect event_names("2027-03-01").sorted() == ["released A 1", "released B 1", "withdrawn A 1"]
+  })
+}
+
+fn withdraw_and_release(withdrawn: Int, released: Int) -> (Reply, Reply) {
+  tasks.all(
+    () => withdraw(admin().with_header("idempotency-key", "unsign"), withdrawn, 1),
+    () => release(admin().with_header("idempotency-key", "sign"), released),
+  )
 }
 
 // ## Every route, including those that are added later
