@@ -1,6 +1,6 @@
 # Titration replicate acceptance
 
-An HTTP service on Postgres for a quality-control lab. Analysts upload each run's readings. The service finds the endpoint where the curve's second derivative crosses zero, converts it to a concentration, and accepts the sample once enough replicates agree. Reviewers exclude bad runs, and supervisors export each day's accepted results. NOTES.md has the open questions and the finer rules.
+An HTTP service on Postgres for a quality-control lab. Analysts upload each run's readings. The service finds the endpoint where the curve's second derivative crosses zero, converts it to a concentration, and accepts the sample once enough replicates agree. Reviewers exclude bad runs. Supervisors release a result for its certificate, which freezes its sample until the release is withdrawn, and export each day's accepted results and releases. NOTES.md has the open questions and the finer rules.
 
 ## Running it
 It needs Postgres 14 or later. `stet release` builds it into out/. For development, this builds it and serves it at http://127.0.0.1:8080 on a database of its own:
@@ -12,7 +12,7 @@ It needs Postgres 14 or later. `stet release` builds it into out/. For developme
 |-|-|
 | `ADMIN_TOKEN` | The first supervisor's token, of at least 16 bytes |
 | `DATABASE_URL` | The database, for a release. Several copies may share it |
-| `LAB_TIME_ZONE` | Where the export's days begin, such as Europe/Berlin. The default is UTC |
+| `LAB_TIME_ZONE` | Where the sheets' days begin, such as Europe/Berlin. The default is UTC |
 | `HOST`, `PORT`, `HOSTS` | The address to listen on, and the names to answer to |
 
 In another shell with the same `ADMIN_TOKEN`:
@@ -26,8 +26,12 @@ In another shell with the same `ADMIN_TOKEN`:
     done
     api /samples/1/runs/2/exclusion --json '{"reason": "air bubble"}'
     api "/results.csv?day=$(date -u +%F)"
+    api /accounts --json '{"name": "QA one", "role": "supervisor"}'
+    qa_token=$(api /accounts/2/token -X POST | cut -d '"' -f 4)
+    ADMIN_TOKEN=$qa_token api /samples/1/releases --json '{"reported_mol_per_l": 0.0973708, "agreeing_runs": [1, 3]}'
+    api "/releases.csv?day=$(date -u +%F)"
 
-Each run ends at 24.3427 mL, and the export reports 0.097370800 mol/L from two replicates.
+Each run ends at 24.3427 mL, and the export reports 0.097370800 mol/L from two replicates. The admin uploaded those, so another supervisor releases them. The release sheet then has one row, `released,LOT-41,chloride,1,0.097370800,2,0,1,2,QA one`, followed by its time and an empty remark.
 
 ## Routes
 A caller sends their token as a bearer token. The roles are `analyst`, `reviewer` and `supervisor`, and each may do all that those before it may.
@@ -36,11 +40,14 @@ A caller sends their token as a bearer token. The roles are `analyst`, `reviewer
 |-|-|-|
 | `POST /samples` | analyst | Registers a sample. Give `analyte_moles` and `titrant_moles` if the reaction isn't 1:1, and `least_slope_mv_per_ml` to keep noise from passing as a jump |
 | `POST /samples/:id/runs` | analyst | Uploads a run. Replies with its endpoint, its concentration and the new decision. Gets 409 `same_readings` if an included run of the sample has those readings |
-| `GET /samples` | analyst | Lists samples, by `code` or `status` if given. For the next page, pass `next` as `after` |
-| `GET /samples/:id` | analyst | Shows the decision, the runs, and which of them agree |
+| `GET /samples` | analyst | Lists samples, by `code`, `status` or `released` (`true` or `false`) if given. For the next page, pass `next` as `after` |
+| `GET /samples/:id` | analyst | Shows the decision, the runs, which of them agree, and all of the sample's releases |
 | `GET /samples/:id/runs/:number` | analyst | Shows a run with its readings |
 | `POST /samples/:id/runs/:number/exclusion` | reviewer | Excludes a run for a `reason`. Replies with the new decision |
-| `GET /results.csv?day=YYYY-MM-DD` | supervisor | Exports that day's accepted results |
+| `POST /samples/:id/releases` | supervisor | Releases the `reported_mol_per_l` and `agreeing_runs` that the caller checked, if they uploaded none of those. It needs a `note` if an included run doesn't agree. Uploads and exclusions then get 409 `released` |
+| `POST /samples/:id/releases/:number/withdrawal` | supervisor | Withdraws a release for a `reason`. It's kept, and the sample may change and be released again |
+| `GET /results.csv?day=YYYY-MM-DD` | supervisor | Exports that day's accepted results, released or not |
+| `GET /releases.csv?day=YYYY-MM-DD` | supervisor | Exports that day's releases and withdrawals |
 | `POST /accounts` | supervisor | Adds an account with a `name` and a `role` |
 | `POST /accounts/:id/token` | supervisor | Gives the account a new token, which ends its last one. The first supervisor's changes only with `ADMIN_TOKEN` |
 | `GET /healthz` | anyone | Says that the server is up |

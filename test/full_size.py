@@ -1,7 +1,7 @@
 #!/usr/bin/env python3
 # Runs two copies of the built server on one database. It sends the longest curve, and fills a
 # sample with noisy runs through both copies at once. The answers are compared with a plain model
-# in exact fractions.
+# in exact fractions. Then it releases that sample, and races releases with uploads.
 import csv, io, json, math, os, random, secrets, subprocess, time, urllib.error, urllib.request
 from concurrent.futures import ThreadPoolExecutor
 from fractions import Fraction
@@ -11,18 +11,28 @@ PORTS = [int(os.environ["PORT"]), int(os.environ["PORT"]) + 1]
 LEAST_SLOPE = 100
 
 
-def fetch(path, body=None, copy=0):
+def fetch(path, body=None, copy=0, token=TOKEN):
     request = urllib.request.Request(
         f"http://127.0.0.1:{PORTS[copy]}{path}",
         data=None if body is None else json.dumps(body).encode(),
-        headers={"authorization": f"Bearer {TOKEN}", "content-type": "application/json"},
+        headers={"authorization": f"Bearer {token}", "content-type": "application/json"},
     )
     with urllib.request.urlopen(request, timeout=60) as reply:
         return reply.read().decode("utf-8-sig")
 
 
-def call(path, body=None, copy=0):
-    return json.loads(fetch(path, body, copy), parse_float=Fraction)
+def call(path, body=None, copy=0, token=TOKEN):
+    return json.loads(fetch(path, body, copy, token), parse_float=Fraction)
+
+
+# Returns "saved", or the code of a 409.
+def ending(action, *arguments):
+    try:
+        action(*arguments)
+        return "saved"
+    except urllib.error.HTTPError as refused:
+        assert refused.code == 409, refused
+        return json.load(refused)["code"]
 
 
 def wait_until_up(copy):
@@ -123,6 +133,65 @@ def check_fullest_sample(rng):
     [line] = csv.DictReader(io.StringIO(fetch(f"/results.csv?day={shown['decided_at'][:10]}")))
     assert line["code"] == "full" and Fraction(line["reported_mol_per_l"]) == reported, line
     assert (line["agreeing_replicates"], line["required_replicates"]) == ("47", "3"), line
+    return sample
+
+
+def hire_supervisor():
+    account = call("/accounts", {"name": "QA one", "role": "supervisor"})["id"]
+    return call(f"/accounts/{account}/token", {})["token"]
+
+
+def checked(sample):
+    shown = call(f"/samples/{sample}")
+    value = float(shown["decision"]["reported_mol_per_l"])
+    return {"reported_mol_per_l": value, "agreeing_runs": shown["agreeing_runs"][::-1]}
+
+
+def release_rows(times):
+    sheets = (fetch(f"/releases.csv?day={day}") for day in sorted({at[:10] for at in times}))
+    return [row for sheet in sheets for row in csv.DictReader(io.StringIO(sheet))]
+
+
+def check_fullest_releases(sample, qa):
+    remark = "\U0001f9ea" * 2000
+    body, times = {**checked(sample), "note": remark}, []
+    for number in range(1, 51):
+        call(f"/samples/{sample}/releases", body, number % 2, qa)
+        reply = call(f"/samples/{sample}/releases/{number}/withdrawal", {"reason": remark}, 0, qa)
+        assert reply["left_out_runs"] == [160, 180, 200], reply
+        assert reply["excluded_runs"] == list(range(1, 151)), reply
+        times += [reply["released_at"], reply["withdrawn_at"]]
+
+    assert [each["number"] for each in call(f"/samples/{sample}")["releases"]] == list(range(1, 51))
+    rows = release_rows(times)
+    assert [(row["event"], row["at"]) for row in rows] == list(zip(["released", "withdrawn"] * 50, times))
+    columns = "agreeing_count", "left_out_count", "excluded_count", "remark"
+    assert {tuple(row[name] for name in columns) for row in rows} == {("47", "3", "150", remark)}
+
+
+# Each sample gets eight releases and a third run at once, through both copies.
+def check_races(rng, qa):
+    for at in range(20):
+        sample, curves = register(f"race {at}", 2), [noisy_curve(rng, 200, 25) for _ in range(3)]
+        upload(sample, 1, curves[0])
+        upload(sample, 2, curves[1])
+        body = checked(sample)
+
+        def act(turn):
+            if turn == at % 9:
+                time.sleep(0.01 * (at % 2))
+                return ending(upload, sample, 3, curves[2])
+            time.sleep(0.01 * (1 - at % 2))
+            return ending(call, f"/samples/{sample}/releases", body, turn % 2, qa)
+
+        with ThreadPoolExecutor(9) as pool:
+            releases = list(pool.map(act, range(9)))
+        uploaded = releases.pop(at % 9)
+        shown = call(f"/samples/{sample}")
+        assert (uploaded, sorted(releases), shown["released"], len(shown["runs"])) in [
+            ("released", ["already_released"] * 7 + ["saved"], True, 2),
+            ("saved", ["result_changed"] * 8, False, 3),
+        ], (uploaded, releases, shown)
 
 
 servers = [
@@ -133,7 +202,9 @@ try:
     wait_until_up(0)
     wait_until_up(1)
     check_longest_curve(random.Random(1))
-    check_fullest_sample(random.Random(2))
+    qa = hire_supervisor()
+    check_fullest_releases(check_fullest_sample(random.Random(2)), qa)
+    check_races(random.Random(3), qa)
 finally:
     for server in servers:
         server.terminate()

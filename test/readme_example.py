@@ -19,3 +19,4 @@ finally:
 
 assert shown.count('"endpoint_ml":24.3427') == 3, shown
 assert "LOT-41,chloride,0.097370800,2," in shown, shown
+assert re.search(r"\nreleased,LOT-41,chloride,1,0\.097370800,2,0,1,2,QA one,[^,]+Z,\n$", shown), shown
