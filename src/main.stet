@@ -33,6 +33,9 @@ claim never uses Db.write except [
 // These two have the claims that say which runs may be added, and which excluded.
 claim never uses workup.change_runs except [runs.upload, runs.exclude]
 
+// And these say what a release holds, and which may be withdrawn.
+claim never uses workup.change_releases except [releases.release, releases.withdraw]
+
 fn add_routes(edit router: http.Router<Bearer>) {
   accounts.add_routes(edit router)
   samples.add_routes(edit router)

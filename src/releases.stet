@@ -30,8 +30,33 @@ fn release(
   id: Int,
   checked: Checked,
 ) -> Created<NumberedRelease> {
+  // The release that's saved has what was sent, and names its sender.
+  claim before workup.change_releases(_, sample_id, _) { sample_id == id }
+  claim workup.change_releases.calls.size <= 1
+  claim if succeeds { workup.keep_release_rules returned _ }
+  claim every workup.keep_release_rules<NumberedRelease>(saved, now, _) returned added {
+    saved.releases.get(added.number) == some(added.release.value)
+      and signoff.is_signed(added.release.value, checked, supervisor.account_id, now)
+  }
+
   released_by = supervisor.account_id
   Created(workup.change_releases(edit tx, id, (releases, sample, runs, now) => {
+    // It adds one release, numbered after the last, and leaves the others alone.
+    claim if succeeds {
+      (every earlier, _ in old releases { earlier < result.number })
+        and if (old releases).is_empty() {
+          result.number == 1
+        } else {
+          (old releases).has(result.number - 1)
+        }
+    }
+
+    claim every other: Int {
+      if succeeds {
+        other == result.number or releases.get(other) == (old releases).get(other)
+      }
+    }
+
     limit = sample.criteria.spread_limit_percent
     signed = signoff.sign(
       checked, releases, runs, sample.decision, limit, released_by, now,
@@ -65,8 +90,25 @@ fn withdraw(
   number: Int,
   new: NewWithdrawal,
 ) -> Created<NumberedRelease> {
+  // The release that's named gets the reason that was sent, and its sender.
+  claim before workup.change_releases(_, sample_id, _) { sample_id == id }
+  claim workup.change_releases.calls.size <= 1
+  claim if succeeds { workup.keep_release_rules returned _ }
+  claim every workup.keep_release_rules(saved, now, _) returned _ {
+    saved.releases.get(number) is some(withdrawn)
+      and withdrawn.withdrawal_reason == some(new.reason)
+      and withdrawn.withdrawn_by == some(supervisor.account_id)
+      and withdrawn.withdrawn_at == some(now)
+  }
+
   withdrawn_by = supervisor.account_id
   Created(workup.change_releases(edit tx, id, (releases, _, _, now) => {
+    // Any release that stands can be withdrawn, and no other is added or changed.
+    claim succeeds == ((old releases).get(number) is some(before) and before.withdrawn_at is none)
+    claim every other: Int {
+      other == number or releases.get(other) == (old releases).get(other)
+    }
+
     edit withdrawn = releases.get(number) else fail error.not_found()
     if withdrawn.withdrawn_at is not none {
       fail error.conflict("that release is already withdrawn", code: "already_withdrawn")

@@ -50,23 +50,59 @@ pub fn sign(
   supervisor: Int,
   now: Moment,
 ) -> Release {
+  spec counted = acceptance.agreeing_runs(runs, limit)
+
+  // It's refused for the first of these that applies, and for nothing else.
+  claim if any _, release in earlier { release.withdrawn_at is none } {
+    fails Refusal.already_released
+  } else if decision.reported_mol_per_l is none {
+    fails Refusal.not_accepted
+  } else if decision.reported_mol_per_l != some(checked.reported_mol_per_l)
+      or not is_permutation(checked.agreeing_runs, counted) {
+    fails Refusal.result_changed
+  } else if any number, run in runs { counted.has(number) and run.uploaded_by == supervisor } {
+    fails Refusal.own_runs
+  } else if checked.note is none
+      and any number, run in runs { run.exclusion_reason is none and not counted.has(number) } {
+    fails Refusal.note_needed
+  } else {
+    succeeds
+  }
+
+  claim if succeeds {
+    describes(result, runs, decision, limit) and is_signed(result, checked, supervisor, now)
+  }
+
   if is_released(earlier) { fail Refusal.already_released }
 
   // Only an accepted sample has a value.
   value = decision.reported_mol_per_l else fail Refusal.not_accepted
   agreeing = acceptance.agreeing_runs(runs, limit).sorted()
+  prove every number: Int { agreeing.has(number) == counted.has(number) }
+  prove (checked.agreeing_runs.sorted() == agreeing)
+    == is_permutation(checked.agreeing_runs, counted)
   if checked.reported_mol_per_l != value or checked.agreeing_runs.sorted() != agreeing {
     fail Refusal.result_changed
   }
 
   if agreeing.any(number => runs[number].uploaded_by == supervisor) { fail Refusal.own_runs }
 
-  numbers = runs.keys().sorted()
   left_out =
-    numbers.filter(number => runs[number].exclusion_reason is none and not agreeing.has(number))
+    numbers_where(runs, (number, run) => run.exclusion_reason is none and not agreeing.has(number))
+  prove if left_out.first() is some(number) {
+    left_out.has(number)
+      and runs.get(number) is some(run)
+      and run.exclusion_reason is none
+      and not counted.has(number)
+  }
+
+  prove every number, run in runs {
+    left_out.has(number) == (run.exclusion_reason is none and not counted.has(number))
+  }
+
   if checked.note is none and not left_out.is_empty() { fail Refusal.note_needed }
 
-  excluded = numbers.filter(number => runs[number].exclusion_reason is not none)
+  excluded = numbers_where(runs, (_, run) => run.exclusion_reason is not none)
   Release {
     reported_mol_per_l: value,
     agreeing_runs: AsText(agreeing),
@@ -76,4 +112,46 @@ pub fn sign(
     released_by: supervisor,
     released_at: now,
   }
+}
+
+fn numbers_where(runs: Map<Int, Run>, test: fn(Int, Run) -> Bool) -> List<Int> {
+  claim result.is_sorted()
+  claim every number: Int {
+    result.has(number) == (runs.get(number) is some(run) and test(number, run))
+  }
+
+  runs.keys().filter(number => test(number, runs[number])).sorted()
+}
+
+// The release has the sample's accepted value, and each of its runs in the right list, in order.
+pub spec fn describes(
+  release: Release,
+  runs: Map<Int, Run>,
+  decision: Decision,
+  limit: SpreadLimit,
+) -> Bool {
+  counted = acceptance.agreeing_runs(runs, limit)
+  decision.reported_mol_per_l == some(release.reported_mol_per_l)
+    and release.agreeing_runs.value.is_sorted()
+    and release.left_out_runs.value.is_sorted()
+    and release.excluded_runs.value.is_sorted()
+    and every number: Int {
+      release.agreeing_runs.value.has(number) == counted.has(number)
+        and release.left_out_runs.value.has(number)
+          == (runs.get(number) is some(run)
+            and run.exclusion_reason is none
+            and not counted.has(number))
+        and release.excluded_runs.value.has(number)
+          == (runs.get(number) is some(run) and run.exclusion_reason is not none)
+    }
+}
+
+// The release has what this supervisor sent, and stands.
+pub spec fn is_signed(release: Release, checked: Checked, supervisor: Int, now: Moment) -> Bool {
+  release.reported_mol_per_l == checked.reported_mol_per_l
+    and is_permutation(release.agreeing_runs.value, checked.agreeing_runs)
+    and release.note == checked.note
+    and release.released_by == supervisor
+    and release.released_at == now
+    and release.withdrawn_at is none
 }

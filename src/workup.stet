@@ -104,6 +104,13 @@ fn keep_rules<T: Owned>(
     }
   }
 
+  // Nothing changes while a release stands, and no release is touched.
+  claim if succeeds {
+    every _, release in (old workup).releases { release.withdrawn_at is not none }
+  }
+
+  claim identical(workup.releases, (old workup).releases)
+
   edit sample = workup.sample else fail error.not_found()
   outcome = change(edit workup.runs, sample, now)
 
@@ -132,6 +139,11 @@ pub fn change_releases<T: Owned>(
   sample_id: Int,
   change: pure fn(edit Map<Int, Release>, Sample, Map<Int, Run>, Moment) -> T fails error.Error,
 ) -> T {
+  // It changes the sample that's named, and no other, as of the time that its turn came.
+  claim before db_group.key(values) { values == ["{sample_id}"] }
+  claim before wait_for_sheet(_) { wait_for_turn(_, sample_id) returned _ }
+  claim before keep_release_rules(_, date, _) { wait_for_sheet(_) returned date }
+
   _ = wait_for_turn(edit tx, sample_id)
   now = wait_for_sheet(edit tx)
   key = db_group.key(["{sample_id}"])
@@ -155,11 +167,63 @@ fn wait_for_sheet(edit tx: db.Tx) -> Moment {
   Clock.now()
 }
 
+// These claims are proved for each change that the program passes.
 fn keep_release_rules<T: Owned>(
   edit workup: Workup,
   now: Moment,
   change: pure fn(edit Map<Int, Release>, Sample, Map<Int, Run>, Moment) -> T fails error.Error,
 ) -> T {
+  // The runs, the decision and its date stay as they are.
+  claim workup.sample == (old workup).sample and identical(workup.runs, (old workup).runs)
+
+  claim if succeeds and at_most_one_stands((old workup).releases) {
+    at_most_one_stands(workup.releases)
+  }
+
+  // No release is removed or rewritten. One that stands may be withdrawn, and that's final.
+  claim every number: Int {
+    if succeeds and (old workup).releases.get(number) is some(before) {
+      workup.releases.get(number) is some(after)
+        and if before.withdrawn_at is none {
+          signed(after) == signed(before)
+        } else {
+          after == before
+        }
+    }
+  }
+
+  // A new one describes the sample as it is. Nobody vouches for their own run, and no included run
+  // drops out of a certificate without a word.
+  claim every number: Int {
+    if succeeds
+        and not (old workup).releases.has(number)
+        and workup.releases.get(number) is some(new) {
+      workup.sample is some(sample)
+        and signoff.describes(
+          new, workup.runs, sample.decision, sample.criteria.spread_limit_percent,
+        )
+        and every run_number, run in workup.runs {
+          if new.agreeing_runs.value.has(run_number) {
+            run.uploaded_by != new.released_by
+          } else {
+            run.exclusion_reason is not none or new.note is not none
+          }
+        }
+    }
+  }
+
   sample = workup.sample else fail error.not_found()
   change(edit workup.releases, sample, workup.runs, now)
+}
+
+spec fn at_most_one_stands(releases: Map<Int, Release>) -> Bool {
+  every a, first in releases {
+    every b, second in releases {
+      a == b or first.withdrawn_at is not none or second.withdrawn_at is not none
+    }
+  }
+}
+
+spec fn signed(release: Release) -> Release {
+  Release { ..release, withdrawal_reason: none, withdrawn_by: none, withdrawn_at: none }
 }
