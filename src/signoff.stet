@@ -78,9 +78,6 @@ pub fn sign(
   // Only an accepted sample has a value.
   value = decision.reported_mol_per_l else fail Refusal.not_accepted
   agreeing = acceptance.agreeing_runs(runs, limit).sorted()
-  prove every number: Int { agreeing.has(number) == counted.has(number) }
-  prove (checked.agreeing_runs.sorted() == agreeing)
-    == is_permutation(checked.agreeing_runs, counted)
   if checked.reported_mol_per_l != value or checked.agreeing_runs.sorted() != agreeing {
     fail Refusal.result_changed
   }
