@@ -75,9 +75,17 @@ Of the changes:
 - An upload's readings are saved only after a search for an included run that has them, which follows the change to the sample and finds none. What that search finds is only tested.
 - An exclusion gives the run that's named the reason that was sent, and changes no other run.
 - Each of them goes to the sample that's named, leaves the decision up to date with its runs, and moves its date only if it changed. Neither removes a run, alters its result, replaces a reason or changes what was registered.
-- Only those two, registering a sample and the two routes for accounts write to the lab's tables.
+- Neither of them is saved while a release stands, and neither touches a release.
 
-The proofs begin with a request that has been read, and end with the sample as `keep_rules` leaves it. They don't cover its way from there to the database, the locking and loading, what the SQL of registration and accounts does, or any reply.
+Of releases:
+- A release is refused exactly when one already stands, the sample has no accepted value, the value or the runs that were sent aren't the sample's, the caller uploaded an agreeing run, or a run is left out with no note. The refusal is for the first of those that applies.
+- Otherwise one release is added, numbered after the last. It has the value, the runs and the note that were sent, and names their sender, who uploaded none of those runs. Each of the sample's runs is in the right one of its three lists, which are in ascending order.
+- Any release that stands can be withdrawn, and no other. It gets the reason that was sent, and names its sender.
+- Each of those goes to the sample that's named, and leaves its runs, its decision and its date alone. Neither makes a second release stand, removes a release, alters what was released or replaces a withdrawal.
+
+Only uploads, exclusions, releases, withdrawals, registering a sample and the two routes for accounts write to the lab's tables.
+
+The proofs begin with a request that has been read, and end with the sample as `keep_rules` or `keep_release_rules` leaves it. They don't cover its way from there to the database, the locking and loading, what the SQL of registration and accounts does, or any reply or sheet.
 
 ### Checked by the database
 It refuses any of these, whichever program sends it:
@@ -86,16 +94,21 @@ It refuses any of these, whichever program sends it:
 - Deleting a sample, a run or a reading.
 - Changing a reading, or adding one to a run that an earlier transaction saved.
 - Any change to a run but its exclusion, and any at all once it's excluded.
+- A second standing release of a sample.
+- A standing release that doesn't have its sample's value, its number of agreeing runs and each of its runs as included or excluded, or whose supervisor uploaded a run that it lists as agreeing. That includes adding or excluding a run while it stands.
+- Any change to a release but its withdrawal, and any at all once it's withdrawn.
+- Deleting a release, or changing or deleting an event behind the release sheet. The database adds those events itself.
 
-It doesn't work out endpoints or concentrations, or compare readings, so it would take a made-up or repeated run from another program if the decision allowed for it. Nor does it stop one from moving a date by changing the decision and then changing it back. And the database's owner can drop these rules.
+It doesn't work out endpoints or concentrations, or compare readings, so it would take a made-up or repeated run from another program if the decision allowed for it. Nor does it stop one from moving a date by changing the decision and then changing it back, listing the wrong runs as agreeing, leaving out a note or adding a made-up event. And the database's owner can drop these rules.
 
 ### Only tested
 - That registration saves what it's sent, and that a run and an exclusion record who made them and when.
 - That routes accept a valid request, refuse one that's out of range, and show what's saved. That includes fetching the runs from which the agreeing ones are listed.
 - That an upload which is otherwise valid is refused exactly when an included run of its sample has the same readings, even if several arrive at once.
 - That runs and decisions which an earlier version saved keep their values and dates.
-- Roles, and the export's columns, order and days.
+- Roles, and the sheets' columns, order, days and guarding of text. That includes a row for each release and withdrawal, which stays as it was.
+- The `released` field and filter, and that `released` comes after an upload's or an exclusion's other refusals but before `same_readings`.
 - That a token which has been replaced can't write, even in a request that had already begun.
 - Retries, changes that overlap or meet a crash, and the order of their dates.
 
-Generated uploads and exclusions are compared with a plain model. test/full_size.py also compares two running copies with one, on the longest curve and the fullest sample. test/readme_example.py runs the example above.
+Generated uploads, exclusions, releases and withdrawals are compared with a plain model. test/full_size.py also compares two running copies with one, on the longest curve and the fullest sample, and races releases with uploads through both. test/readme_example.py runs the example above.
