@@ -54,6 +54,8 @@ A caller sends their token as a bearer token. The roles are `analyst`, `reviewer
 
 A decision's `status` is `too_few_replicates`, `disagreeing` or `accepted`. A write that's repeated with the same `idempotency-key` header gets its first reply, except that a token is made afresh.
 
+**A release needs a second account, which may not be a second person.** `own_runs` compares accounts, and supervisors are trusted with accounts and tokens. Any of them may add an account, or take a new token for another's (except the first), and so could release their own runs under another name. Nothing records who did either.
+
 ## Choosing a least slope
 The readings alone can't tell noise or a stray reading from a jump. With the default least slope of 0, a wobble of 1 mV gives a run an endpoint even if it never reached its jump, and such runs can agree. So give each sample a `least_slope_mv_per_ml`. It can't be changed later.
 
