@@ -134,8 +134,8 @@ pub fn accounts(supervisor: Supervisor) -> sql.Writable<Accounts, sql.Everyone> 
   Accounts.whole().for_staff(supervisor.staff)
 }
 
-// The whole lab shares its runs and releases, though they name accounts. Only workup.stet changes
-// them.
+// The whole lab shares its runs, releases and corrections, though they name accounts. Only
+// workup.stet changes them.
 pub type Runs {}
 Runs is tables.Shared { name = "run" }
 
@@ -145,6 +145,11 @@ pub type Releases {}
 Releases is tables.Shared { name = "release" }
 
 pub fn releases() -> sql.Rows<Releases> { Releases.rows().read_only() }
+
+pub type Corrections {}
+Corrections is tables.Shared { name = "correction" }
+
+pub fn corrections() -> sql.Rows<Corrections> { Corrections.rows().read_only() }
 
 pub type ReleaseEvents {}
 ReleaseEvents is tables.Shared { name = "release_event" }

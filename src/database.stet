@@ -303,6 +303,71 @@ pub Migrations is db.Schema {
               and release.excluded_runs = coalesce(listed.excluded, '[]')))
         """,
     ),
+    db.step(
+      "create_correction",
+      """
+        create table correction (
+          sample_id bigint not null references sample,
+          number bigint not null,
+          old_code text not null,
+          old_analyte text not null,
+          code text not null,
+          analyte text not null,
+          reason text not null,
+          corrected_by bigint not null references account,
+          corrected_at timestamptz not null,
+          primary key (sample_id, number),
+          constraint correction_is_a_change check ((code, analyte) <> (old_code, old_analyte)))
+        """,
+    ),
+    db_rules.on_update("correction_is_final", "correction", "false"),
+    db_rules.on_delete("correction_is_kept", "correction", "false"),
+
+    // A correction begins where the last one ended, and its sample takes it.
+    db_rules.on_insert(
+      "correction_is_applied",
+      "correction",
+      """
+        exists (
+          select from sample
+          where sample.id = new.sample_id and sample.code = new.code and sample.analyte = new.analyte)
+          and (new.number = 1 or exists (
+            select from correction earlier
+            where earlier.sample_id = new.sample_id and earlier.number = new.number - 1
+              and earlier.code = new.old_code and earlier.analyte = new.old_analyte))
+        """,
+    ),
+
+    // These two replace `sample_is_only_decided`. Only the latest correction counts, so that an
+    // earlier one can't be used again.
+    db_rules.on_update(
+      "sample_is_only_decided_or_corrected",
+      "sample",
+      """
+        (new.id, new.analyte_moles, new.titrant_moles, new.required_replicates,
+            new.spread_limit_percent)
+          = (old.id, old.analyte_moles, old.titrant_moles, old.required_replicates,
+            old.spread_limit_percent)
+          and (new.decided_at = old.decided_at
+            or (new.status, new.agreeing_replicates, new.reported_mol_per_l)
+              is distinct from (old.status, old.agreeing_replicates, old.reported_mol_per_l))
+        """,
+    ),
+    db_rules.on_update(
+      "correction_is_recorded",
+      "sample",
+      """
+        (new.code, new.analyte) = (old.code, old.analyte) or exists (
+          select from correction
+          where correction.sample_id = new.id
+            and (correction.old_code, correction.old_analyte, correction.code, correction.analyte)
+              = (old.code, old.analyte, new.code, new.analyte)
+            and not exists (
+              select from correction later
+              where later.sample_id = new.id and later.number > correction.number))
+        """,
+    ),
+    db_rules.drop("sample_is_only_decided"),
   ]
 
   // The whole lab shares these.

@@ -1815,15 +1815,18 @@ test "the database refuses to change what was registered, or to move a result to
 
     rewrites: List<sql.Statement> = [
       "update sample set id = 9",
-      "update sample set code = 'B'",
-      "update sample set analyte = 'chloride'",
       "update sample set analyte_moles = 2",
       "update sample set titrant_moles = 2",
       "update sample set required_replicates = 1",
       "update sample set spread_limit_percent = 50",
       "update sample set decided_at = decided_at + interval '1 day'",
     ]
-    for rewrite in rewrites { expect broken_rule([rewrite]) == "sample_is_only_decided" }
+    for rewrite in rewrites {
+      expect broken_rule([rewrite]) == "sample_is_only_decided_or_corrected"
+    }
+
+    expect broken_rule(["update sample set code = 'B'"]) == "correction_is_recorded"
+    expect broken_rule(["update sample set analyte = 'chloride'"]) == "correction_is_recorded"
     expect broken_rule(["update sample set least_slope_mv_per_ml = 1"]) == "least_slope_is_final"
   })
 }
@@ -1938,6 +1941,38 @@ test "the database refuses a standing release that doesn't match its sample, or 
 
     expect withdraw(admin(), id, 1).status() == 201
     expect broken_rule(changes) is none
+  })
+}
+
+// Each pair is a code and an analyte of the first sample.
+fn stray_correction(number: Int, from: (Str, Str), to: (Str, Str)) -> sql.Statement {
+  "insert into correction values (1, {number}, {from.0}, {from.1}, {to.0}, {to.1}, 'stray', 1, now())"
+}
+
+fn stray_rename(to: (Str, Str)) -> sql.Statement {
+  "update sample set code = {to.0}, analyte = {to.1} where id = 1"
+}
+
+test "the database takes a new code or analyte only with its correction, and keeps that" {
+  with_server(() => {
+    _ = lot(admin(), "A", [])
+    a = ("A", "chloride")
+    b = ("B", "chloride")
+    c = ("B", "bromide")
+    expect broken_rule([stray_correction(1, a, a)]) == "correction_is_a_change"
+    expect broken_rule([stray_correction(1, a, b)]) == "correction_is_applied"
+    expect broken_rule([stray_correction(2, a, b), stray_rename(b)]) == "correction_is_applied"
+    expect broken_rule([stray_correction(1, c, b), stray_rename(b)]) == "correction_is_recorded"
+    expect broken_rule([stray_correction(1, a, b), stray_rename(b)]) is none
+
+    // The next has to begin where that ended, and that can't be used again.
+    expect broken_rule([stray_correction(2, c, b)]) == "correction_is_applied"
+    expect broken_rule([stray_correction(2, b, c)]) == "correction_is_applied"
+    expect broken_rule([stray_correction(2, b, a), stray_rename(a)]) is none
+    expect broken_rule([stray_rename(b)]) == "correction_is_recorded"
+
+    expect broken_rule(["update correction set reason = 'other'"]) == "correction_is_final"
+    expect broken_rule(["delete from correction where number = 2"]) == "correction_is_kept"
   })
 }
 
