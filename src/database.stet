@@ -368,6 +368,26 @@ pub Migrations is db.Schema {
         """,
     ),
     db_rules.drop("sample_is_only_decided"),
+
+    // How many corrections the sample had when it was released, from which the sheet finds its code
+    // and analyte then. An older build would put today's in past rows, so it must not start.
+    db.step(
+      "add_corrections_before",
+      """
+        alter table release_event add corrections_before bigint not null default 0;
+        create function count_corrections() returns trigger language plpgsql as $$
+        begin
+          new.corrections_before := coalesce(
+            (select corrections_before from release_event
+              where sample_id = new.sample_id and release_number = new.release_number
+                and event = 'released'),
+            (select count(*) from correction where sample_id = new.sample_id));
+          return new;
+        end $$;
+        create trigger count_corrections before insert on release_event
+          for each row execute function count_corrections()
+        """,
+    ).block_rollback(),
   ]
 
   // The whole lab shares these.

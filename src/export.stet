@@ -80,13 +80,15 @@ data ReleaseEvent is csv.Csv, Row {
   remark: Text?,
 }
 
-// This reads only columns that are final, so a row is the same whenever it's exported.
+// A row is the same whenever it's exported. The code and the analyte are those that were released,
+// which the next correction keeps if there is one, and the other columns are final.
 fn export_releases(supervisor: SupervisingReader, wanted: Wanted) -> http.Response {
   (from, until) = wanted.bounds()
   download<ReleaseEvent>(
     "releases-{wanted.day}.csv",
     """
-      select event, code, analyte, release_number, release.reported_mol_per_l,
+      select event, coalesce(old_code, sample.code) as code,
+        coalesce(old_analyte, sample.analyte) as analyte, release_number, release.reported_mol_per_l,
         jsonb_array_length(agreeing_runs) as agreeing_count,
         jsonb_array_length(left_out_runs) as left_out_count,
         jsonb_array_length(excluded_runs) as excluded_count,
@@ -95,6 +97,8 @@ fn export_releases(supervisor: SupervisingReader, wanted: Wanted) -> http.Respon
         join {access.releases()}
           on release.sample_id = release_event.sample_id and release.number = release_number
         join sample on sample.id = release.sample_id
+        left join {access.corrections()}
+          on correction.sample_id = sample.id and correction.number = corrections_before + 1
       where at >= {from} and at < {until}
       order by release_event.id
       """,

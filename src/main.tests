@@ -1418,6 +1418,32 @@ test "a release sheet's day ends at the lab's midnight" {
   })
 }
 
+test "a release from before corrections keeps its code and analyte in the sheet" {
+  old_rows: Sql = """
+    insert into account (name, role) values ('ann', 'analyst');
+    with added as (
+      insert into sample (code, analyte, analyte_moles, titrant_moles, required_replicates,
+        spread_limit_percent, status, agreeing_replicates, reported_mol_per_l)
+      values ('LOT-14', 'chlorid', 1, 1, 1, 1, 'accepted', 1, 0.1) returning id)
+    insert into run select id, 1, 0.1, 25, 25, 0.1, 2, now() from added;
+    insert into release values (1, 1, 0.1, '[1]', '[]', '[]', null, 1, '2027-02-01T12:00Z')
+    """
+  test_db.run(main, database.Migrations.steps[..28], inserts: [old_rows], () => {
+    old_day: List<Text> = [
+      "released,LOT-14,chlorid,1,0.100000000,1,0,0,1,admin,2027-02-01T12:00:00.000Z,",
+    ]
+    expect release_lines("2027-02-01") == old_day
+    right = ("LOT-41", "chloride")
+    expect broken_rule([stray_correction(1, ("LOT-14", "chlorid"), right), stray_rename(right)])
+      is none
+
+    _ = (withdraw(admin(), 1, 1), release(admin(), 1, "0.1", [1]))
+    expect release_lines("2027-02-01") == old_day
+    expect events("2027-03-01").map(row => "{row.event} {row.code} {row.analyte}")
+      == ["withdrawn LOT-14 chlorid", "released LOT-41 chloride"]
+  })
+}
+
 // ## From the request to the certificate
 
 // No two of these numbers are the same, and none is a default, so none can stand in for another.
