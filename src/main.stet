@@ -13,6 +13,7 @@ import server/db { Db }
 import server/http
 import ./access { Bearer, Role }
 import ./accounts
+import ./corrections
 import ./database
 import ./export
 import ./releases
@@ -28,6 +29,7 @@ claim never uses Db.write except [
   runs.upload,
   workup.change_releases,
   workup.change_runs,
+  workup.correct,
 ]
 
 // These two have the claims that say which runs may be added, and which excluded.
@@ -36,11 +38,15 @@ claim never uses workup.change_runs except [runs.upload, runs.exclude]
 // And these say what a release holds, and which may be withdrawn.
 claim never uses workup.change_releases except [releases.release, releases.withdraw]
 
+// Only this route, which takes a reviewer, corrects a sample.
+claim never uses workup.correct except [corrections.correct]
+
 fn add_routes(edit router: http.Router<Bearer>) {
   accounts.add_routes(edit router)
   samples.add_routes(edit router)
   runs.add_routes(edit router)
   releases.add_routes(edit router)
+  corrections.add_routes(edit router)
   export.add_routes(edit router)
   router.health("/healthz", () => true)
 }

@@ -594,10 +594,15 @@ fn run_at(client: TestClient, id: Int, number: Int, endpoint: Milliliters) -> Re
   send_run(client, id, number, raised(readings_around(endpoint), Millivolts(number)), "25")
 }
 
-// A sample of chloride that needs 2 replicates within 1%, with a run at each endpoint.
-fn lot(uploader: TestClient, code: Str, endpoints: [Milliliters] = [25, 25.1]) -> Int {
+// A sample that needs 2 replicates within 1%, with a run at each endpoint.
+fn lot(
+  uploader: TestClient,
+  code: Str,
+  endpoints: [Milliliters] = [25, 25.1],
+  analyte: Str = "chloride",
+) -> Int {
   body = """
-    \{"code": {json.quote(code)}, "analyte": "chloride", "required_replicates": 2,
+    \{"code": {json.quote(code)}, "analyte": {json.quote(analyte)}, "required_replicates": 2,
       "spread_limit_percent": 1}
     """
   id = uploader.post("/samples", body).int_at("id")
@@ -938,6 +943,166 @@ test "a sample from before releases has none, and its exported result outlasts t
   })
 }
 
+// ## Corrections
+
+fn correct(
+  client: TestClient,
+  id: Int,
+  code: Str,
+  analyte: Str = "chloride",
+  reason: Str = "digits swapped",
+) -> Reply {
+  body = json.object().text("code", code).text("analyte", analyte).text("reason", reason).finish()
+  client.post("/samples/{id}/corrections", body)
+}
+
+test "a corrected sample goes by its new code and analyte, and keeps its runs and decision" {
+  with_server(() => {
+    (ann, rex) = (hire("ann", :analyst), hire("rex", :reviewer))
+    id = lot(ann, "LOT-14", analyte: "chlorid")
+    before = ann.get("/samples/{id}")
+    expect before.json_at("decision") == accepted(2, "0.100200000")
+    expect before.json_at("corrections") == "[]"
+
+    skip(24h)
+    first = correct(rex, id, "LOT-41")
+    corrected_at = first.text_at("corrected_at")
+    expect first.status() == 201 and corrected_at.starts_with("2027-03-02T09:0")
+    expect first.body
+      == `{"number":1,"old_code":"LOT-14","old_analyte":"chlorid","code":"LOT-41",`
+        + `"analyte":"chloride","reason":"digits swapped","corrected_by":3,"corrected_at":`
+        + "{json.quote(corrected_at)}}"
+
+    listed = ann.get("/samples?code=LOT-41")
+    expect listed.int_at("items.size") == 1 and listed.int_at("items.0.id") == id
+    expect listed.text_at("items.0.analyte") == "chloride" and listed_codes("code=LOT-14") == []
+    expect ann.get("/samples/{id}").body
+      == before.body
+        .replace(`"LOT-14"`, `"LOT-41"`)
+        .replace(`"chlorid"`, `"chloride"`)
+        .replace(`"corrections":[]`, "\"corrections\":[{first.body}]")
+
+    expect exported("2027-03-01") == [
+      Line {
+        code: "LOT-41",
+        analyte: "chloride",
+        reported_mol_per_l: "0.100200000",
+        agreeing_replicates: 2,
+      },
+    ]
+    expect exported("2027-03-02") == []
+  })
+}
+
+test "a correction frees the old code, and can't take another sample's or change nothing" {
+  with_server(() => {
+    (ann, rex) = (hire("ann", :analyst), hire("rex", :reviewer))
+    (id, retrying) =
+      (lot(ann, "LOT-14", analyte: "chlorid"), rex.with_header("idempotency-key", "fix"))
+    first = correct(retrying, id, "LOT-41")
+    expect register(ann, "LOT-14").status() == 201
+
+    saved = everything_saved()
+    expect is_conflict(register(ann, "LOT-41"), "code_taken")
+    expect is_conflict(correct(rex, id, "LOT-14"), "code_taken")
+    expect is_conflict(correct(rex, id, "LOT-41"), "unchanged")
+    again = correct(retrying, id, "LOT-41")
+    expect again.status() == 201 and again.body == first.body
+    expect everything_saved() == saved and ann.get("/samples/{id}").int_at("corrections.size") == 1
+  })
+}
+
+test "a correction needs a reviewer, a sample, and just a code, an analyte and a reason" {
+  with_server(() => {
+    (ann, rex) = (hire("ann", :analyst), hire("rex", :reviewer))
+    id = lot(ann, "LOT-41")
+    saved = everything_saved()
+    expect correct(ann, id, "LOT-42").status() == 403
+    expect correct(anonymous(), id, "LOT-42").status() == 401
+    expect correct(rex, id + 1, "LOT-42").status() == 404
+    expect correct(rex, id + 1, "LOT-41").status() == 404
+    for reason in ["", " \n", "a\u{0}", "é".repeat(2001)] {
+      expect correct(rex, id, "LOT-42", reason: reason).status() == 400
+    }
+
+    for name in ["", " ", "a\u{0}", "é".repeat(101)] {
+      expect correct(rex, id, name).status() == 400
+        and correct(rex, id, "LOT-42", name).status() == 400
+    }
+
+    for body in [
+      `{"analyte": "bromide", "reason": "typo"}`,
+      `{"code": "LOT-42", "reason": "typo"}`,
+      `{"code": "LOT-42", "analyte": "chloride"}`,
+      `{"code": "LOT-42", "analyte": "chloride", "reason": "typo", "spread_limit_percent": 2}`,
+    ] {
+      expect rex.post("/samples/{id}/corrections", body).status() == 400
+    }
+
+    expect everything_saved() == saved
+    expect correct(rex, id, "é".repeat(100), "é".repeat(100), "é".repeat(2000)).status() == 201
+  })
+}
+
+test "a sample lists all of its corrections, and still takes runs" {
+  with_server(() => {
+    (ann, rex, qa) = (hire("ann", :analyst), hire("rex", :reviewer), hire("QA one", :supervisor))
+    (id, retrying) =
+      (lot(ann, "LOT-14", analyte: "chlorid"), rex.with_header("idempotency-key", "fix"))
+    first = correct(retrying, id, "LOT-41")
+    second = correct(qa, id, "LOT-41", "sodium chloride", "as on the order")
+    expect second.status() == 201 and second.int_at("number") == 2
+    expect second.text_at("old_code") == "LOT-41" and second.text_at("code") == "LOT-41"
+    expect second.text_at("old_analyte") == "chloride" and second.int_at("corrected_by") == 4
+
+    // A late retry of the first doesn't undo the second.
+    expect correct(retrying, id, "LOT-41").body == first.body
+    expect run_at(ann, id, 3, 25.2).json_at("decision") == accepted(3, "0.100400000")
+    shown = ann.get("/samples/{id}")
+    expect shown.json_at("corrections") == "[{first.body},{second.body}]"
+    expect shown.text_at("analyte") == "sodium chloride"
+  })
+}
+
+test "of two corrections and a registration at once, just one gets the code" {
+  with_server(() => {
+    (ann, rex) = (hire("ann", :analyst), hire("rex", :reviewer))
+    codes = ["A", "B"]
+    ids = codes.map(code => lot(ann, code, []))
+    replies = tasks.map_index(3, at => {
+      if at < 2 { correct(rex, ids[at], "LOT-50") } else { register(ann, "LOT-50") }
+    })
+
+    expect replies.count(reply => reply.status() == 201) == 1
+    expect replies.count(reply => is_conflict(reply, "code_taken")) == 2
+    for at, id in ids {
+      (shown, is_saved) = (ann.get("/samples/{id}"), replies[at].status() == 201)
+      expect shown.text_at("code") == if is_saved { "LOT-50" } else { codes[at] }
+      expect shown.int_at("corrections.size") == if is_saved { 1 } else { 0 }
+    }
+  })
+}
+
+test "a sample from before corrections has none, and takes one that only changes case" {
+  old_rows: Sql = """
+    with added as (
+      insert into sample (code, analyte, analyte_moles, titrant_moles, required_replicates,
+        spread_limit_percent, agreeing_replicates)
+      values ('lot-7', 'chloride', 1, 1, 2, 1, 1) returning id)
+    insert into run select id, 1, 0.1, 25, 25, 0.1, 1, now() from added
+    """
+  test_db.run(main, database.Migrations.steps[..28], inserts: [old_rows], () => {
+    before = admin().get("/samples/1")
+    expect before.json_at("corrections") == "[]" and before.int_at("runs.0.number") == 1
+    corrected = correct(hire("rex", :reviewer), 1, "LOT-7")
+    expect corrected.status() == 201 and corrected.int_at("number") == 1
+
+    shown = admin().get("/samples/1")
+    expect shown.text_at("code") == "LOT-7" and shown.json_at("runs") == before.json_at("runs")
+    expect shown.json_at("decision") == too_few(1)
+  })
+}
+
 // ## Tokens that are replaced
 
 test "a supervisor whose token is replaced can't get another with a request that's under way" {
@@ -1011,6 +1176,7 @@ table Write   | route: Str                                 | body: Str {
   exclude     | "/samples/:id/runs/:number/exclusion"      | `{"reason": "spite"}`
   release     | "/samples/:id/releases"                    | `{"reported_mol_per_l": 0.25, "agreeing_runs": [1]}`
   withdraw    | "/samples/:id/releases/:number/withdrawal" | `{"reason": "spite"}`
+  correct     | "/samples/:id/corrections"                 | `{"code": "B", "analyte": "x", "reason": "spite"}`
 }
 
 test "those are all of the routes that write" {
@@ -1039,7 +1205,8 @@ fn everything_saved() -> List<List<Text?>> {
   test_db.rows("""
     select account::text from account union all select sample::text from sample
     union all select run::text from run union all select reading::text from reading
-    union all select release::text from release order by 1
+    union all select release::text from release
+    union all select correction::text from correction order by 1
     """)
 }
 
@@ -2057,6 +2224,7 @@ fn set_up_team(name: Str) -> Customer {
   id = register(analyst, name, required: 1).int_at("id")
   for number in [1, 2, 3] { _ = upload(analyst, id, number, 25) }
   _ = exclude(reviewer, id, 1)
+  _ = correct(reviewer, id, name, "oxalate")
   released = lot(analyst, "{name} lot")
   _ = release(supervisor, released, note: "checked")
   _ = withdraw(supervisor, released, 1)
@@ -2073,11 +2241,13 @@ fn set_up_team(name: Str) -> Customer {
       (analyst, "GET /releases.csv"),
       (analyst, "GET /results.csv"),
       (analyst, "POST /accounts/*"),
+      (analyst, "POST /samples/:id/corrections"),
       (analyst, "POST /samples/:id/releases/*"),
       (analyst, "POST /samples/:id/runs/:number/exclusion"),
     ],
     never_changes: [
       ([analyst], "select * from run where exclusion_reason is not null"),
+      ([analyst], "select * from correction"),
       ([analyst, reviewer], "select * from release"),
     ],
   }

@@ -10,6 +10,7 @@ import server/verbs { Verbs }
 import ./acceptance { Criteria, Decision, ReplicateCount, SpreadLimit, Status }
 import ./access { Analyst, AnyReader, Bearer }
 import ./chemistry { Moles, Reaction }
+import ./corrections { NumberedCorrection }
 import ./curve { LeastSlope }
 import ./releases { NumberedRelease }
 import ./titration { Run }
@@ -42,7 +43,7 @@ fn register(_: Analyst, edit tx: Tx, new: NewSample) -> Created<Registered> {
         {new.required_replicates}, {new.spread_limit_percent}, {new.least_slope_mv_per_ml})
       on conflict (code) do nothing returning id
       """)
-      else fail error.conflict("another sample has that code", code: "code_taken")
+      else fail workup.code_taken()
   )
 }
 
@@ -84,6 +85,7 @@ data SampleDetail is Json {
   agreeing_runs: List<Int>,
   runs: List<NumberedRun>,
   releases: List<NumberedRelease>,
+  corrections: List<NumberedCorrection>,
 }
 
 fn show(_: AnyReader, edit tx: Tx, id: Int) -> SampleDetail {
@@ -97,5 +99,8 @@ fn show(_: AnyReader, edit tx: Tx, id: Int) -> SampleDetail {
   releases = tx.all<NumberedRelease>(
     "select * from {access.releases()} where sample_id = {id} order by number"
   )
-  SampleDetail { sample: Flat(sample), agreeing_runs, runs, releases }
+  corrections = tx.all<NumberedCorrection>(
+    "select * from {access.corrections()} where sample_id = {id} order by number"
+  )
+  SampleDetail { sample: Flat(sample), agreeing_runs, runs, releases, corrections }
 }

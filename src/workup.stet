@@ -1,6 +1,8 @@
-// A sample together with its runs and its releases. Every change to them goes through
-// `change_runs`, which decides again, or `change_releases`. Both take the sample's lock.
+// A sample together with its runs, its releases and its corrections. Every change to them goes
+// through `change_runs`, which decides again, `change_releases` or `correct`. Each takes the
+// sample's lock.
 import error
+import json { Json }
 import sql { Row }
 import server/db
 import server/db_group
@@ -8,7 +10,7 @@ import ./acceptance { Criteria, Decision }
 import ./chemistry { Reaction }
 import ./curve { LeastSlope }
 import ./signoff { Release }
-import ./titration { Run }
+import ./titration { Reason, Run }
 
 pub type Name = Text where 1 <= it.char_count() <= 100 and not it.is_blank()
 
@@ -23,6 +25,10 @@ pub data Sample {
 }
 
 pub Sample is Row
+
+pub fn code_taken() -> error.Error {
+  error.conflict("another sample has that code", code: "code_taken")
+}
 
 // The keys of the runs and the releases are their numbers.
 data Workup {
@@ -226,4 +232,85 @@ spec fn at_most_one_stands(releases: Map<Int, Release>) -> Bool {
 
 spec fn signed(release: Release) -> Release {
   Release { ..release, withdrawal_reason: none, withdrawn_by: none, withdrawn_at: none }
+}
+
+pub data NewCorrection { code: Name, analyte: Name, reason: Reason }
+pub NewCorrection is Json
+
+pub data Correction {
+  old_code: Name,
+  old_analyte: Name,
+  code: Name,
+  analyte: Name,
+  reason: Reason,
+  corrected_by: Int,
+  corrected_at: Moment,
+}
+
+pub Correction is Json
+pub Correction is Row
+
+// This is apart from Workup, so that a correction can't reach a run or a release, and no other
+// change has to load the corrections. Their keys are their numbers.
+data Naming { sample: Sample? = none, corrections: Map<Int, Correction> = Map() }
+
+fn Naming.tables(edit self, edit tables: db_group.Tables) {
+  tables.row("sample (id)", edit @sample)
+  tables.rows("correction (sample_id, number)", edit @corrections)
+}
+
+// The sample goes by its latest correction.
+fn Naming.is_up_to_date(self) -> Bool {
+  latest = @corrections.get(@corrections.size) else return @corrections.is_empty()
+  @sample is some(sample) and sample.code == latest.code and sample.analyte == latest.analyte
+}
+
+// Returns the correction, after its number. Fails with 404 if there's no such sample, 409 if it
+// would change nothing, and the database's own 409 if the code is taken.
+pub fn correct(
+  edit tx: db.Tx,
+  sample_id: Int,
+  new: NewCorrection,
+  corrected_by: Int,
+) -> (Int, Correction) {
+  now = wait_for_turn(edit tx, sample_id)
+  key = db_group.key(["{sample_id}"])
+  (outcome, _) = db_group.update(
+    edit tx,
+    key,
+    Naming {},
+    Naming.tables,
+    Naming.is_up_to_date,
+    naming => { add_correction(edit naming, new, corrected_by, now) },
+  )
+
+  outcome
+}
+
+fn add_correction(
+  edit naming: Naming,
+  new: NewCorrection,
+  corrected_by: Int,
+  now: Moment,
+) -> (Int, Correction) {
+  edit sample = naming.sample else fail error.not_found()
+  if new.code == sample.code and new.analyte == sample.analyte {
+    fail error.conflict("the sample already has that code and analyte", code: "unchanged")
+  }
+
+  correction = Correction {
+    old_code: sample.code,
+    old_analyte: sample.analyte,
+    code: new.code,
+    analyte: new.analyte,
+    reason: new.reason,
+    corrected_by,
+    corrected_at: now,
+  }
+
+  number = 1 + (naming.corrections.keys().max() else 0)
+  naming.corrections[number] = correction
+  sample.code = new.code
+  sample.analyte = new.analyte
+  (number, correction)
 }

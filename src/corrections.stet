@@ -1,0 +1,40 @@
+// The route that corrects a sample's code or analyte.
+import format { Flat }
+import json { Json }
+import sql { Row }
+import server/db { Tx }
+import server/http { Created }
+import server/row_ids
+import server/verbs { Verbs }
+import ./access { Bearer, Reviewer }
+import ./workup { Correction, NewCorrection }
+
+pub fn add_routes(edit router: http.Router<Bearer>) {
+  router.change("POST /samples/:id/corrections", correct)
+}
+
+pub data NumberedCorrection { number: Int, correction: Flat<Correction> }
+pub NumberedCorrection is Json
+pub NumberedCorrection is Row
+
+// A correction is never deleted, so a retry may always be shown its text.
+NumberedCorrection is row_ids.Searchable { skip correction }
+
+fn correct(
+  reviewer: Reviewer,
+  edit tx: Tx,
+  id: Int,
+  new: NewCorrection,
+) -> Created<NumberedCorrection> {
+  // Only the unique index can tell that a code is free, since another request may be taking it.
+  // Without the savepoint, its refusal would be the reply.
+  corrected_by = reviewer.account_id
+  (number, correction) = tx.savepoint(
+    same => workup.correct(edit same, id, new, corrected_by)
+  ) catch e {
+    if e.cause is :duplicate("sample_code_key") { fail workup.code_taken() }
+    fail e
+  }
+
+  Created(NumberedCorrection { number, correction: Flat(correction) })
+}
