@@ -1083,6 +1083,47 @@ test "of two corrections and a registration at once, just one gets the code" {
   })
 }
 
+test "corrections of one sample at once each begin where the last ended, and are dated in turn" {
+  with_server(() => {
+    id = lot(admin(), "A")
+    codes = ["B", "C", "D", "E"]
+    free_at = Clock.now() + 1s
+    (_, replies, uploaded) = tasks.all(
+      () => hold("update sample set status = status", 1s),
+      () => tasks.map_index(
+        4,
+        at => after(100ms * (1 + at), () => correct(admin(), id, codes[at])),
+      ),
+      () => after(250ms, () => run_at(admin(), id, 3, 25.2)),
+    )
+
+    in_turn = replies.sorted_by(reply => reply.int_at("number"))
+    var code: Text = "A", date = free_at
+    for at, reply in in_turn {
+      expect reply.int_at("number") == at + 1 and reply.text_at("old_code") == code
+      expect moment(reply.text_at("corrected_at")) >= date
+      code = reply.text_at("code")
+      date = moment(reply.text_at("corrected_at"))
+    }
+
+    expect listed_codes("") == [code] and uploaded.status() == 201
+    expect decision_of(id) == accepted(3, "0.100400000")
+  })
+}
+
+test "two samples can't trade codes at once, but can by way of a third" {
+  with_server(() => {
+    (a, b) = (lot(admin(), "A", []), lot(admin(), "B", []))
+    (first, second) = tasks.all(() => correct(admin(), a, "B"), () => correct(admin(), b, "A"))
+    expect is_conflict(first, "code_taken") and is_conflict(second, "code_taken")
+    for (id, code) in [(a, "C"), (b, "A"), (a, "B")] {
+      expect correct(admin(), id, code).status() == 201
+    }
+
+    expect listed_codes("") == ["B", "A"]
+  })
+}
+
 test "a sample from before corrections has none, and takes one that only changes case" {
   old_rows: Sql = """
     with added as (
@@ -1585,6 +1626,38 @@ test "a release sheet's day ends at the lab's midnight" {
   })
 }
 
+test "a correction leaves a standing release, and its day's sheet, as they were" {
+  with_server(() => {
+    (ann, rex) = (hire("ann", :analyst), hire("rex", :reviewer))
+    id = lot(ann, "LOT-14", analyte: "chlorid")
+    released = release(admin(), id)
+    first_day = release_lines("2027-03-01")
+
+    skip(24h)
+    expect correct(rex, id, "LOT-41").status() == 201
+    expect release_lines("2027-03-01") == first_day and release_lines("2027-03-02") == []
+    expect ann.get("/samples/{id}").json_at("releases") == "[{released.body}]"
+    expect listed_codes("released=true") == ["LOT-41"]
+      and exported_codes("2027-03-01") == ["LOT-41"]
+    expect is_conflict(run_at(ann, id, 3, 25.2), "released")
+  })
+}
+
+test "a release and a correction at once leave a row with the code of the release's turn" {
+  (release_delay, correction_delay) = each((100ms, 200ms), (200ms, 100ms))
+  with_server(() => {
+    id = lot(hire("ann", :analyst), "A")
+    (_, released, corrected) = tasks.all(
+      () => hold("update sample set status = status", 1s),
+      () => after(release_delay, () => release(admin(), id)),
+      () => after(correction_delay, () => correct(admin(), id, "B")),
+    )
+
+    was_first = moment(released.text_at("released_at")) < moment(corrected.text_at("corrected_at"))
+    expect event_names("2027-03-01") == [if was_first { "released A 1" } else { "released B 1" }]
+  })
+}
+
 test "a release from before corrections keeps its code and analyte in the sheet" {
   old_rows: Sql = """
     insert into account (name, role) values ('ann', 'analyst');
@@ -1916,6 +1989,113 @@ test "the server meets each of the model's refusals, and releases three times" {
   })
 }
 
+// A sample is known by its place among those that were registered, and is accepted from the start.
+type Place = Int where 0 <= it <= 2
+
+table Code | text: Str {
+  upper    | "LOT-7"
+  lower    | "lot-7"
+  spaced   | "LOT-7 "
+  other    | "LOT-8"
+}
+
+type Analyte = chlorid | chloride
+type Paperwork = register(Code) | correct(Place, Code, Analyte) | release_or_withdraw(Place)
+type Papers = List<Paperwork> where 6 <= it.size <= 12
+
+// A name is a code and an analyte. `names` has each that the sample has had, and `released` the one
+// in each of its releases.
+type ModelSample {
+  id: Int,
+  names: List<(Code, Analyte)>,
+  released: List<Text> = [],
+  stands: Bool = false,
+}
+
+fn ModelSample.name(self) -> (Code, Analyte) { @names[@names.size - 1] }
+fn spelled(name: (Code, Analyte)) -> Text { "{name.0.text}/{name.1.name}" }
+
+fn name_at(reply: Reply, prefix: Str) -> Text {
+  "{reply.text_at("{prefix}code")}/{reply.text_at("{prefix}analyte")}"
+}
+
+fn compare_corrections_with_model(papers: [Paperwork]) {
+  ann = hire("ann", :analyst)
+  var made = List<ModelSample>(), rows = List<Text>()
+  for paper in papers {
+    match paper {
+      :register(code) => if made.any(sample => sample.name().0 == code) {
+        expect is_conflict(register(ann, code.text), "code_taken")
+      } else {
+        made.push(ModelSample { id: lot(ann, code.text), names: [(code, :chloride)] })
+      }
+      :correct(place, code, analyte) => {
+        id = made.get(place)?.id else 999
+        reply = correct(admin(), id, code.text, analyte.name)
+        if place >= made.size {
+          expect reply.status() == 404
+        } else if made[place].name() == (code, analyte) {
+          expect is_conflict(reply, "unchanged")
+        } else if made.any(other => other.id != id and other.name().0 == code) {
+          expect is_conflict(reply, "code_taken")
+        } else {
+          expect reply.status() == 201 and reply.int_at("number") == made[place].names.size
+          made[place].names.push((code, analyte))
+        }
+      }
+      :release_or_withdraw(place) => {
+        edit sample = made.get(place) else continue
+        if sample.stands {
+          expect withdraw(admin(), sample.id, sample.released.size).status() == 201
+        } else {
+          expect release(admin(), sample.id).status() == 201
+          sample.released.push(spelled(sample.name()))
+        }
+
+        sample.stands = not sample.stands
+        rows.push(sample.released[sample.released.size - 1])
+      }
+    }
+
+    expect exported("2027-03-01").map(line => "{line.code}/{line.analyte}")
+      == made.map(sample => spelled(sample.name()))
+    expect events("2027-03-01").map(row => "{row.code}/{row.analyte}") == rows
+  }
+
+  for sample in made {
+    shown = ann.get("/samples/{sample.id}")
+    expect name_at(shown, "") == spelled(sample.name())
+    expect shown.int_at("corrections.size") == sample.names.size - 1
+    for at in 1..sample.names.size {
+      expect name_at(shown, "corrections.{at - 1}.old_") == spelled(sample.names[at - 1])
+      expect name_at(shown, "corrections.{at - 1}.") == spelled(sample.names[at])
+    }
+  }
+}
+
+test "the server corrects as a plain model does" (papers: Papers) {
+  set_time_limit(5m)
+  with_server(() => compare_corrections_with_model([Paperwork.register(:upper)] + papers))
+}
+
+test "the server corrects as the model does, before, between and after releases" {
+  with_server(() => compare_corrections_with_model([
+    :register(:upper),
+    :correct(0, :lower, :chlorid),
+    :release_or_withdraw(0),
+    :correct(0, :spaced, :chlorid),
+    :register(:lower),
+    :release_or_withdraw(1),
+    :correct(0, :lower, :chlorid),
+    :correct(0, :spaced, :chloride),
+    :release_or_withdraw(0),
+    :release_or_withdraw(0),
+    :correct(0, :upper, :chloride),
+    :correct(1, :spaced, :chlorid),
+    :release_or_withdraw(0),
+  ]))
+}
+
 // ## Faults and stray statements
 
 // Commits the statements together, or returns the name of the database's rule that refused them.
@@ -2213,6 +2393,27 @@ fn withdraw_and_release(withdrawn: Int, released: Int) -> (Reply, Reply) {
   tasks.all(
     () => withdraw(admin().with_header("idempotency-key", "unsign"), withdrawn, 1),
     () => release(admin().with_header("idempotency-key", "sign"), released),
+  )
+}
+
+test "whatever fails, a retried correction is saved once, and one sample gets its code" {
+  set_time_limit(5m)
+  with_server(() => {
+    ids = ["A", "B"].map(code => lot(admin(), code, []))
+    _ = simulate(() => correct_both(ids))
+    replies = correct_both(ids)
+    expect replies.count(reply => is_conflict(reply, "code_taken")) == 1
+    expect replies.count(reply => reply.status() == 201) == 1
+
+    expect listed_codes("") == if replies[0].status() == 201 { ["C", "B"] } else { ["A", "C"] }
+    expect count_rows("select * from correction") == 1
+  })
+}
+
+fn correct_both(ids: [Int]) -> List<Reply> {
+  tasks.map_index(
+    2,
+    at => correct(admin().with_header("idempotency-key", "fix {at}"), ids[at], "C"),
   )
 }
 
