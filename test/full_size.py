@@ -1,7 +1,8 @@
 #!/usr/bin/env python3
 # Runs two copies of the built server on one database. It sends the longest curve, and fills a
 # sample with noisy runs through both copies at once. The answers are compared with a plain model
-# in exact fractions. Then it releases that sample, and races releases with uploads.
+# in exact fractions. Then it releases and corrects that sample, and races releases with uploads
+# and corrections with registrations.
 import csv, io, json, math, os, random, secrets, subprocess, time, urllib.error, urllib.request
 from concurrent.futures import ThreadPoolExecutor
 from fractions import Fraction
@@ -167,6 +168,51 @@ def check_fullest_releases(sample, qa):
     assert [(row["event"], row["at"]) for row in rows] == list(zip(["released", "withdrawn"] * 50, times))
     columns = "agreeing_count", "left_out_count", "excluded_count", "remark"
     assert {tuple(row[name] for name in columns) for row in rows} == {("47", "3", "150", remark)}
+    return times
+
+
+def correct(sample, code, copy, analyte="oxalate", reason="typo"):
+    return call(f"/samples/{sample}/corrections", {"code": code, "analyte": analyte, "reason": reason}, copy)
+
+
+# The longest corrections come through both copies at once, and change nothing else.
+def check_fullest_corrections(sample, times):
+    before, rows = call(f"/samples/{sample}"), release_rows(times)
+
+    def longest(n):
+        return correct(sample, chr(0x1F400 + n) * 100, n % 2, chr(0x1F500 + n) * 100, "\U0001f9ea" * 2000)
+
+    with ThreadPoolExecutor(8) as pool:
+        made = sorted(pool.map(longest, range(50)), key=lambda each: each["number"])
+    assert [each["number"] for each in made] == list(range(1, 51))
+    names = [(each["code"], each["analyte"]) for each in [before] + made]
+    assert [(each["old_code"], each["old_analyte"]) for each in made] == names[:-1]
+
+    code, analyte = names[-1]
+    assert call(f"/samples/{sample}") == {**before, "code": code, "analyte": analyte, "corrections": made}
+    assert release_rows(times) == rows
+
+
+# Two samples are corrected to the code that a third is registered with, and then ask for each other's.
+def check_code_races():
+    for at in range(20):
+        codes, wanted = [f"first {at}", f"second {at}"], f"wanted {at}"
+        samples = [register(code, 2) for code in codes]
+
+        def act(turn):
+            time.sleep(0.005 * (turn != at % 4))
+            return ending(correct, samples[turn], wanted, turn) if turn < 2 else ending(register, wanted, 2)
+
+        with ThreadPoolExecutor(3) as pool:
+            endings = list(pool.map(act, range(3)))
+            assert sorted(endings) == ["code_taken", "code_taken", "saved"], endings
+            codes = [wanted if end == "saved" else code for code, end in zip(codes, endings)]
+            trades = pool.map(lambda turn: ending(correct, samples[turn], codes[1 - turn], turn), range(2))
+            assert list(trades) == ["code_taken"] * 2
+
+        for sample, code in zip(samples, codes):
+            shown = call(f"/samples/{sample}")
+            assert (shown["code"], len(shown["corrections"])) == (code, code == wanted), shown
 
 
 # Each sample gets eight releases and a third run at once, through both copies.
@@ -203,8 +249,10 @@ try:
     wait_until_up(1)
     check_longest_curve(random.Random(1))
     qa = hire_supervisor()
-    check_fullest_releases(check_fullest_sample(random.Random(2)), qa)
+    fullest = check_fullest_sample(random.Random(2))
+    check_fullest_corrections(fullest, check_fullest_releases(fullest, qa))
     check_races(random.Random(3), qa)
+    check_code_races()
 finally:
     for server in servers:
         server.terminate()
