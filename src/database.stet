@@ -323,23 +323,49 @@ pub Migrations is db.Schema {
     db_rules.on_update("correction_is_final", "correction", "false"),
     db_rules.on_delete("correction_is_kept", "correction", "false"),
 
-    // A correction begins where the last one ended, and its sample takes it.
-    db_rules.on_insert(
-      "correction_is_applied",
-      "correction",
+    // A correction begins where the last one ended, and its sample takes it. A sample takes only
+    // its latest, so that an earlier one can't be used again. db_rules would have these slow every
+    // registration and decision.
+    db.step(
+      "correction_matches_its_sample",
       """
-        exists (
-          select from sample
-          where sample.id = new.sample_id and sample.code = new.code and sample.analyte = new.analyte)
-          and (new.number = 1 or exists (
-            select from correction earlier
-            where earlier.sample_id = new.sample_id and earlier.number = new.number - 1
-              and earlier.code = new.old_code and earlier.analyte = new.old_analyte))
+        create function correction_is_applied() returns trigger language plpgsql as $$
+        begin
+          if not exists (
+            select from sample
+            where id = new.sample_id and (code, analyte) = (new.code, new.analyte)
+              and (new.number = 1 or exists (
+                select from correction earlier
+                where earlier.sample_id = new.sample_id and earlier.number = new.number - 1
+                  and (earlier.code, earlier.analyte) = (new.old_code, new.old_analyte)))
+          ) then
+            raise check_violation using constraint = 'correction_is_applied';
+          end if;
+          return null;
+        end $$;
+        create constraint trigger correction_is_applied after insert on correction
+          deferrable initially deferred for each row execute function correction_is_applied();
+        create function correction_is_recorded() returns trigger language plpgsql as $$
+        begin
+          if not exists (
+            select from correction
+            where sample_id = new.id
+              and number = (select max(number) from correction where sample_id = new.id)
+              and (old_code, old_analyte, code, analyte)
+                = (old.code, old.analyte, new.code, new.analyte)
+          ) then
+            raise check_violation using constraint = 'correction_is_recorded';
+          end if;
+          return null;
+        end $$;
+        create constraint trigger correction_is_recorded after update on sample
+          deferrable initially deferred for each row
+          when ((new.code, new.analyte) <> (old.code, old.analyte))
+          execute function correction_is_recorded()
         """,
     ),
 
-    // These two replace `sample_is_only_decided`. Only the latest correction counts, so that an
-    // earlier one can't be used again.
+    // This is `sample_is_only_decided` without the code and the analyte.
     db_rules.on_update(
       "sample_is_only_decided_or_corrected",
       "sample",
@@ -351,20 +377,6 @@ pub Migrations is db.Schema {
           and (new.decided_at = old.decided_at
             or (new.status, new.agreeing_replicates, new.reported_mol_per_l)
               is distinct from (old.status, old.agreeing_replicates, old.reported_mol_per_l))
-        """,
-    ),
-    db_rules.on_update(
-      "correction_is_recorded",
-      "sample",
-      """
-        (new.code, new.analyte) = (old.code, old.analyte) or exists (
-          select from correction
-          where correction.sample_id = new.id
-            and (correction.old_code, correction.old_analyte, correction.code, correction.analyte)
-              = (old.code, old.analyte, new.code, new.analyte)
-            and not exists (
-              select from correction later
-              where later.sample_id = new.id and later.number > correction.number))
         """,
     ),
     db_rules.drop("sample_is_only_decided"),
