@@ -26,6 +26,14 @@ fn correct(
   id: Int,
   new: NewCorrection,
 ) -> Created<NumberedCorrection> {
+  // The sample that's named gets what was sent, and the correction names its sender.
+  claim before workup.correct(_, sample_id, _, _) { sample_id == id }
+  claim workup.correct.calls.size <= 1
+  claim if succeeds { workup.add_correction returned _ }
+  claim before workup.add_correction(_, sent, sender, _) {
+    sent == new and sender == reviewer.account_id
+  }
+
   // Only the unique index can tell that a code is free, since another request may be taking it.
   // Without the savepoint, its refusal would be the reply.
   corrected_by = reviewer.account_id

@@ -273,6 +273,10 @@ pub fn correct(
   new: NewCorrection,
   corrected_by: Int,
 ) -> (Int, Correction) {
+  // It corrects the sample that's named, and no other, as of the time that its turn came.
+  claim before db_group.key(values) { values == ["{sample_id}"] }
+  claim before add_correction(_, _, _, date) { wait_for_turn(_, sample_id) returned date }
+
   now = wait_for_turn(edit tx, sample_id)
   key = db_group.key(["{sample_id}"])
   (outcome, _) = db_group.update(
@@ -293,6 +297,43 @@ fn add_correction(
   corrected_by: Int,
   now: Moment,
 ) -> (Int, Correction) {
+  // It's refused only if there's no sample, or nothing to change.
+  claim succeeds
+    == ((old naming).sample is some(before)
+      and (before.code != new.code or before.analyte != new.analyte))
+
+  // Only the code and the analyte change, and the correction says from what, to what and why.
+  claim if succeeds {
+    (old naming).sample is some(before)
+      and naming.sample == some(Sample { ..before, code: new.code, analyte: new.analyte })
+      and result.1 == Correction {
+        old_code: before.code,
+        old_analyte: before.analyte,
+        code: new.code,
+        analyte: new.analyte,
+        reason: new.reason,
+        corrected_by,
+        corrected_at: now,
+      }
+  }
+
+  // It's numbered after the last.
+  claim if succeeds {
+    naming.corrections.get(result.0) == some(result.1)
+      and (every earlier, _ in (old naming).corrections { earlier < result.0 })
+      and if (old naming).corrections.is_empty() {
+        result.0 == 1
+      } else {
+        (old naming).corrections.has(result.0 - 1)
+      }
+  }
+
+  // No other is added, removed or rewritten.
+  claim every other: Int {
+    (succeeds and other == result.0)
+      or naming.corrections.get(other) == (old naming).corrections.get(other)
+  }
+
   edit sample = naming.sample else fail error.not_found()
   if new.code == sample.code and new.analyte == sample.analyte {
     fail error.conflict("the sample already has that code and analyte", code: "unchanged")
