@@ -1,6 +1,6 @@
 # Titration replicate acceptance
 
-An HTTP service on Postgres for a quality-control lab. Analysts upload each run's readings. The service finds the endpoint where the curve's second derivative crosses zero, converts it to a concentration, and accepts the sample once enough replicates agree. Reviewers exclude bad runs. Supervisors release a result for its certificate, which freezes its sample until the release is withdrawn, and export each day's accepted results and releases. NOTES.md has the open questions and the finer rules.
+An HTTP service on Postgres for a quality-control lab. Analysts upload each run's readings. The service finds the endpoint where the curve's second derivative crosses zero, converts it to a concentration, and accepts the sample once enough replicates agree. Reviewers exclude bad runs, and correct a mistyped code or analyte. Supervisors release a result for its certificate, which freezes its sample's runs and decision until the release is withdrawn, and export each day's accepted results and releases. NOTES.md has the open questions and the finer rules.
 
 ## Running it
 It needs Postgres 14 or later. `stet release` builds it into out/. For development, this builds it and serves it at http://127.0.0.1:8080 on a database of its own:
@@ -33,6 +33,8 @@ In another shell with the same `ADMIN_TOKEN`:
 
 Each run ends at 24.3427 mL, and the export reports 0.097370800 mol/L from two replicates. The admin uploaded those, so another supervisor releases them. The release sheet then has one row, `released,LOT-41,chloride,1,0.097370800,2,0,1,2,QA one`, followed by its time and an empty remark.
 
+To upgrade from a build without corrections, stop its copies before the first correction, since they would put a corrected code or analyte in past release sheets. Such a build won't start on the upgraded database.
+
 ## Routes
 A caller sends their token as a bearer token. The roles are `analyst`, `reviewer` and `supervisor`, and each may do all that those before it may.
 
@@ -41,13 +43,14 @@ A caller sends their token as a bearer token. The roles are `analyst`, `reviewer
 | `POST /samples` | analyst | Registers a sample. Give `analyte_moles` and `titrant_moles` if the reaction isn't 1:1, and `least_slope_mv_per_ml` to keep noise from passing as a jump |
 | `POST /samples/:id/runs` | analyst | Uploads a run. Replies with its endpoint, its concentration and the new decision. Gets 409 `same_readings` if an included run of the sample has those readings |
 | `GET /samples` | analyst | Lists samples, by `code`, `status` or `released` (`true` or `false`) if given. For the next page, pass `next` as `after` |
-| `GET /samples/:id` | analyst | Shows the decision, the runs, which of them agree, and all of the sample's releases |
+| `GET /samples/:id` | analyst | Shows the decision, the runs, which of them agree, and all of the sample's releases and corrections |
 | `GET /samples/:id/runs/:number` | analyst | Shows a run with its readings |
 | `POST /samples/:id/runs/:number/exclusion` | reviewer | Excludes a run for a `reason`. Replies with the new decision |
+| `POST /samples/:id/corrections` | reviewer | Gives the sample the right `code` and `analyte`, for a `reason`, and keeps a record of the old ones. Gets 409 `unchanged` or `code_taken`. It's allowed while a release stands |
 | `POST /samples/:id/releases` | supervisor | Releases the `reported_mol_per_l` and `agreeing_runs` that the caller checked, if they uploaded none of those. It needs a `note` if an included run doesn't agree. Uploads and exclusions then get 409 `released` |
 | `POST /samples/:id/releases/:number/withdrawal` | supervisor | Withdraws a release for a `reason`. It's kept, and the sample may change and be released again |
 | `GET /results.csv?day=YYYY-MM-DD` | supervisor | Exports that day's accepted results, released or not |
-| `GET /releases.csv?day=YYYY-MM-DD` | supervisor | Exports that day's releases and withdrawals |
+| `GET /releases.csv?day=YYYY-MM-DD` | supervisor | Exports that day's releases and withdrawals, under the code and analyte that were released, even if they've since been corrected |
 | `POST /accounts` | supervisor | Adds an account with a `name` and a `role` |
 | `POST /accounts/:id/token` | supervisor | Gives the account a new token, which ends its last one. The first supervisor's changes only with `ADMIN_TOKEN` |
 | `GET /healthz` | anyone | Says that the server is up |
@@ -85,14 +88,22 @@ Of releases:
 - Any release that stands can be withdrawn, and no other. It gets the reason that was sent, and names its sender.
 - Each of those goes to the sample that's named, and leaves its runs, its decision and its date alone. Neither makes a second release stand, removes a release, alters what was released or replaces a withdrawal.
 
-Only uploads, exclusions, releases, withdrawals, registering a sample and the two routes for accounts write to the lab's tables.
+Of corrections:
+- A correction goes to the sample that's named, gives it the code and the analyte that were sent, and changes nothing else in it, such as its criteria, its decision or its date. It's refused if the sample already has both.
+- One correction is added, numbered after the last. It has the old and the new code and analyte and the reason that was sent, and names its sender. No earlier one is removed or altered.
+- No upload, exclusion, release or withdrawal changes a code or an analyte.
 
-The proofs begin with a request that has been read, and end with the sample as `keep_rules` or `keep_release_rules` leaves it. They don't cover its way from there to the database, the locking and loading, what the SQL of registration and accounts does, or any reply or sheet.
+Only uploads, exclusions, releases, withdrawals, corrections, registering a sample and the two routes for accounts write to the lab's tables.
+
+The proofs begin with a request that has been read, and end with the sample as `keep_rules`, `keep_release_rules` or `add_correction` leaves it. They don't cover its way from there to the database, the locking and loading, what the SQL of registration and accounts does, or any reply or sheet.
 
 ### Checked by the database
 It refuses any of these, whichever program sends it:
 - A decision that doesn't follow from the sample's runs, by a second statement of the acceptance rule in SQL. That includes adding or excluding a replicate without deciding again.
-- A change to a sample's code, analyte, reaction, criteria or least slope, or a statement that changes its date without its decision.
+- A change to a sample's reaction, criteria or least slope, or a statement that changes its date without its decision.
+- A second sample with the same code.
+- A change to a sample's code or analyte that comes without its correction, or a correction that its sample doesn't take or that doesn't begin where the last one ended.
+- Changing or deleting a correction.
 - Deleting a sample, a run or a reading.
 - Changing a reading, or adding one to a run that an earlier transaction saved.
 - Any change to a run but its exclusion, and any at all once it's excluded.
@@ -101,16 +112,17 @@ It refuses any of these, whichever program sends it:
 - Any change to a release but its withdrawal, and any at all once it's withdrawn.
 - Deleting a release, or changing or deleting an event behind the release sheet. The database adds those events itself.
 
-It doesn't work out endpoints or concentrations, or compare readings, so it would take a made-up or repeated run from another program if the decision allowed for it. Nor does it stop one from moving a date by changing the decision and then changing it back, listing the wrong runs as agreeing, leaving out a note or adding a made-up event. And the database's owner can drop these rules.
+It doesn't work out endpoints or concentrations, or compare readings, so it would take a made-up or repeated run from another program if the decision allowed for it. Nor does it stop one from moving a date by changing the decision and then changing it back, listing the wrong runs as agreeing, leaving out a note, adding a made-up event, or adding a first correction from a code that the sample never had, which the release sheet would then show. And the database's owner can drop these rules.
 
 ### Only tested
 - That registration saves what it's sent, and that a run and an exclusion record who made them and when.
 - That routes accept a valid request, refuse one that's out of range, and show what's saved. That includes fetching the runs from which the agreeing ones are listed.
 - That an upload which is otherwise valid is refused exactly when an included run of its sample has the same readings, even if several arrive at once.
 - That runs and decisions which an earlier version saved keep their values and dates.
-- Roles, and the sheets' columns, order, days and guarding of text. That includes a row for each release and withdrawal, which stays as it was.
+- Roles, and the sheets' columns, order, days and guarding of text. That includes a row for each release and withdrawal, which stays as it was, even after a correction.
+- That a taken code gets 409 `code_taken`, even if corrections and registrations arrive at once, and that a corrected sample keeps its runs and is listed and exported under its new code.
 - The `released` field and filter, and that `released` comes after an upload's or an exclusion's other refusals but before `same_readings`.
 - That a token which has been replaced can't write, even in a request that had already begun.
 - Retries, changes that overlap or meet a crash, and the order of their dates.
 
-Generated uploads, exclusions, releases and withdrawals are compared with a plain model. test/full_size.py also compares two running copies with one, on the longest curve and the fullest sample, and races releases with uploads through both. test/readme_example.py runs the example above.
+Generated uploads, exclusions, releases, withdrawals and corrections are compared with a plain model. test/full_size.py also compares two running copies with one, on the longest curve and the fullest sample, and races releases with uploads, and corrections with registrations, through both. test/readme_example.py runs the example above.
