@@ -68,34 +68,42 @@ No least slope stops a stray reading that's steeper than the real jump. That run
 
 ## What's proved, and what's tested
 ### Proved
-Of the calculations, whenever they return:
-- An endpoint lies between two adjacent readings where the second difference changes sign, and a curve has none exactly when no such change counts. A change counts if it's from positive on a rising step or from negative on a falling one, and that step is at least as steep as the least slope. So the potential moves faster there, in the step's own direction, than just before, and no slower than just after. The endpoint is at the steepest change that counts, or the middle one of those that tie (the later of two in the middle), where the second derivative interpolates to zero, to the nearest 0.0001 mL. That may not be the equivalence point, if the curve has noise or a stray reading (see above).
+Of endpoints and concentrations, as they're worked out for an upload:
+- An endpoint lies between two adjacent readings where the second difference changes sign.
+- Only a change in a jump counts: from positive on a rising step, or from negative on a falling one. The step also has to be at least as steep as the least slope. A curve has no endpoint exactly when no change counts.
+- The endpoint is at the steepest change that counts. Of several that tie, it's at the middle one, or the later of the two in the middle. That may not be the equivalence point, if the curve has noise, a stray reading (see above) or a second jump.
+- Within that step, it's where the second derivative interpolates to zero, to the nearest 0.0001 mL.
 - A concentration balances the titrant that was added, to the nearest nmol/L. It's refused only if it would round to 0 or to more than 1,000 mol/L. Neither it nor an endpoint can overflow.
-- A sample is accepted exactly when at least the required number of its included replicates are within the limit of the mean of all, and each of those is also within the limit of their own mean.
-- Only an accepted sample has a reported value. It's the mean of exactly those replicates, to the nearest nmol/L, and is never outside the range that was measured and included.
-- The list of agreeing runs names exactly the replicates that are counted as agreeing, and so, for an accepted sample, those behind its value.
 
-Of the changes:
-- An upload adds one run, under a number that was free, with the titrant, the aliquot and all the readings that were sent. Its endpoint comes from those readings and its sample's least slope, and its concentration from that endpoint, titrant and aliquot, and its sample's reaction.
-- An upload's readings are saved only after a search for an included run that has them, which follows the change to the sample and finds none. What that search finds is only tested.
+Of decisions, where a replicate is a run that has an endpoint and isn't excluded:
+- A replicate agrees if it's within the limit of the mean of all of its sample's replicates. The list of agreeing runs names exactly those.
+- A sample is accepted exactly when at least the required number agree, and each of those is also within the limit of their own mean.
+- Only an accepted sample has a reported value. It's the mean of exactly the agreeing replicates, to the nearest nmol/L, so it's never above or below all of the replicates.
+
+Of uploads and exclusions:
+- An upload adds one run, under a number that was free, with the titrant, the aliquot and all the readings that were sent. Its endpoint and concentration come from those, and from its sample's least slope and reaction.
+- An upload is saved only if a search finds no included run with the same readings. The search itself is only tested.
 - An exclusion gives the run that's named the reason that was sent, and changes no other run.
-- Each of them goes to the sample that's named, leaves the decision up to date with its runs, and moves its date only if it changed. Neither removes a run, alters its result, replaces a reason or changes what was registered.
-- Neither of them is saved while a release stands, and neither touches a release.
+- Both leave the decision up to date with the runs, and move its date only if it changed. Neither removes a run, alters its result, replaces a reason or changes what was registered.
+- Neither is saved while a release stands, and neither touches a release.
 
-Of releases:
-- A release is refused exactly when one already stands, the sample has no accepted value, the value or the runs that were sent aren't the sample's, the caller uploaded an agreeing run, or a run is left out with no note. The refusal is for the first of those that applies.
-- Otherwise one release is added, numbered after the last. It has the value, the runs and the note that were sent, and names their sender, who uploaded none of those runs. Each of the sample's runs is in the right one of its three lists, which are in ascending order.
-- Any release that stands can be withdrawn, and no other. It gets the reason that was sent, and names its sender.
-- Each of those goes to the sample that's named, and leaves its runs, its decision and its date alone. Neither makes a second release stand, removes a release, alters what was released or replaces a withdrawal.
+Of releases and withdrawals:
+- A release is refused if one already stands, the sample has no accepted value, the value or the runs that were sent aren't the sample's, the sender is recorded as uploading an agreeing run, or a run is left out with no note.
+- A release that's saved is numbered after the last. It has the value, the runs and the note that were sent, and names its sender. It lists each of the sample's runs rightly as agreeing, left out or excluded, in ascending order.
+- Only a release that stands can be withdrawn. The withdrawal has the reason that was sent, and names its sender.
+- Both leave the sample's runs, its decision and its date alone. Neither makes a second release stand, removes a release, alters what was released or replaces a withdrawal.
 
 Of corrections:
-- A correction goes to the sample that's named, gives it the code and the analyte that were sent, and changes nothing else in it, such as its criteria, its decision or its date. It's refused if the sample already has both.
+- A correction gives the sample the code and the analyte that were sent, and is refused if it already has both. The sample's other fields, such as its criteria, its decision and its date, stay as they were.
 - One correction is added, numbered after the last. It has the old and the new code and analyte and the reason that was sent, and names its sender. No earlier one is removed or altered.
 - No upload, exclusion, release or withdrawal changes a code or an analyte.
 
-Only uploads, exclusions, releases, withdrawals, corrections, registering a sample and the two routes for accounts write to the lab's tables.
+Each of those five changes goes to the sample that's named. Only they, registering a sample and the two routes for accounts write to the lab's tables.
 
-The proofs begin with a request that has been read, and end with the sample as `keep_rules`, `keep_release_rules` or `add_correction` leaves it. They don't cover its way from there to the database, the locking and loading, what the SQL of registration and accounts does, or any reply or sheet.
+**What the proofs leave out:**
+- They say what a change does if it's saved, and not that a valid request is taken. That a good result can be released, or a standing release withdrawn, is only tested, as is which error a refusal gets.
+- They take on trust who sent a request, and who is recorded as uploading a run. So the rule against releasing your own runs is proved only if those two are right, and both are only tested.
+- They cover a change as it's worked out in memory. Reading the request, locking, loading and saving the sample, all other SQL, and the replies and sheets are tested, or checked by the database.
 
 ### Checked by the database
 It refuses any of these, whichever program sends it:
@@ -116,10 +124,10 @@ It doesn't work out endpoints or concentrations, or compare readings, so it woul
 
 ### Only tested
 - That registration saves what it's sent, and that a run and an exclusion record who made them and when.
-- That routes accept a valid request, refuse one that's out of range, and show what's saved. That includes fetching the runs from which the agreeing ones are listed.
+- That routes accept a valid request, refuse one that's out of range, give the right error, and show what's saved. That includes fetching the runs from which the agreeing ones are listed.
 - That an upload which is otherwise valid is refused exactly when an included run of its sample has the same readings, even if several arrive at once.
 - That runs and decisions which an earlier version saved keep their values and dates.
-- Roles, and the sheets' columns, order, days and guarding of text. That includes a row for each release and withdrawal, which stays as it was, even after a correction.
+- Signing in, roles, and the sheets' columns, order, days and guarding of text. That includes a row for each release and withdrawal, which stays as it was, even after a correction.
 - That a taken code gets 409 `code_taken`, even if corrections and registrations arrive at once, and that a corrected sample keeps its runs and is listed and exported under its new code.
 - The `released` field and filter, and that `released` comes after an upload's or an exclusion's other refusals but before `same_readings`.
 - That a token which has been replaced can't write, even in a request that had already begun.
