@@ -792,6 +792,45 @@ test "of a release and an upload at once, just the first to get its turn is save
   })
 }
 
+// ## Most replicates have to agree
+
+fn disagreeing(count: Int) -> Text {
+  `{"status":"disagreeing","agreeing_replicates":` + "{count},\"reported_mol_per_l\":null}"
+}
+
+// A run with no endpoint.
+fn straight_run(client: TestClient, id: Int, number: Int) -> Reply {
+  send_run(client, id, number, raised(points("1:0 2:10 3:20"), Millivolts(number)), "25")
+}
+
+test "a wild run can't move the result to two strays" {
+  with_server(() => {
+    (ann, rex) = (hire("ann", :analyst), hire("rex", :reviewer))
+    id = lot(ann, "A", [25, 25.01, 25.02, 25.03, 25.6, 25.62])
+    expect decision_of(id) == accepted(4, "0.100060000")
+
+    expect run_at(ann, id, 7, 28.4).json_at("decision") == disagreeing(2)
+    expect exported("2027-03-01") == []
+    expect is_conflict(release(admin(), id, "0.10244", [5, 6], "strays"), "not_accepted")
+    expect exclude(rex, id, 7).json_at("decision") == accepted(4, "0.100060000")
+  })
+}
+
+test "half of the replicates aren't enough, and a run with no endpoint isn't one" {
+  with_server(() => {
+    ann = hire("ann", :analyst)
+    half = lot(ann, "A", [24, 25, 25.1, 26])
+    expect decision_of(half) == disagreeing(2)
+    expect run_at(ann, half, 5, 25.05).json_at("decision") == accepted(3, "0.100200000")
+    expect decision_of(lot(ann, "B", [25, 25.05, 26, 26.05, 28])) == disagreeing(2)
+
+    pair = lot(ann, "C")
+    for number in [3, 4] {
+      expect straight_run(ann, pair, number).json_at("decision") == accepted(2, "0.100200000")
+    }
+  })
+}
+
 // ## Withdrawals
 
 fn withdraw(
