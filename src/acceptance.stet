@@ -48,6 +48,11 @@ pub fn decide(runs: Map<Int, Run>, criteria: Criteria) -> Decision {
     (any value in all { value <= mean }) and (any value in all { value >= mean })
   }
 
+  // Nor does it show one unless most of the replicates are within the limit of it, unrounded.
+  claim if result.reported_mol_per_l is not none {
+    2 * all.count(value => is_within(value, agreeing, limit)) > all.size
+  }
+
   spread = criteria.spread_limit_percent
   included = Pool.of(runs, _ => true)
   proof filter_all(all, _ => true)
@@ -122,7 +127,7 @@ pub fn agreeing_runs(runs: Map<Int, Run>, limit: SpreadLimit) -> List<Int> {
 }
 
 // The concentrations of the runs that have an endpoint and aren't excluded.
-spec fn replicates(runs: [Run]) -> [Concentration] {
+pub spec fn replicates(runs: [Run]) -> [Concentration] {
   runs.filter_map(run => if run.exclusion_reason is none { run.mol_per_l } else { none })
 }
 

@@ -88,6 +88,11 @@ fn keep_rules<T: Owned>(
 ) -> (T, Decision) {
   claim if succeeds { workup.is_up_to_date() }
 
+  // A result never rests on half of its sample's replicates, or fewer.
+  claim if succeeds and result.1.status is :accepted {
+    2 * result.1.agreeing_replicates > acceptance.replicates(workup.runs.values()).size
+  }
+
   // Only the sample's decision changes. Its date, and so the day of its export, moves only with it.
   claim if succeeds {
     (old workup).sample is some(before)
