@@ -5,9 +5,9 @@
 
 ## Rules that must always hold
 1. An endpoint lies between two adjacent readings where the second difference changes sign. A curve with no such change has no endpoint. A new run's is never at a flattest point, or on a step that's flatter than its sample's least slope.
-2. A sample is accepted only when at least the required number of its included replicates are within the spread limit of their mean.
+2. A sample is accepted only when at least the required number of its included replicates are within the spread limit of their mean. No upload or exclusion leaves it accepted on half of its replicates or fewer.
 3. The reported value is the mean of exactly those replicates. A run that's excluded, or has no endpoint, has no say in it.
-4. A sample's decision is never out of date with its runs, even when several people work on it at once.
+4. A sample's decision is never out of date with its runs, even when several people work on it at once, though it may be from before a majority was needed (rule 12).
 5. Adding or excluding a run never erases a run's readings or a recorded reason.
 6. One run is never counted as two replicates because its upload was sent twice. No upload gives a sample a second included run with the same readings, even when several arrive at once.
 7. Only a reviewer or a supervisor excludes a run or corrects a sample, and only a supervisor releases a result, withdraws a release or exports a sheet.
@@ -15,7 +15,7 @@
 9. The runs that are shown as agreeing are those that the decision counts.
 10. Once a token's replacement has been answered, nothing more is saved with that token. The replacement waits for writes that have already begun.
 11. An account has at most one token that works. The first supervisor's is `ADMIN_TOKEN`, and asking for another gets 409.
-12. Runs and decisions that are already saved keep their values and dates, even if today's rules would give another endpoint. Their samples still take uploads and exclusions, unless a release stands.
+12. Runs and decisions that are already saved keep their values and dates, even if today's rules would give another endpoint or decision. Such a decision can be released, and lasts until its sample's next upload or exclusion, which the sample still takes unless a release stands.
 13. A sample has at most one standing release. While it stands, the sample's runs and decision are just as they were released, even when several requests arrive at once.
 14. A release and a withdrawal are never erased or rewritten, so no row of a day's release sheet ever changes or goes, even if its sample is corrected.
 15. A release has the accepted value and runs that its supervisor sent, and that supervisor uploaded none of those runs.
@@ -29,7 +29,7 @@
 - A sign change's step is the two adjacent readings that its endpoint would lie between. The change counts only if it's from positive to negative on a rising step, or from negative to positive on a falling one, and the size of that step's slope, unrounded, is at least the sample's least slope. A level step never counts. Each step is judged by its own direction, even if it goes against the curve, so the rise of 1 mV in 0:0, 1:-100, 2:-99, 3:-199 (volume:potential) counts unless a least slope keeps it out. A run with no change that counts has no endpoint.
 - The endpoint is at the steepest change that counts. Of several that tie, it's at the middle one in order of volume, or the later of the two in the middle.
 - A second difference of zero is a change of sign only if the next one that isn't zero has the opposite sign to the last. The endpoint is then the first reading with a zero, even on a long straight stretch.
-- The agreeing replicates are those within the limit of the mean of all that are included. Each of them also has to be within the limit of their own mean, which is the value reported. So a wild run can hold a sample back until it's excluded, but strays that leave enough near the mean are left out with no review.
+- The agreeing replicates are those within the limit of the mean of all that are included. Each of them also has to be within the limit of their own mean, which is the value reported. Unless they're more than half of the replicates, a sample that has enough replicates is `disagreeing`. So a wild run can hold a sample back until it's excluded, but strays that leave most near the mean are left out with no review.
 - The spread limit is a percentage of the mean, on either side of it, from 0 to 100 with up to 4 places. A replicate that's exactly at the limit agrees.
 - Endpoints, concentrations and means round a half up. Agreement is judged against means that aren't rounded.
 - Whoever registers a sample sets its criteria and its least slope. That's from 0 to 1,000,000 mV/mL with up to 3 places, and is 0 if it's left out, or if the sample is older than the field. It's shown with the criteria, except in the export.

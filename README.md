@@ -1,6 +1,6 @@
 # Titration replicate acceptance
 
-An HTTP service on Postgres for a quality-control lab. Analysts upload each run's readings. The service finds the endpoint where the curve's second derivative crosses zero, converts it to a concentration, and accepts the sample once enough replicates agree. Reviewers exclude bad runs, and correct a mistyped code or analyte. Supervisors release a result for its certificate, which freezes its sample's runs and decision until the release is withdrawn, and export each day's accepted results and releases. NOTES.md has the open questions and the finer rules.
+An HTTP service on Postgres for a quality-control lab. Analysts upload each run's readings. The service finds the endpoint where the curve's second derivative crosses zero, converts it to a concentration, and accepts the sample once enough of its replicates agree, and more than half. Reviewers exclude bad runs, and correct a mistyped code or analyte. Supervisors release a result for its certificate, which freezes its sample's runs and decision until the release is withdrawn, and export each day's accepted results and releases. NOTES.md has the open questions and the finer rules.
 
 ## Running it
 It needs Postgres 14 or later. `stet release` builds it into out/. For development, this builds it and serves it at http://127.0.0.1:8080 on a database of its own:
@@ -75,16 +75,16 @@ Of endpoints and concentrations, as they're worked out for an upload:
 - Within that step, it's where the second derivative interpolates to zero, to the nearest 0.0001 mL.
 - A concentration balances the titrant that was added, to the nearest nmol/L. It's refused only if it would round to 0 or to more than 1,000 mol/L. Neither it nor an endpoint can overflow.
 
-Of decisions, where a replicate is a run that has an endpoint and isn't excluded:
+Of decisions, as they're made for an upload or an exclusion, where a replicate is a run that has an endpoint and isn't excluded:
 - A replicate agrees if it's within the limit of the mean of all of its sample's replicates. The list of agreeing runs names exactly those.
-- A sample is accepted exactly when at least the required number agree, and each of those is also within the limit of their own mean.
+- A sample is accepted exactly when at least the required number agree, they're more than half of its replicates, and each of them is also within the limit of their own mean. So most replicates are within the limit of the value, before it's rounded.
 - Only an accepted sample has a reported value. It's the mean of exactly the agreeing replicates, to the nearest nmol/L, so it's never above or below all of the replicates.
 
 Of uploads and exclusions:
 - An upload adds one run, under a number that was free, with the titrant, the aliquot and all the readings that were sent. Its endpoint and concentration come from those, and from its sample's least slope and reaction.
 - An upload is saved only if a search finds no included run with the same readings. The search itself is only tested.
 - An exclusion gives the run that's named the reason that was sent, and changes no other run.
-- Both leave the decision up to date with the runs, and move its date only if it changed. Neither removes a run, alters its result, replaces a reason or changes what was registered.
+- Both leave the decision up to date with the runs, never accepted on half of the replicates or fewer, and move its date only if it changed. Neither removes a run, alters its result, replaces a reason or changes what was registered.
 - Neither is saved while a release stands, and neither touches a release.
 
 Of releases and withdrawals:
@@ -108,6 +108,7 @@ Each of those five changes goes to the sample that's named. Only they, registeri
 ### Checked by the database
 It refuses any of these, whichever program sends it:
 - A decision that doesn't follow from the sample's runs, by a second statement of the acceptance rule in SQL. That includes adding or excluding a replicate without deciding again.
+- An acceptance on half of the replicates or fewer, unless it's from an earlier build and its runs haven't changed since.
 - A change to a sample's reaction, criteria or least slope, or a statement that changes its date without its decision.
 - A second sample with the same code.
 - A change to a sample's code or analyte that comes without its correction, or a correction that its sample doesn't take or that doesn't begin where the last one ended.
@@ -120,13 +121,13 @@ It refuses any of these, whichever program sends it:
 - Any change to a release but its withdrawal, and any at all once it's withdrawn.
 - Deleting a release, or changing or deleting an event behind the release sheet. The database adds those events itself.
 
-It doesn't work out endpoints or concentrations, or compare readings, so it would take a made-up or repeated run from another program if the decision allowed for it. Nor does it stop one from moving a date by changing the decision and then changing it back, listing the wrong runs as agreeing, leaving out a note, adding a made-up event, or adding a first correction from a code that the sample never had, which the release sheet would then show. And the database's owner can drop these rules.
+It doesn't work out endpoints or concentrations, or compare readings, so it would take a made-up or repeated run from another program if the decision allowed for it. Nor does it stop one from moving a date by changing the decision and then changing it back, making an earlier acceptance without a majority `disagreeing` before its runs change, listing the wrong runs as agreeing, leaving out a note, adding a made-up event, or adding a first correction from a code that the sample never had, which the release sheet would then show. And the database's owner can drop these rules.
 
 ### Only tested
 - That registration saves what it's sent, and that a run and an exclusion record who made them and when.
 - That routes accept a valid request, refuse one that's out of range, give the right error, and show what's saved. That includes fetching the runs from which the agreeing ones are listed.
 - That an upload which is otherwise valid is refused exactly when an included run of its sample has the same readings, even if several arrive at once.
-- That runs and decisions which an earlier version saved keep their values and dates.
+- That runs and decisions which an earlier version saved keep their values and dates, and that such a decision can be released though it has no majority.
 - Signing in, roles, and the sheets' columns, order, days and guarding of text. That includes a row for each release and withdrawal, which stays as it was, even after a correction.
 - That a taken code gets 409 `code_taken`, even if corrections and registrations arrive at once, and that a corrected sample keeps its runs and is listed and exported under its new code.
 - The `released` field and filter, and that `released` comes after an upload's or an exclusion's other refusals but before `same_readings`.

@@ -34,6 +34,45 @@ pub fn decide(runs: Map<Int, Run>, criteria: Criteria) -> Decision {
   claim result.agreeing_replicates == agreeing.size
   claim (result.status is :too_few_replicates) == (all.size < criteria.required_replicates)
   claim (result.status is :accepted)
+    == (decide_by_spread(runs, criteria).status is :accepted and 2 * agreeing.size > all.size)
+  claim result.reported_mol_per_l
+    == if result.status is :accepted {
+      decide_by_spread(runs, criteria).reported_mol_per_l
+    } else {
+      none
+    }
+
+  // A certificate never shows a value unless most replicates are within the limit of it, unrounded.
+  claim if result.reported_mol_per_l is not none {
+    2 * all.count(value => is_within(value, agreeing, limit)) > all.size
+  }
+
+  decision = decide_by_spread(runs, criteria)
+  included = Pool.of(runs, _ => true)
+  proof filter_all(all, _ => true)
+
+  // A wild run can drag the mean to a few strays, which then agree.
+  if decision.status is :accepted and 2 * decision.agreeing_replicates <= included.count {
+    return Decision { status: :disagreeing, agreeing_replicates: decision.agreeing_replicates }
+  }
+
+  proof count_covers(
+    all,
+    value => is_within(value, all, limit),
+    value => is_within(value, agreeing, limit),
+  )
+  decision
+}
+
+// All of `decide` but the need for a majority. Earlier builds saved this as the decision.
+pub fn decide_by_spread(runs: Map<Int, Run>, criteria: Criteria) -> Decision {
+  spec limit = criteria.spread_limit_percent
+  spec all = replicates(runs.values())
+  spec agreeing = near_their_mean(all, limit)
+
+  claim result.agreeing_replicates == agreeing.size
+  claim (result.status is :too_few_replicates) == (all.size < criteria.required_replicates)
+  claim (result.status is :accepted)
     == (agreeing.size >= criteria.required_replicates
       and every value in agreeing { is_within(value, agreeing, limit) })
 
@@ -46,11 +85,6 @@ pub fn decide(runs: Map<Int, Run>, criteria: Criteria) -> Decision {
   // A certificate never shows a value that's above, or below, all that was measured and included.
   claim if result.reported_mol_per_l is some(mean) {
     (any value in all { value <= mean }) and (any value in all { value >= mean })
-  }
-
-  // Nor does it show one unless most of the replicates are within the limit of it, unrounded.
-  claim if result.reported_mol_per_l is not none {
-    2 * all.count(value => is_within(value, agreeing, limit)) > all.size
   }
 
   spread = criteria.spread_limit_percent
@@ -224,6 +258,16 @@ proof fn none_left(
 ) {
   claim (values.filter(value => first(value) and not second(value)).size == 0)
     == every value in values.filter(first) { second(value) }
+}
+
+proof fn count_covers(
+  values: [Concentration],
+  first: fn(Concentration) -> Bool,
+  second: fn(Concentration) -> Bool,
+) {
+  claim if every value in values.filter(first) { second(value) } {
+    values.count(second) >= values.filter(first).size
+  }
 }
 
 proof fn mean_is_between(values: [Concentration], mean: Concentration) {

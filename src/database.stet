@@ -111,8 +111,7 @@ pub Migrations is db.Schema {
         """,
     ),
 
-    // This says in SQL what `acceptance.decide` does, so the two have to change together. It only
-    // multiplies, since Postgres would round a quotient.
+    // `decision_follows_from_runs` has replaced this.
     db_rules.always(
       "decision_is_current",
       "sample",
@@ -400,6 +399,74 @@ pub Migrations is db.Schema {
           for each row execute function count_corrections()
         """,
     ).block_rollback(),
+
+    // A majority is asked for only when a sample's runs change or it becomes accepted, so that an
+    // earlier decision without one can stay.
+    db.step(
+      "accepted_on_a_majority",
+      """
+        create function accepted_on_a_majority() returns trigger language plpgsql as $$
+        declare changed bigint;
+        begin
+          if tg_table_name = 'run' then changed := new.sample_id; else changed := new.id; end if;
+          if exists (
+            select from sample
+            where id = changed and status = 'accepted'
+              and 2 * agreeing_replicates <= (
+                select count(mol_per_l) from run
+                where sample_id = changed and exclusion_reason is null)
+          ) then
+            raise check_violation using constraint = 'accepted_on_a_majority';
+          end if;
+          return null;
+        end $$;
+        create constraint trigger accepted_on_a_majority after update on sample
+          deferrable initially deferred for each row
+          when (new.status = 'accepted' and old.status <> 'accepted')
+          execute function accepted_on_a_majority();
+        create constraint trigger accepted_on_a_majority after insert or update on run
+          deferrable initially deferred for each row execute function accepted_on_a_majority()
+        """,
+    ),
+
+    // With the step above, this says in SQL what `acceptance.decide` does, so they have to change
+    // together. It only multiplies, since Postgres would round a quotient.
+    db_rules.always(
+      "decision_follows_from_runs",
+      "sample",
+      """
+        exists (
+          select from (
+            select count(*) as included,
+              count(*) filter (where replicate.is_near) as agreeing,
+              sum(replicate.value) filter (where replicate.is_near) as total,
+              min(replicate.value) filter (where replicate.is_near) as lowest,
+              max(replicate.value) filter (where replicate.is_near) as highest
+            from (
+              select run.mol_per_l as value,
+                100 * abs(run.mol_per_l * count(*) over () - sum(run.mol_per_l) over ())
+                  <= sample.spread_limit_percent * sum(run.mol_per_l) over () as is_near
+              from run
+              where run.sample_id = sample.id
+                and run.exclusion_reason is null and run.mol_per_l is not null
+            ) replicate
+          ) pool
+          where sample.agreeing_replicates = pool.agreeing
+            and case
+              when pool.included < sample.required_replicates
+                then sample.status = 'too_few_replicates'
+              when pool.agreeing >= sample.required_replicates
+                and 100 * greatest(pool.highest * pool.agreeing - pool.total,
+                    pool.total - pool.lowest * pool.agreeing)
+                  <= sample.spread_limit_percent * pool.total
+                then sample.status = 'accepted'
+                  or (sample.status = 'disagreeing' and 2 * pool.agreeing <= pool.included)
+              else sample.status = 'disagreeing' end
+            and sample.reported_mol_per_l is not distinct from case when sample.status = 'accepted'
+              then div(2e9 * pool.total + pool.agreeing, 2 * pool.agreeing) * 1e-9 end)
+        """,
+    ),
+    db_rules.drop("decision_is_current"),
   ]
 
   // The whole lab shares these.

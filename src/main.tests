@@ -613,11 +613,12 @@ fn lot(
   id
 }
 
-// Its runs 3 and 4 agree on 0.08002. Run 7 has no endpoint, and run 8 is excluded.
+// Its runs 3 and 4 agree on 0.08002. Run 1 is a stray, run 8 is excluded, and the rest have no
+// endpoint.
 fn scattered_lot(uploader: TestClient, code: Str) -> Int {
-  id = lot(uploader, code, [10, 15, 20, 20.01, 25, 30])
-  _ = send_run(uploader, id, 7, points("1:0 2:1 3:2 4:3"), "25")
-  _ = run_at(uploader, id, 8, 40)
+  id = lot(uploader, code, [20.4])
+  _ = (run_at(uploader, id, 3, 20), run_at(uploader, id, 4, 20.01), run_at(uploader, id, 8, 40))
+  for number in [2, 5, 6, 7] { _ = straight_run(uploader, id, number) }
   expect exclude(admin(), id, 8).json_at("decision") == accepted(2, "0.080020000")
   id
 }
@@ -828,6 +829,49 @@ test "half of the replicates aren't enough, and a run with no endpoint isn't one
     for number in [3, 4] {
       expect straight_run(ann, pair, number).json_at("decision") == accepted(2, "0.100200000")
     }
+  })
+}
+
+// Runs at 24, 25, 25.1 and 26, which an earlier build accepted on the middle two.
+fn with_old_acceptance(scene: fn()) {
+  old_rows: Sql = """
+    insert into account (name, role) values ('ann', 'analyst');
+    with added as (
+      insert into sample (code, analyte, analyte_moles, titrant_moles, required_replicates,
+        spread_limit_percent, status, agreeing_replicates, reported_mol_per_l, decided_at)
+      values ('A', 'chloride', 1, 1, 2, 1, 'accepted', 2, 0.1002, '2027-02-01T12:00Z')
+      returning id, decided_at)
+    insert into run select id, n, 0.1, 25, v, v / 250, 2, decided_at
+    from added, (values (1, 24), (2, 25), (3, 25.1), (4, 26)) r (n, v)
+    """
+  test_db.run(main, database.Migrations.steps[..35], inserts: [old_rows], scene)
+}
+
+fn has_old_acceptance(code: Str) -> Bool {
+  decision_of(1) == accepted(2, "0.100200000")
+    and admin()
+      .get("/results.csv?day=2027-02-01").body
+      .contains("{code},chloride,0.100200000,2,2,1.0000,2027-02-01T12:00:00.000Z")
+}
+
+test "an earlier acceptance without a majority stays, and is released, until the next upload" {
+  with_old_acceptance(() => {
+    expect has_old_acceptance("A")
+    expect correct(admin(), 1, "B").status() == 201 and has_old_acceptance("B")
+    expect release(admin(), 1, runs: [2, 3], note: "seen").status() == 201
+    expect is_conflict(straight_run(admin(), 1, 5), "released") and has_old_acceptance("B")
+    expect withdraw(admin(), 1, 1).status() == 201 and has_old_acceptance("B")
+    expect is_conflict(straight_run(admin(), 1, 4), "number_taken") and has_old_acceptance("B")
+
+    expect straight_run(admin(), 1, 5).json_at("decision") == disagreeing(2)
+    expect admin().get("/samples/1").text_at("decided_at").starts_with("2027-03-01")
+    expect exported("2027-02-01") == []
+  })
+}
+
+test "an exclusion decides an earlier acceptance again" {
+  with_old_acceptance(() => {
+    expect exclude(admin(), 1, 2).json_at("decision") == disagreeing(1)
   })
 }
 
@@ -1790,7 +1834,9 @@ type SmallPercent = Int where 0 <= it <= 2
 fn model_decision(values: Map<Int, Int>, required: Int, percent: Int) -> (List<Int>, Text) {
   numbers = values.keys().sorted().filter(n => is_near_mean(values[n], values.values(), percent))
   agreeing = numbers.map(number => values[number])
-  if agreeing.size >= required and agreeing.all(value => is_near_mean(value, agreeing, percent)) {
+  if agreeing.size >= required
+      and agreeing.size > values.size - agreeing.size
+      and agreeing.all(value => is_near_mean(value, agreeing, percent)) {
     mean = (F64(agreeing.sum()) / F64(agreeing.size)).round().to_int() else panic("it's small")
     return (numbers, accepted(agreeing.size, "0.{mean.zero_pad(9)}"))
   }
@@ -1847,12 +1893,15 @@ test "the server decides as a plain model does" (
 
 test "the server decides as the model does at each edge of the rule" {
   cases: List<(List<Nanomoles>, Int, Int)> = [
-    ([99, 100, 101], 3, 1),           // Both ends are exactly at the limit.
-    ([100, 101], 2, 1),               // The mean ends in a half.
-    ([100, 100, 101], 3, 0),          // None is exactly at the mean.
-    ([100, 100, 100, 103], 1, 1),     // One is left out.
-    ([99, 99, 99, 101, 102], 2, 1),   // The highest that agrees is too far from their own mean.
-    ([101, 101, 101, 99, 98], 4, 1),  // So is the lowest.
+    ([99, 100, 101], 3, 1),            // Both ends are exactly at the limit.
+    ([100, 101], 2, 1),                // The mean ends in a half.
+    ([100, 100, 101], 3, 0),           // None is exactly at the mean.
+    ([100, 100, 100, 103], 1, 1),      // One is left out.
+    ([97, 100, 100, 103], 2, 1),       // Just half agree.
+    ([97, 100, 100, 100, 103], 2, 1),  // Just over half do.
+    ([97, 100, 103], 1, 1),            // Enough agree, but most don't.
+    ([99, 99, 99, 101, 102], 2, 1),    // The highest that agrees is too far from their own mean.
+    ([101, 101, 101, 99, 98], 4, 1),   // So is the lowest.
   ]
   with_server(
     () => for at, (values, required, percent) in cases {
@@ -2249,13 +2298,15 @@ test "the database refuses a decision that doesn't follow from the runs" {
     for number in [1, 2] { _ = upload(admin(), agrees, number, 25) }
     _ = upload(admin(), disagrees, 1, 25)
     _ = upload(admin(), disagrees, 2, 30)
+    alone = new_sample("D", required: 2)
+    _ = upload(admin(), alone, 1, 25)
 
     strays: List<sql.Statement> = [
       "update sample set reported_mol_per_l = 0.250000001 where id = {agrees}",
       "update sample set reported_mol_per_l = null where id = {agrees}",
       "update sample set agreeing_replicates = 3 where id = {agrees}",
       "update sample set status = 'disagreeing', reported_mol_per_l = null where id = {agrees}",
-      "update sample set status = 'accepted' where id = {disagrees}",
+      "update sample set status = 'accepted', reported_mol_per_l = 0.25 where id = {alone}",
       "update sample set status = 'too_few_replicates' where id = {disagrees}",
       "update sample set reported_mol_per_l = 0.275 where id = {disagrees}",
       "update run set exclusion_reason = 'spill', excluded_by = 1, excluded_at = now() where number = 2",
@@ -2270,7 +2321,29 @@ test "the database refuses a decision that doesn't follow from the runs" {
         values ('C', 'chloride', 1, 1, 1, 1, 'accepted', 1, 0.25)
         """,
     ]
-    for stray in strays { expect broken_rule([stray]) == "decision_is_current" }
+    for stray in strays { expect broken_rule([stray]) == "decision_follows_from_runs" }
+
+    // This breaks both rules.
+    expect broken_rule(["update sample set status = 'accepted' where id = {disagrees}"])
+      == "accepted_on_a_majority"
+  })
+}
+
+test "the database lets an acceptance without a majority stay, but not outlast a change of runs" {
+  with_old_acceptance(() => {
+    no_endpoint: sql.Statement = """
+      insert into run (sample_id, number, titrant_mol_per_l, aliquot_ml, uploaded_by, uploaded_at)
+      values (1, 5, 0.1, 10, 1, now())
+      """
+    exclusion: sql.Statement = "update run set exclusion_reason = 'spill', excluded_by = 1, excluded_at = now() where number = 2"
+    on_one: sql.Statement = "update sample set agreeing_replicates = 1"
+    expect broken_rule([no_endpoint]) == "accepted_on_a_majority"
+    expect broken_rule([exclusion, on_one]) == "accepted_on_a_majority"
+
+    // Once it's gone, it can't be put back.
+    expect straight_run(admin(), 1, 5).status() == 201
+    expect broken_rule(["update sample set status = 'accepted', reported_mol_per_l = 0.1002"])
+      == "accepted_on_a_majority"
   })
 }
 

@@ -48,6 +48,13 @@ fn Workup.is_up_to_date(self) -> Bool {
   sample.decision == acceptance.decide(@runs, sample.criteria)
 }
 
+// A decision from before a majority was needed is kept until its sample's runs change.
+fn Workup.may_keep_decision(self) -> Bool {
+  @is_up_to_date()
+    or (@sample is some(sample)
+      and sample.decision == acceptance.decide_by_spread(@runs, sample.criteria))
+}
+
 // Gives `change` the sample's runs, the sample and the time. Returns what that returns, and the
 // sample's new decision. Fails with 404 if there's no such sample, and 409 if it's released.
 pub fn change_runs<T: Owned>(
@@ -163,7 +170,7 @@ pub fn change_releases<T: Owned>(
     key,
     Workup {},
     Workup.tables,
-    Workup.is_up_to_date,
+    Workup.may_keep_decision,
     workup => { keep_release_rules(edit workup, now, change) },
   )
 
