@@ -1726,6 +1726,34 @@ test "a correction leaves a standing release, and its day's sheet, as they were"
   })
 }
 
+test "a released sample takes no correction until its release is withdrawn" {
+  with_server(() => {
+    (ann, rex) = (hire("ann", :analyst), hire("rex", :reviewer))
+    (id, _) = (lot(ann, "LOT-67"), lot(ann, "LOT-1", []))
+    expect release(admin(), id).status() == 201
+
+    saved = everything_saved()
+    expect is_conflict(correct(rex, id, "LOT-76", "bromide"), "released")
+    expect is_conflict(correct(rex, id, "LOT-67", "bromide"), "released")
+    expect is_conflict(correct(rex, id, "LOT-1"), "released")
+    expect is_conflict(correct(rex, id, "LOT-67"), "unchanged")
+    expect correct(rex, id, " ").status() == 400 and correct(ann, id, "LOT-76").status() == 403
+    expect is_conflict(register(ann, "LOT-67"), "code_taken")
+    expect everything_saved() == saved and ann.get("/samples/{id}").json_at("corrections") == "[]"
+
+    expect withdraw(admin(), id, 1).status() == 201
+    retrying = rex.with_header("idempotency-key", "fix")
+    first = correct(retrying, id, "LOT-76", "bromide")
+    expect first.status() == 201 and release(admin(), id).int_at("number") == 2
+    expect events("2027-03-01")
+        .map(row => "{row.event} {row.release_number} {row.code} {row.analyte}")
+      == ["released 1 LOT-67 chloride", "withdrawn 1 LOT-67 chloride", "released 2 LOT-76 bromide"]
+
+    again = correct(retrying, id, "LOT-76", "bromide")
+    expect again.status() == 201 and again.body == first.body
+  })
+}
+
 test "a release and a correction at once leave a row with the code of the release's turn" {
   (release_delay, correction_delay) = each((100ms, 200ms), (200ms, 100ms))
   with_server(() => {
