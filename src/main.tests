@@ -2152,6 +2152,8 @@ fn compare_corrections_with_model(papers: [Paperwork]) {
           expect reply.status() == 404
         } else if made[place].name() == (code, analyte) {
           expect is_conflict(reply, "unchanged")
+        } else if made[place].stands {
+          expect is_conflict(reply, "released")
         } else if made.any(other => other.id != id and other.name().0 == code) {
           expect is_conflict(reply, "code_taken")
         } else {
@@ -2202,14 +2204,54 @@ test "the server corrects as the model does, before, between and after releases"
     :correct(0, :spaced, :chlorid),
     :register(:lower),
     :release_or_withdraw(1),
+    :release_or_withdraw(0),
+    :correct(0, :spaced, :chlorid),
+    :register(:lower),
+    :release_or_withdraw(1),
     :correct(0, :lower, :chlorid),
     :correct(0, :spaced, :chloride),
-    :release_or_withdraw(0),
     :release_or_withdraw(0),
     :correct(0, :upper, :chloride),
     :correct(1, :spaced, :chlorid),
     :release_or_withdraw(0),
+    :correct(0, :upper, :chloride),
+    :release_or_withdraw(1),
+    :correct(1, :spaced, :chlorid),
   ]))
+}
+
+type Act = release | withdraw | correct(Code, Analyte)
+type Acts = List<Act> where 1 <= it.size <= 3
+type Bursts = List<Acts> where 4 <= it.size <= 6
+
+test "a release stands only under the name in its row, whatever comes at once" (bursts: Bursts) {
+  set_time_limit(5m)
+  with_server(() => {
+    id = lot(hire("ann", :analyst), "A")
+    var latest = release(admin(), id).int_at("number")
+    for acts in bursts {
+      number = latest
+      _ = tasks.map_index(acts.size, at => match acts[at] {
+        :release => release(admin(), id)
+        :withdraw => withdraw(admin(), id, number)
+        :correct(code, analyte) => correct(admin(), id, code.text, analyte.name)
+      })
+
+      shown = admin().get("/samples/{id}")
+      latest = shown.int_at("releases.size")
+      if shown.json_at("released") == "true" {
+        expect events("2027-03-01").last() is some(row)
+          and "{row.code}/{row.analyte}" == name_at(shown, "")
+      }
+    }
+
+    // Nor was it renamed for a moment.
+    expect count_rows("""
+      select * from correction join release using (sample_id)
+      where corrected_at > released_at and corrected_at < coalesce(withdrawn_at, 'infinity')
+      """)
+      == 0
+  })
 }
 
 // ## Faults and stray statements
