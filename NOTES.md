@@ -1,7 +1,7 @@
 # Notes
 
 ## Open questions about the spec
-- **Should a correction wait until a standing release is withdrawn?** Today it doesn't, since it changes no run or decision. So a reviewer can correct a released sample, which then shows as released under its new code and analyte, while its release's rows in the release sheet keep the old ones (rule 14). Nothing tells a supervisor that the certificate is out of date. To get a row with the new ones, they withdraw and release again. The alternative is 409 `released`, as for an upload.
+None.
 
 ## Rules that must always hold
 1. An endpoint lies between two adjacent readings where the second difference changes sign. A curve with no such change has no endpoint. A new run's is never at a flattest point, or on a step that's flatter than its sample's least slope.
@@ -16,7 +16,7 @@
 10. Once a token's replacement has been answered, nothing more is saved with that token. The replacement waits for writes that have already begun.
 11. An account has at most one token that works. The first supervisor's is `ADMIN_TOKEN`, and asking for another gets 409.
 12. Runs and decisions that are already saved keep their values and dates, even if today's rules would give another endpoint or decision. Such a decision can be released, and lasts until its sample's next upload or exclusion, which the sample still takes unless a release stands.
-13. A sample has at most one standing release. While it stands, the sample's runs and decision are just as they were released, even when several requests arrive at once.
+13. A sample has at most one standing release. While it stands, the sample's runs and decision are just as they were released, and its code and analyte don't change, even when several requests arrive at once.
 14. A release and a withdrawal are never erased or rewritten, so no row of a day's release sheet ever changes or goes, even if its sample is corrected.
 15. A release has the accepted value and runs that its supervisor sent, and that supervisor uploaded none of those runs.
 16. No two samples have the same code at once, even when corrections and registrations arrive together.
@@ -34,8 +34,8 @@
 - Endpoints, concentrations and means round a half up. Agreement is judged against means that aren't rounded.
 - Whoever registers a sample sets its criteria and its least slope. That's from 0 to 1,000,000 mV/mL with up to 3 places, and is 0 if it's left out, or if the sample is older than the field. It's shown with the criteria, except in the export.
 - A sample's reaction (1 to 100 moles of each), its criteria and its least slope can't be changed. Its code is unique, exactly as it's spelled. A code or an analyte has up to 100 characters.
-- A correction needs a code, an analyte and a reason. The first two are limited as at registration, and the reason like an exclusion's. One of an unknown sample gets 404. It gets 409 `unchanged` if the sample already has both, exactly as they're spelled, and 409 `code_taken` if another sample has the code. A refused one saves nothing, and a retry with its idempotency key gets its first reply. A sample's corrections are numbered from 1, and dated as other changes are.
-- A corrected sample keeps its id, and its old code is free at once. It goes by its new code and analyte in the list of samples, the `code` filter and the export of results, even for a past day.
+- A correction needs a code, an analyte and a reason. The first two are limited as at registration, and the reason like an exclusion's. One of an unknown sample gets 404. Otherwise it gets 409 for the first of these that applies: `unchanged` if the sample already has both, exactly as they're spelled, `released` if a release stands, and `code_taken` if another sample has the code. A refused one saves nothing, and a retry with its idempotency key gets its first reply. A sample's corrections are numbered from 1, and dated as other changes are.
+- A corrected sample keeps its id, and its old code is free at once. It goes by its new code and analyte in the list of samples, the `code` filter and the export of results, even for a past day. One that an earlier build corrected while its release stood stays released under its new code and analyte, and that release's rows keep the old ones.
 - The analyst numbers a sample's runs, from 1 to 200. A number that's taken gets 409, even if that run is excluded.
 - An upload gets 409 `same_readings`, and saves nothing, if an included run of that sample has exactly its readings, compared as numbers. The message gives the lowest such run's number. The titrant, the aliquot and the endpoint make no difference, and nor does the run's age. Every other refusal comes first, and a retry with its idempotency key gets its first reply. Once that run is excluded, its readings may be uploaded under a new number.
 - A run has 1 to 10,000 readings, in up to 2 MB, and each volume is greater than the last.
@@ -48,7 +48,7 @@
 - A release's runs may be sent in any order, but a list that names one twice gets `result_changed`. Its note and a withdrawal's reason are limited like an exclusion's reason. A sample's releases are numbered from 1.
 - While a release stands, its sample's uploads and exclusions get 409 `released`, and save nothing. Every other refusal but `same_readings` comes first, and a retry with its idempotency key gets its first reply.
 - Any supervisor may withdraw a release. An unknown one gets 404, and one that's withdrawn gets 409 `already_withdrawn`. The sample may then be released again, changed or not.
-- A day's release sheet has a row for each release and each withdrawal that was made on it, in the order that they were made, whatever the copies' clocks say. They're dated as other changes are. The value and the counts are the release's, and the code and the analyte are those that its sample had when it was released, even in a withdrawal that follows a correction. So two samples' rows can have the same code. The account, its name at the time, the time and the remark are the event's own. Changing `LAB_TIME_ZONE` moves the bounds of past days too.
+- A day's release sheet has a row for each release and each withdrawal that was made on it, in the order that they were made, whatever the copies' clocks say. They're dated as other changes are. The value and the counts are the release's, and the code and the analyte are those that its sample had when it was released, even in a withdrawal that follows such an earlier correction. So two samples' rows can have the same code. The account, its name at the time, the time and the remark are the event's own. Changing `LAB_TIME_ZONE` moves the bounds of past days too.
 - In both sheets, a ' goes before any text that a spreadsheet would run as a formula or change as a number, such as =A1 or 007. A code that looks like a date, such as OCT-7, is exported as it is.
 - Runs, exclusions, releases, withdrawals and corrections name accounts by id. A supervisor may replace the token of any account but the first.
 - Everyone who is signed in sees every sample and run. Nothing is ever deleted.

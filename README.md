@@ -1,6 +1,6 @@
 # Titration replicate acceptance
 
-An HTTP service on Postgres for a quality-control lab. Analysts upload each run's readings. The service finds the endpoint where the curve's second derivative crosses zero, converts it to a concentration, and accepts the sample once enough of its replicates agree, and more than half. Reviewers exclude bad runs, and correct a mistyped code or analyte. Supervisors release a result for its certificate, which freezes its sample's runs and decision until the release is withdrawn, and export each day's accepted results and releases. NOTES.md has the open questions and the finer rules.
+An HTTP service on Postgres for a quality-control lab. Analysts upload each run's readings. The service finds the endpoint where the curve's second derivative crosses zero, converts it to a concentration, and accepts the sample once enough of its replicates agree, and more than half. Reviewers exclude bad runs, and correct a mistyped code or analyte. Supervisors release a result for its certificate, which freezes its sample's runs, decision, code and analyte until the release is withdrawn, and export each day's accepted results and releases. NOTES.md has the open questions and the finer rules.
 
 ## Running it
 It needs Postgres 14 or later. `stet release` builds it into out/. For development, this builds it and serves it at http://127.0.0.1:8080 on a database of its own:
@@ -33,7 +33,7 @@ In another shell with the same `ADMIN_TOKEN`:
 
 Each run ends at 24.3427 mL, and the export reports 0.097370800 mol/L from two replicates. The admin uploaded those, so another supervisor releases them. The release sheet then has one row, `released,LOT-41,chloride,1,0.097370800,2,0,1,2,QA one`, followed by its time and an empty remark.
 
-To upgrade from a build without corrections, stop its copies before the first correction, since they would put a corrected code or analyte in past release sheets. Such a build won't start on the upgraded database.
+To upgrade from a build without corrections, stop its copies before the first correction, since they would put a corrected code or analyte in past release sheets. Such a build won't start on the upgraded database. Stop any other older copy soon after an upgrade. It answers 500 where the database refuses what it would save.
 
 ## Routes
 A caller sends their token as a bearer token. The roles are `analyst`, `reviewer` and `supervisor`, and each may do all that those before it may.
@@ -46,8 +46,8 @@ A caller sends their token as a bearer token. The roles are `analyst`, `reviewer
 | `GET /samples/:id` | analyst | Shows the decision, the runs, which of them agree, and all of the sample's releases and corrections |
 | `GET /samples/:id/runs/:number` | analyst | Shows a run with its readings |
 | `POST /samples/:id/runs/:number/exclusion` | reviewer | Excludes a run for a `reason`. Replies with the new decision |
-| `POST /samples/:id/corrections` | reviewer | Gives the sample the right `code` and `analyte`, for a `reason`, and keeps a record of the old ones. Gets 409 `unchanged` or `code_taken`. It's allowed while a release stands |
-| `POST /samples/:id/releases` | supervisor | Releases the `reported_mol_per_l` and `agreeing_runs` that the caller checked, if they uploaded none of those. It needs a `note` if an included run doesn't agree. Uploads and exclusions then get 409 `released` |
+| `POST /samples/:id/corrections` | reviewer | Gives the sample the right `code` and `analyte`, for a `reason`, and keeps a record of the old ones. Gets 409 `unchanged`, `released` or `code_taken` |
+| `POST /samples/:id/releases` | supervisor | Releases the `reported_mol_per_l` and `agreeing_runs` that the caller checked, if they uploaded none of those. It needs a `note` if an included run doesn't agree. Uploads, exclusions and corrections then get 409 `released` |
 | `POST /samples/:id/releases/:number/withdrawal` | supervisor | Withdraws a release for a `reason`. It's kept, and the sample may change and be released again |
 | `GET /results.csv?day=YYYY-MM-DD` | supervisor | Exports that day's accepted results, released or not |
 | `GET /releases.csv?day=YYYY-MM-DD` | supervisor | Exports that day's releases and withdrawals, under the code and analyte that were released, even if they've since been corrected |
@@ -94,7 +94,7 @@ Of releases and withdrawals:
 - Both leave the sample's runs, its decision and its date alone. Neither makes a second release stand, removes a release, alters what was released or replaces a withdrawal.
 
 Of corrections:
-- A correction gives the sample the code and the analyte that were sent, and is refused if it already has both. The sample's other fields, such as its criteria, its decision and its date, stay as they were.
+- A correction gives the sample the code and the analyte that were sent, and is refused if it already has both or a release stands. The sample's releases and its other fields, such as its criteria, its decision and its date, stay as they were.
 - One correction is added, numbered after the last. It has the old and the new code and analyte and the reason that was sent, and names its sender. No earlier one is removed or altered.
 - No upload, exclusion, release or withdrawal changes a code or an analyte.
 
@@ -112,6 +112,7 @@ It refuses any of these, whichever program sends it:
 - A change to a sample's reaction, criteria or least slope, or a statement that changes its date without its decision.
 - A second sample with the same code.
 - A change to a sample's code or analyte that comes without its correction, or a correction that its sample doesn't take or that doesn't begin where the last one ended.
+- A correction while a release stands.
 - Changing or deleting a correction.
 - Deleting a sample, a run or a reading.
 - Changing a reading, or adding one to a run that an earlier transaction saved.
@@ -130,8 +131,8 @@ It doesn't work out endpoints or concentrations, or compare readings, so it woul
 - That runs and decisions which an earlier version saved keep their values and dates, and that such a decision can be released though it has no majority.
 - Signing in, roles, and the sheets' columns, order, days and guarding of text. That includes a row for each release and withdrawal, which stays as it was, even after a correction.
 - That a taken code gets 409 `code_taken`, even if corrections and registrations arrive at once, and that a corrected sample keeps its runs and is listed and exported under its new code.
-- The `released` field and filter, and that `released` comes after an upload's or an exclusion's other refusals but before `same_readings`.
+- The `released` field and filter, and that `released` comes after an upload's or an exclusion's other refusals but before `same_readings`, and after a correction's but before `code_taken`.
 - That a token which has been replaced can't write, even in a request that had already begun.
 - Retries, changes that overlap or meet a crash, and the order of their dates.
 
-Generated uploads, exclusions, releases, withdrawals and corrections are compared with a plain model. test/full_size.py also compares two running copies with one, on the longest curve and the fullest sample, and races releases with uploads, and corrections with registrations, through both. test/readme_example.py runs the example above.
+Generated uploads, exclusions, releases, withdrawals and corrections are compared with a plain model. test/full_size.py also compares two running copies with one, on the longest curve and the fullest sample, and races releases with uploads and corrections, and corrections with registrations, through both. test/readme_example.py runs the example above.

@@ -467,6 +467,11 @@ pub Migrations is db.Schema {
         """,
     ),
     db_rules.drop("decision_is_current"),
+    db_rules.on_insert(
+      "correction_waits_for_withdrawal",
+      "correction",
+      "not exists (select from release where sample_id = new.sample_id and withdrawn_at is null)",
+    ),
   ]
 
   // The whole lab shares these.

@@ -1709,20 +1709,30 @@ test "a release sheet's day ends at the lab's midnight" {
   })
 }
 
-test "a correction leaves a standing release, and its day's sheet, as they were" {
-  with_server(() => {
-    (ann, rex) = (hire("ann", :analyst), hire("rex", :reviewer))
-    id = lot(ann, "LOT-14", analyte: "chlorid")
-    released = release(admin(), id)
-    first_day = release_lines("2027-03-01")
+test "a sample that an earlier build corrected while it was released stays so, as do its rows" {
+  old_rows: Sql = """
+    insert into account (name, role) values ('ann', 'analyst');
+    with added as (
+      insert into sample (code, analyte, analyte_moles, titrant_moles, required_replicates,
+        spread_limit_percent, status, agreeing_replicates, reported_mol_per_l, decided_at)
+      values ('REL-A', 'chlorid', 1, 1, 1, 1, 'accepted', 1, 0.1, '2027-02-01T12:00Z') returning id)
+    insert into run select id, 1, 0.1, 25, 25, 0.1, 2, now() from added;
+    insert into release values (1, 1, 0.1, '[1]', '[]', '[]', null, 1, '2027-02-01T12:00Z');
+    with renamed as (update sample set code = 'REL-B', analyte = 'chloride')
+    insert into correction values (1, 1, 'REL-A', 'chlorid', 'REL-B', 'chloride', 'typo', 1, now())
+    """
+  test_db.run(main, database.Migrations.steps[..35], inserts: [old_rows], () => {
+    old_day: List<Text> = [
+      "released,REL-A,chlorid,1,0.100000000,1,0,0,1,admin,2027-02-01T12:00:00.000Z,",
+    ]
+    expect listed_codes("released=true") == ["REL-B"] and exported_codes("2027-02-01") == ["REL-B"]
+    expect release_lines("2027-02-01") == old_day and release_lines("2027-03-01") == []
+    expect is_conflict(run_at(admin(), 1, 2, 25.2), "released")
+    expect is_conflict(correct(admin(), 1, "REL-A", "chlorid"), "released")
 
-    skip(24h)
-    expect correct(rex, id, "LOT-41").status() == 201
-    expect release_lines("2027-03-01") == first_day and release_lines("2027-03-02") == []
-    expect ann.get("/samples/{id}").json_at("releases") == "[{released.body}]"
-    expect listed_codes("released=true") == ["LOT-41"]
-      and exported_codes("2027-03-01") == ["LOT-41"]
-    expect is_conflict(run_at(ann, id, 3, 25.2), "released")
+    expect withdraw(admin(), 1, 1).status() == 201 and release_lines("2027-02-01") == old_day
+    expect events("2027-03-01").map(row => "{row.event} {row.code} {row.analyte}")
+      == ["withdrawn REL-A chlorid"]
   })
 }
 
@@ -1754,8 +1764,8 @@ test "a released sample takes no correction until its release is withdrawn" {
   })
 }
 
-test "a release and a correction at once leave a row with the code of the release's turn" {
-  (release_delay, correction_delay) = each((100ms, 200ms), (200ms, 100ms))
+test "a correction that comes with a release is refused, or is in the release's row" {
+  (release_delay, correction_delay) = each((100ms, 100ms), (100ms, 200ms), (200ms, 100ms))
   with_server(() => {
     id = lot(hire("ann", :analyst), "A")
     (_, released, corrected) = tasks.all(
@@ -1764,8 +1774,10 @@ test "a release and a correction at once leave a row with the code of the releas
       () => after(correction_delay, () => correct(admin(), id, "B")),
     )
 
-    was_first = moment(released.text_at("released_at")) < moment(corrected.text_at("corrected_at"))
-    expect event_names("2027-03-01") == [if was_first { "released A 1" } else { "released B 1" }]
+    expect released.status() == 201
+    expect corrected.status() == 201 or is_conflict(corrected, "released")
+    code = if corrected.status() == 201 { "B" } else { "A" }
+    expect event_names("2027-03-01") == ["released {code} 1"] and listed_codes("") == [code]
   })
 }
 
@@ -1785,10 +1797,11 @@ test "a release from before corrections keeps its code and analyte in the sheet"
     ]
     expect release_lines("2027-02-01") == old_day
     right = ("LOT-41", "chloride")
-    expect broken_rule([stray_correction(1, ("LOT-14", "chlorid"), right), stray_rename(right)])
-      is none
+    renaming = [stray_correction(1, ("LOT-14", "chlorid"), right), stray_rename(right)]
+    expect broken_rule(renaming) == "correction_waits_for_withdrawal"
+    expect withdraw(admin(), 1, 1).status() == 201 and broken_rule(renaming) is none
 
-    _ = (withdraw(admin(), 1, 1), release(admin(), 1, "0.1", [1]))
+    _ = release(admin(), 1, "0.1", [1])
     expect release_lines("2027-02-01") == old_day
     expect events("2027-03-01").map(row => "{row.event} {row.code} {row.analyte}")
       == ["withdrawn LOT-14 chlorid", "released LOT-41 chloride"]

@@ -30,6 +30,10 @@ pub fn code_taken() -> error.Error {
   error.conflict("another sample has that code", code: "code_taken")
 }
 
+fn released() -> error.Error {
+  error.conflict("the sample is released, so withdraw that first", code: "released")
+}
+
 // The keys of the runs and the releases are their numbers.
 data Workup {
   sample: Sample? = none,
@@ -133,9 +137,7 @@ fn keep_rules<T: Owned>(
   outcome = change(edit workup.runs, sample, now)
 
   // The change's own refusals come before this one.
-  if signoff.is_released(workup.releases) {
-    fail error.conflict("the sample is released, so withdraw that first", code: "released")
-  }
+  if signoff.is_released(workup.releases) { fail released() }
 
   decision = acceptance.decide(workup.runs, sample.criteria)
   if decision != sample.decision {
@@ -262,13 +264,18 @@ pub data Correction {
 pub Correction is Json
 pub Correction is Row
 
-// This is apart from Workup, so that a correction can't reach a run or a release, and no other
-// change has to load the corrections. Their keys are their numbers.
-data Naming { sample: Sample? = none, corrections: Map<Int, Correction> = Map() }
+// This is apart from Workup, so that a correction can't reach a run, and no other change has to
+// load the corrections. The keys are their numbers, and the releases'.
+data Naming {
+  sample: Sample? = none,
+  corrections: Map<Int, Correction> = Map(),
+  releases: Map<Int, Release> = Map(),
+}
 
 fn Naming.tables(edit self, edit tables: db_group.Tables) {
   tables.row("sample (id)", edit @sample)
   tables.rows("correction (sample_id, number)", edit @corrections)
+  tables.rows("release (sample_id, number)", edit @releases)
 }
 
 // The sample goes by its latest correction.
@@ -278,7 +285,7 @@ fn Naming.is_up_to_date(self) -> Bool {
 }
 
 // Returns the correction, after its number. Fails with 404 if there's no such sample, 409 if it
-// would change nothing, and the database's own 409 if the code is taken.
+// would change nothing or a release stands, and the database's own 409 if the code is taken.
 pub fn correct(
   edit tx: db.Tx,
   sample_id: Int,
@@ -309,10 +316,13 @@ fn add_correction(
   corrected_by: Int,
   now: Moment,
 ) -> (Int, Correction) {
-  // It's refused only if there's no sample, or nothing to change.
+  // It's refused exactly when there's no sample, there's nothing to change or a release stands.
   claim succeeds
     == ((old naming).sample is some(before)
-      and (before.code != new.code or before.analyte != new.analyte))
+      and (before.code != new.code or before.analyte != new.analyte)
+      and every _, release in (old naming).releases { release.withdrawn_at is not none })
+
+  claim identical(naming.releases, (old naming).releases)
 
   // Only the code and the analyte change, and the correction says from what, to what and why.
   claim if succeeds {
@@ -350,6 +360,8 @@ fn add_correction(
   if new.code == sample.code and new.analyte == sample.analyte {
     fail error.conflict("the sample already has that code and analyte", code: "unchanged")
   }
+
+  if signoff.is_released(naming.releases) { fail released() }
 
   correction = Correction {
     old_code: sample.code,

@@ -2,7 +2,7 @@
 # Runs two copies of the built server on one database. It sends the longest curve, and fills a
 # sample with noisy runs through both copies at once. The answers are compared with a plain model
 # in exact fractions. Then it releases and corrects that sample, and races releases with uploads
-# and corrections with registrations.
+# and corrections, and corrections with registrations.
 import csv, io, json, math, os, random, secrets, subprocess, time, urllib.error, urllib.request
 from concurrent.futures import ThreadPoolExecutor
 from fractions import Fraction
@@ -240,6 +240,21 @@ def check_races(rng, qa):
         ], (uploaded, releases, shown)
 
 
+# Each sample gets a release through one copy, and a correction through the other.
+def check_renaming_races(rng, qa):
+    for at in range(20):
+        sample = register(f"old {at}", 1)
+        upload(sample, 1, noisy_curve(rng, 200, 25))
+        body = checked(sample)
+
+        with ThreadPoolExecutor(2) as pool:
+            released = pool.submit(call, f"/samples/{sample}/releases", body, 0, qa)
+            time.sleep(0.001 * (at % 4))
+            code = {"saved": f"new {at}", "released": f"old {at}"}[ending(correct, sample, f"new {at}", 1)]
+        row = release_rows([released.result()["released_at"]])[-1]
+        assert row["code"] == call(f"/samples/{sample}")["code"] == code, (row, code)
+
+
 servers = [
     subprocess.Popen([os.environ["PROGRAM"]], env={**os.environ, "PORT": str(port), "ADMIN_TOKEN": TOKEN})
     for port in PORTS
@@ -252,6 +267,7 @@ try:
     fullest = check_fullest_sample(random.Random(2))
     check_fullest_corrections(fullest, check_fullest_releases(fullest, qa))
     check_races(random.Random(3), qa)
+    check_renaming_races(random.Random(4), qa)
     check_code_races()
 finally:
     for server in servers:
