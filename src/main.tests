@@ -1375,6 +1375,41 @@ test "later writes can't keep a token's replacement waiting" {
   })
 }
 
+// ## Late retries
+
+fn keyed(client: TestClient, key: Str) -> TestClient { client.with_header("idempotency-key", key) }
+
+test "a retry after a day, or a year, gets its first reply and undoes nothing" {
+  with_server(() => {
+    (ann, rex) = (hire("ann", :analyst), hire("rex", :reviewer))
+    id = lot(ann, "A")
+    firsts = send_keyed_writes(ann, rex)
+    expect firsts.all(reply => reply.status() == 201)
+    expect withdraw(admin(), id, 1).status() == 201 and correct(rex, 2, "LOT-41").status() == 201
+    saved = everything_saved()
+
+    for span in [25h, 24h * 400] {
+      skip(span)
+      for at, again in send_keyed_writes(ann, rex) {
+        expect again.status() == 201 and again.body == firsts[at].body
+      }
+
+      expect everything_saved() == saved and count_rows("select * from release_event") == 2
+      expect listed_codes("released=false") == ["A", "LOT-41"]
+    }
+  })
+}
+
+// Releases the first sample, registers and corrects the second, and adds an account.
+fn send_keyed_writes(analyst: TestClient, reviewer: TestClient) -> List<Reply> {
+  [
+    release(keyed(admin(), "sign"), 1),
+    register(keyed(analyst, "new"), "LOT-14"),
+    correct(keyed(reviewer, "fix"), 2, "LOT-44"),
+    keyed(admin(), "hire").post("/accounts", Write.add_account.body),
+  ]
+}
+
 // ## Exports
 // A scene begins on 2027-03-01, just after 09:00 UTC.
 
