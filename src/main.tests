@@ -1291,7 +1291,7 @@ test "only the token that an account was given last works" (renewed: AccountIds)
   })
 }
 
-// A request for each route that writes. Any of them would be saved in the scene below.
+// A request for each route that writes. Any of them would be saved after `prepare`.
 table Write   | route: Str                                 | body: Str {
   add_account | "/accounts"                                | `{"name": "eve", "role": "supervisor"}`
   renew       | "/accounts/:id/token"                      | `{}`
@@ -1301,6 +1301,15 @@ table Write   | route: Str                                 | body: Str {
   release     | "/samples/:id/releases"                    | `{"reported_mol_per_l": 0.25, "agreeing_runs": [1]}`
   withdraw    | "/samples/:id/releases/:number/withdrawal" | `{"reason": "spite"}`
   correct     | "/samples/:id/corrections"                 | `{"code": "B", "analyte": "x", "reason": "spite"}`
+}
+
+// Returns a supervisor who may send the write, and its path.
+fn prepare(write: Write) -> (TestClient, Text) {
+  // Sue's account and the sample both have the id 2.
+  (sue, _, id) = (hire("sue", :supervisor), new_sample("first"), new_sample("A", required: 1))
+  _ = upload(admin(), id, 1, 25)
+  if write is :withdraw { _ = release(sue, id, "0.25", [1]) }
+  (sue, write.route.replace(":id", "{id}").replace(":number", "1"))
 }
 
 test "those are all of the routes that write" {
@@ -1339,11 +1348,7 @@ type Delay = in_its_body | in_the_database
 test "nothing is saved with a token once its replacement has been answered" {
   (write, delay) = (each(Write.all), each(Delay.all))
   with_server(() => {
-    // Sue's account and the sample both have the id 2.
-    (sue, _, id) = (hire("sue", :supervisor), new_sample("first"), new_sample("A", required: 1))
-    _ = upload(admin(), id, 1, 25)
-    if write is :withdraw { _ = release(sue, id, "0.25", [1]) }
-    path = write.route.replace(":id", "{id}").replace(":number", "1")
+    (sue, path) = prepare(write)
     client = if delay is :in_its_body { sue.with_slow_body(1s) } else { sue }
 
     (saved, late, _) = tasks.all(
@@ -1408,6 +1413,43 @@ fn send_keyed_writes(analyst: TestClient, reviewer: TestClient) -> List<Reply> {
     correct(keyed(reviewer, "fix"), 2, "LOT-44"),
     keyed(admin(), "hire").post("/accounts", Write.add_account.body),
   ]
+}
+
+type Hours = Int where 0 <= it <= 1_000_000
+
+test "every write is saved once, however late its retries come" (hours: Hours) {
+  set_time_limit(5m)
+  write = each(Write.all.filter(write => write is not :renew))
+  with_server(() => {
+    (sue, path) = prepare(write)
+    first = keyed(sue, "once").post(path, write.body)
+    expect first.status() == 201
+
+    for at, span in [1h * hours, 25h, 24h * 36_500] {
+      move_clock(span)
+
+      // This gives the library a chance to sweep old keys away.
+      expect register(keyed(sue, "other {at}"), "other {at}").status() == 201
+      wait(1m)
+
+      saved = everything_saved()
+      for again in tasks.map_index(2, _ => keyed(sue, "once").post(path, write.body)) {
+        expect again.status() == 201 and again.body == first.body
+      }
+
+      expect is_conflict(register(keyed(sue, "once"), "another request"), "key_reused")
+      expect everything_saved() == saved
+    }
+  })
+}
+
+test "a token is made afresh, even under a key that's been used" {
+  with_server(() => {
+    _ = hire("ann", :analyst)
+    tokens =
+      List.filled_by(2, _ => keyed(admin(), "renew").post("/accounts/2/token", "").text_at("token"))
+    expect tokens.map(token => with_token("ann", token).get("/samples").status()) == [401, 200]
+  })
 }
 
 // ## Exports
