@@ -22,6 +22,7 @@ None.
 16. No two samples have the same code at once, even when corrections and registrations arrive together.
 17. A sample's code or analyte changes only by a recorded correction, which is never erased or rewritten.
 18. A correction changes no run, no decision and no decision's date.
+19. A write that's retried with its idempotency key is saved once, however late the retry comes. A token is the exception, and is made afresh.
 
 ## Other rules
 - Concentration = titrant concentration × endpoint volume × `analyte_moles` ÷ (`titrant_moles` × aliquot volume). There's no correction for a blank or a dilution.
@@ -51,4 +52,5 @@ None.
 - A day's release sheet has a row for each release and each withdrawal that was made on it, in the order that they were made, whatever the copies' clocks say. They're dated as other changes are. The value and the counts are the release's, and the code and the analyte are those that its sample had when it was released, even in a withdrawal that follows such an earlier correction. So two samples' rows can have the same code. The account, its name at the time, the time and the remark are the event's own. Changing `LAB_TIME_ZONE` moves the bounds of past days too.
 - In both sheets, a ' goes before any text that a spreadsheet would run as a formula or change as a number, such as =A1 or 007. A code that looks like a date, such as OCT-7, is exported as it is.
 - Runs, exclusions, releases, withdrawals and corrections name accounts by id. A supervisor may replace the token of any account but the first.
+- An idempotency key belongs to its account, and has no time limit, so another request under it gets 409 `key_reused` however much later it comes. A refused write doesn't use its key up. A key that had already ended before the upgrade may be gone.
 - Everyone who is signed in sees every sample and run. Nothing is ever deleted.

@@ -55,7 +55,7 @@ A caller sends their token as a bearer token. The roles are `analyst`, `reviewer
 | `POST /accounts/:id/token` | supervisor | Gives the account a new token, which ends its last one. The first supervisor's changes only with `ADMIN_TOKEN` |
 | `GET /healthz` | anyone | Says that the server is up |
 
-A decision's `status` is `too_few_replicates`, `disagreeing` or `accepted`. A write that's repeated with the same `idempotency-key` header gets its first reply, except that a token is made afresh.
+A decision's `status` is `too_few_replicates`, `disagreeing` or `accepted`. A write that's repeated with the same `idempotency-key` header gets its first reply, however late it comes, except that a token is made afresh. So give each write a key of its own.
 
 **A release needs a second account, which may not be a second person.** `own_runs` compares accounts, and supervisors are trusted with accounts and tokens. Any of them may add an account, or take a new token for another's (except the first), and so could release their own runs under another name. Nothing records who did either.
 
@@ -133,6 +133,6 @@ It doesn't work out endpoints or concentrations, or compare readings, so it woul
 - That a taken code gets 409 `code_taken`, even if corrections and registrations arrive at once, and that a corrected sample keeps its runs and is listed and exported under its new code.
 - The `released` field and filter, and that `released` comes after an upload's or an exclusion's other refusals but before `same_readings`, and after a correction's but before `code_taken`.
 - That a token which has been replaced can't write, even in a request that had already begun.
-- Retries, changes that overlap or meet a crash, and the order of their dates.
+- Retries, even years late, changes that overlap or meet a crash, and the order of their dates.
 
 Generated uploads, exclusions, releases, withdrawals and corrections are compared with a plain model. test/full_size.py also compares two running copies with one, on the longest curve and the fullest sample, and races releases with uploads and corrections, and corrections with registrations, through both. test/readme_example.py runs the example above.

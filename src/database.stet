@@ -472,6 +472,22 @@ pub Migrations is db.Schema {
       "correction",
       "not exists (select from release where sample_id = new.sample_id and withdrawn_at is null)",
     ),
+
+    // `router.change` ends an idempotency key after a day, and has no setting for that. So this
+    // moves each key's end, in the library's table, to the end of the year 9999.
+    db.step(
+      "keep_idempotency_keys",
+      """
+        create function keep_idempotency_key() returns trigger language plpgsql as $$
+        begin
+          new.until_ms := 253402300799999;
+          return new;
+        end $$;
+        create trigger keep_idempotency_key before insert or update on acted_once
+          for each row execute function keep_idempotency_key();
+        update acted_once set until_ms = 253402300799999
+        """,
+    ),
   ]
 
   // The whole lab shares these.

@@ -1443,6 +1443,27 @@ test "every write is saved once, however late its retries come" (hours: Hours) {
   })
 }
 
+test "a key that an earlier build saved loses its time limit too" {
+  // That build saved these for the admin's key "hire", which would end at 10:00.
+  old_rows: Sql = """
+    insert into account (name, role) values ('eve', 'supervisor');
+    insert into acted_once (who, key, sum, status, rank, response, at, until_ms) values ('1',
+      chr(10) || chr(10) || '94d0a46017c980d4d2ec508d2860eacccf5d4720acddf97c7b5850e18f056884',
+      decode('db12491bb13dafd667395d9668f60e9f7e1b9f997011945f66b5fb40921a32ba', 'hex'), 201, 2,
+      decode('6b6570743169b79298fff921978785cf2498e6e3fdf9c8642c1ddb43243aa515a9cdd4e3cd50c80029'
+        || '1085e593026e707d37ff5d24b2bd307e672116dbb91c63340ba3', 'hex'),
+      '2027-02-28T10:00Z', 1803895200000)
+    """
+  test_db.run(main, database.Migrations.steps[..35], inserts: [old_rows], () => {
+    for span in [0s, 25h] {
+      move_clock(span)
+      again = keyed(admin(), "hire").post("/accounts", Write.add_account.body)
+      expect again.status() == 201 and again.body == `{"id":2}`
+      expect count_rows("select * from account") == 2
+    }
+  })
+}
+
 test "a token is made afresh, even under a key that's been used" {
   with_server(() => {
     _ = hire("ann", :analyst)
