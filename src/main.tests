@@ -375,6 +375,32 @@ test "an excluded run's readings may be uploaded once more, to put its aliquot r
   })
 }
 
+fn was_excluded_as(reply: Reply, number: Int) -> Bool {
+  is_conflict(reply, "was_excluded")
+    and reply.text_at("error")
+      == "run {number} was excluded with those readings, titrant and aliquot"
+}
+
+test "an analyst can't send an excluded run again unchanged, but a reviewer can" {
+  with_server(() => {
+    (ann, rex) = (hire("ann", :analyst), hire("rex", :reviewer))
+    (id, second) = (lot(ann, "A"), raised(readings_around(25.1), 2))
+    expect exclude(rex, id, 2).status() == 201
+
+    saved = everything_saved()
+    expect was_excluded_as(send_run(ann, id, 3, second, "25.0"), 2)
+    expect everything_saved() == saved and decision_of(id) == too_few(1)
+
+    retyped = send_run(ann, id, 3, second, "20")
+    expect retyped.status() == 201 and retyped.json_at("mol_per_l") == "0.125500000"
+    expect is_same_as(send_run(ann, id, 4, second, "25"), 3)
+
+    expect exclude(rex, id, 3).status() == 201
+    undone = send_run(rex, id, 4, second, "25")
+    expect undone.status() == 201 and undone.json_at("decision") == accepted(2, "0.100200000")
+  })
+}
+
 test "of eight uploads of one file at once, just one is saved" {
   with_server(() => {
     id = pair_sample("A")
