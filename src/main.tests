@@ -474,6 +474,81 @@ test "files that are nearly the same are all taken, in either order, and once ea
   })))
 }
 
+table Amounts   | titrant: Str  | aliquot: Str {
+  usual         | "0.1"         | "25"
+  other_titrant | "0.100000001" | "25"
+  other_aliquot | "0.1"         | "25.0001"
+  both_doubled  | "0.2"         | "50"
+}
+
+// A run as it's sent. Most are one file, so that they often repeat.
+type Sending { by: Role, is_second_sample: Bool, other_file: File?, amounts: Amounts }
+type Sendings = List<Sending> where 3 <= it.size <= 6
+
+// Each run that's saved is excluded at once. Then an analyst sends them all again.
+fn compare_exclusions_with_model(sendings: [Sending]) {
+  staff = Role.all.map(role => hire(role.name, role))
+  ids = [new_sample("A"), new_sample("B")]
+  var excluded = Map<(Int, File, Amounts), Int>()
+  for at, sent in sendings + sendings.map(sent => Sending { ..sent, by: :analyst }) {
+    (id, number) = (ids[Int(sent.is_second_sample)], 100 - at)
+    (file, amounts) = (sent.other_file else :whole, sent.amounts)
+    reply = send_run(
+      staff[Int(sent.by)],
+      id,
+      number,
+      points(file.readings),
+      amounts.aliquot,
+      amounts.titrant,
+    )
+
+    if sent.by is :analyst and excluded.get((id, file, amounts)) is some(lowest) {
+      expect was_excluded_as(reply, lowest)
+      expect admin().get("/samples/{id}/runs/{number}").status() == 404
+    } else {
+      expect reply.status() == 201 and exclude(admin(), id, number).status() == 201
+
+      // The numbers count down, so the latest is the lowest.
+      excluded[(id, file, amounts)] = number
+    }
+  }
+}
+
+test "an upload is refused exactly when it's an analyst's, and an excluded run's twin" (
+  sendings: Sendings,
+) {
+  set_time_limit(5m)
+  with_server(() => compare_exclusions_with_model(sendings))
+}
+
+test "an analyst may send what's nearly an excluded run, and the others may send the run itself" {
+  usual = Sending { by: :analyst, is_second_sample: false, other_file: none, amounts: :usual }
+  with_server(
+    () => compare_exclusions_with_model(
+      File.all.map(file => Sending { ..usual, other_file: file })
+        + Amounts.all.map(amounts => Sending { ..usual, amounts })
+        + Role.all.map(by => Sending { ..usual, by })
+        + [Sending { ..usual, is_second_sample: true }]
+    )
+  )
+}
+
+test "an analyst can't slip a run back in while it's being excluded" {
+  (exclusion_delay, upload_delay) = each((100ms, 100ms), (100ms, 200ms), (200ms, 100ms))
+  with_server(() => {
+    ann = hire("ann", :analyst)
+    id = lot(ann, "A")
+    (_, excluded, uploaded) = tasks.all(
+      () => hold("update sample set status = status", 1s),
+      () => after(exclusion_delay, () => exclude(admin(), id, 2)),
+      () => after(upload_delay, () => send_run(ann, id, 3, raised(readings_around(25.1), 2), "25")),
+    )
+
+    expect is_same_as(uploaded, 2) or was_excluded_as(uploaded, 2)
+    expect excluded.status() == 201 and decision_of(id) == too_few(1)
+  })
+}
+
 test "runs from before these rules keep their results, and their readings are compared" {
   old_rows: Sql = """
     with added as (
