@@ -23,6 +23,7 @@ None.
 17. A sample's code or analyte changes only by a recorded correction, which is never erased or rewritten.
 18. A correction changes no run, no decision and no decision's date.
 19. A write that's retried with its idempotency key is saved once, however late the retry comes. A token is the exception, and is made afresh.
+20. An analyst can't undo an exclusion by uploading the same run again, even as it's being excluded.
 
 ## Other rules
 - Concentration = titrant concentration × endpoint volume × `analyte_moles` ÷ (`titrant_moles` × aliquot volume). There's no correction for a blank or a dilution.
@@ -38,7 +39,8 @@ None.
 - A correction needs a code, an analyte and a reason. The first two are limited as at registration, and the reason like an exclusion's. One of an unknown sample gets 404. Otherwise it gets 409 for the first of these that applies: `unchanged` if the sample already has both, exactly as they're spelled, `released` if a release stands, and `code_taken` if another sample has the code. A refused one saves nothing, and a retry with its idempotency key gets its first reply. A sample's corrections are numbered from 1, and dated as other changes are.
 - A corrected sample keeps its id, and its old code is free at once. It goes by its new code and analyte in the list of samples, the `code` filter and the export of results, even for a past day. One that an earlier build corrected while its release stood stays released under its new code and analyte, and that release's rows keep the old ones.
 - The analyst numbers a sample's runs, from 1 to 200. A number that's taken gets 409, even if that run is excluded.
-- An upload gets 409 `same_readings`, and saves nothing, if an included run of that sample has exactly its readings, compared as numbers. The message gives the lowest such run's number. The titrant, the aliquot and the endpoint make no difference, and nor does the run's age. Every other refusal comes first, and a retry with its idempotency key gets its first reply. Once that run is excluded, its readings may be uploaded under a new number.
+- An upload gets 409 `same_readings`, and saves nothing, if an included run of that sample has exactly its readings, compared as numbers. The message gives the lowest such run's number. The titrant, the aliquot and the endpoint make no difference, and nor does the run's age. Every other refusal but `was_excluded` comes first, and a retry with its idempotency key gets its first reply.
+- An analyst's upload gets 409 `was_excluded`, and saves nothing, if an excluded run of that sample has exactly its readings, titrant and aliquot, compared as numbers. The message gives the lowest such run's number, and every other refusal comes first. With another titrant or aliquot, however close, it's taken under a new number. A reviewer or a supervisor may upload it unchanged.
 - A run has 1 to 10,000 readings, in up to 2 MB, and each volume is greater than the last.
 - Volumes are up to 1,000 mL with 4 places, potentials are within ±10,000 mV with 3, and concentrations are above 0 and up to 1,000 mol/L with 9. A number with more places gets 400, and so does a run whose result would be out of range.
 - A run with no endpoint is saved, with a null endpoint and concentration.
@@ -47,7 +49,7 @@ None.
 - The export of results has every accepted one, released or not. Unless a release stands, a later run or exclusion can change a result, and it then leaves the earlier day's export.
 - A release stands until it's withdrawn. One of an unknown sample gets 404. Otherwise it gets 409 for the first of these that applies, and saves nothing: `already_released` if one stands, `not_accepted`, `result_changed` if the value or the runs that were sent aren't exactly the sample's, `own_runs` if the caller uploaded an agreeing run, and `note_needed` if a run is left out and there's no note. A run is left out if it isn't excluded and doesn't agree, even if it has no endpoint.
 - A release's runs may be sent in any order, but a list that names one twice gets `result_changed`. Its note and a withdrawal's reason are limited like an exclusion's reason. A sample's releases are numbered from 1.
-- While a release stands, its sample's uploads and exclusions get 409 `released`, and save nothing. Every other refusal but `same_readings` comes first, and a retry with its idempotency key gets its first reply.
+- While a release stands, its sample's uploads and exclusions get 409 `released`, and save nothing. Every other refusal but `same_readings` and `was_excluded` comes first, and a retry with its idempotency key gets its first reply.
 - Any supervisor may withdraw a release. An unknown one gets 404, and one that's withdrawn gets 409 `already_withdrawn`. The sample may then be released again, changed or not.
 - A day's release sheet has a row for each release and each withdrawal that was made on it, in the order that they were made, whatever the copies' clocks say. They're dated as other changes are. The value and the counts are the release's, and the code and the analyte are those that its sample had when it was released, even in a withdrawal that follows such an earlier correction. So two samples' rows can have the same code. The account, its name at the time, the time and the remark are the event's own. Changing `LAB_TIME_ZONE` moves the bounds of past days too.
 - In both sheets, a ' goes before any text that a spreadsheet would run as a formula or change as a number, such as =A1 or 007. A code that looks like a date, such as OCT-7, is exported as it is.

@@ -41,7 +41,7 @@ A caller sends their token as a bearer token. The roles are `analyst`, `reviewer
 | Route | Role | |
 |-|-|-|
 | `POST /samples` | analyst | Registers a sample. Give `analyte_moles` and `titrant_moles` if the reaction isn't 1:1, and `least_slope_mv_per_ml` to keep noise from passing as a jump |
-| `POST /samples/:id/runs` | analyst | Uploads a run. Replies with its endpoint, its concentration and the new decision. Gets 409 `same_readings` if an included run of the sample has those readings |
+| `POST /samples/:id/runs` | analyst | Uploads a run. Replies with its endpoint, its concentration and the new decision. Gets 409 `same_readings` if an included run of the sample has those readings. An analyst gets 409 `was_excluded` if an excluded one has those readings, titrant and aliquot |
 | `GET /samples` | analyst | Lists samples, by `code`, `status` or `released` (`true` or `false`) if given. For the next page, pass `next` as `after` |
 | `GET /samples/:id` | analyst | Shows the decision, the runs, which of them agree, and all of the sample's releases and corrections |
 | `GET /samples/:id/runs/:number` | analyst | Shows a run with its readings |
@@ -82,7 +82,7 @@ Of decisions, as they're made for an upload or an exclusion, where a replicate i
 
 Of uploads and exclusions:
 - An upload adds one run, under a number that was free, with the titrant, the aliquot and all the readings that were sent. Its endpoint and concentration come from those, and from its sample's least slope and reaction.
-- An upload is saved only if a search finds no included run with the same readings. The search itself is only tested.
+- An upload is saved only if a search finds no included run with the same readings. An analyst's also needs a search to find no excluded run with the same readings, titrant and aliquot. The searches themselves, and who counts as an analyst, are only tested.
 - An exclusion gives the run that's named the reason that was sent, and changes no other run.
 - Both leave the decision up to date with the runs, never accepted on half of the replicates or fewer, and move its date only if it changed. Neither removes a run, alters its result, replaces a reason or changes what was registered.
 - Neither is saved while a release stands, and neither touches a release.
@@ -127,11 +127,11 @@ It doesn't work out endpoints or concentrations, or compare readings, so it woul
 ### Only tested
 - That registration saves what it's sent, and that a run and an exclusion record who made them and when.
 - That routes accept a valid request, refuse one that's out of range, give the right error, and show what's saved. That includes fetching the runs from which the agreeing ones are listed.
-- That an upload which is otherwise valid is refused exactly when an included run of its sample has the same readings, even if several arrive at once.
+- That an upload which is otherwise valid is refused exactly when an included run of its sample has the same readings, or it's an analyst's and an excluded run has the same readings, titrant and aliquot, even if requests arrive at once.
 - That runs and decisions which an earlier version saved keep their values and dates, and that such a decision can be released though it has no majority.
 - Signing in, roles, and the sheets' columns, order, days and guarding of text. That includes a row for each release and withdrawal, which stays as it was, even after a correction.
 - That a taken code gets 409 `code_taken`, even if corrections and registrations arrive at once, and that a corrected sample keeps its runs and is listed and exported under its new code.
-- The `released` field and filter, and that `released` comes after an upload's or an exclusion's other refusals but before `same_readings`, and after a correction's but before `code_taken`.
+- The `released` field and filter, and that `released` comes after an upload's or an exclusion's other refusals but before `same_readings` and `was_excluded`, and after a correction's but before `code_taken`.
 - That a token which has been replaced can't write, even in a request that had already begun.
 - Retries, even years late, changes that overlap or meet a crash, and the order of their dates.
 

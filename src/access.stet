@@ -99,14 +99,14 @@ pub Reader<rank> is verbs.Caller<Bearer> {
   }
 }
 
-pub check Writer<rank> { pub account_id: Int }
+pub check Writer<rank> { pub account_id: Int, pub may_review: Bool }
 
 pub Writer<rank> is verbs.Caller<Bearer> {
   checks = ["current token"]
   role = rank
   fn admit(take by: SignedIn<Bearer>, _given: (), edit tx: Tx) -> Writer<rank> {
     hold_token(edit tx, by)
-    Writer { account_id: by.id.account_id }
+    Writer { account_id: by.id.account_id, may_review: by.role >= reviewer_rank }
   }
 }
 

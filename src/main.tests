@@ -401,6 +401,23 @@ test "an analyst can't send an excluded run again unchanged, but a reviewer can"
   })
 }
 
+test "the other refusals come before an excluded run, and so does a retry's first reply" {
+  with_server(() => {
+    ann = hire("ann", :analyst)
+    (id, a) = (lot(ann, "A"), points(curve_a))
+    first = send_run(keyed(ann, "up"), id, 3, a)
+    expect exclude(admin(), id, 3).status() == 201
+    again = send_run(keyed(ann, "up"), id, 3, a)
+    expect again.status() == 201 and again.body == first.body
+
+    expect is_conflict(send_run(ann, id, 3, a), "number_taken")
+    expect send_run(ann, id, 201, a).status() == 400
+    expect release(admin(), id).status() == 201 and is_conflict(send_run(ann, id, 4, a), "released")
+    expect withdraw(admin(), id, 1).status() == 201 and was_excluded_as(send_run(ann, id, 4, a), 3)
+    expect send_run(admin(), id, 4, a).status() == 201 and is_same_as(send_run(ann, id, 5, a), 4)
+  })
+}
+
 test "of eight uploads of one file at once, just one is saved" {
   with_server(() => {
     id = pair_sample("A")
@@ -577,6 +594,8 @@ test "runs from before these rules keep their results, and their readings are co
     excluded = exclude(admin(), 1, 1)
     expect excluded.status() == 201 and excluded.json_at("decision") == too_few(1)
     expect is_same_as(send_run(admin(), 1, 3, early, "25"), 2)
+    expect exclude(admin(), 1, 2).status() == 201
+    expect was_excluded_as(send_run(hire("ann", :analyst), 1, 3, early, "25"), 1)
   })
 }
 

@@ -68,9 +68,14 @@ fn upload(analyst: Analyst, edit tx: Tx, id: Int, new: NewRun) -> Created<Upload
   }
 
   // They're saved only if no included run has them, which is asked while the sample is locked.
-  claim before run_with_readings(_, _, _) { workup.change_runs returned _ }
+  claim before run_with_readings(_, _, _, _) { workup.change_runs returned _ }
   claim before Tx.insert_all_into<SavedReading>(_, _, _) {
-    run_with_readings(_, id, new.readings) returned none
+    included_twin(_, id, new.readings) returned none
+  }
+
+  // Only someone who may exclude a run can bring it back.
+  claim before Tx.insert_all_into<SavedReading>(_, _, _) {
+    analyst.may_review or excluded_twin(_, id, new) returned none
   }
 
   curve = Curve.from_readings(new.readings) else fail error.bad_request(
@@ -115,9 +120,16 @@ fn upload(analyst: Analyst, edit tx: Tx, id: Int, new: NewRun) -> Created<Upload
     (endpoint_ml, mol_per_l)
   })
 
-  // This refusal comes last, and rolls the new run back. That run has no readings yet to match.
-  if run_with_readings(edit tx, id, new.readings) is some(number) {
+  // These refusals come last, and roll the new run back. That run has no readings yet to match.
+  if included_twin(edit tx, id, new.readings) is some(number) {
     fail error.conflict("run {number} already has those readings", code: "same_readings")
+  }
+
+  if not analyst.may_review and excluded_twin(edit tx, id, new) is some(number) {
+    fail error.conflict(
+      "run {number} was excluded with those readings, titrant and aliquot",
+      code: "was_excluded",
+    )
   }
 
   rows =
@@ -126,15 +138,32 @@ fn upload(analyst: Analyst, edit tx: Tx, id: Int, new: NewRun) -> Created<Upload
   Created(Uploaded { number: new.number, endpoint_ml, mol_per_l, decision })
 }
 
-// Returns the lowest number of an included run that has exactly these readings, which are in order
-// of volume. Looking up the middle one first saves reading all of most runs.
-fn run_with_readings(edit tx: Tx, sample_id: Int, readings: Readings) -> Int? {
+fn included_twin(edit tx: Tx, sample_id: Int, readings: Readings) -> Int? {
+  run_with_readings(edit tx, sample_id, readings, among: "exclusion_reason is null")
+}
+
+// With another titrant or aliquot, an upload puts a slip right, and isn't the same run.
+fn excluded_twin(edit tx: Tx, sample_id: Int, new: NewRun) -> Int? {
+  run_with_readings(edit tx, sample_id, new.readings, among: """
+    exclusion_reason is not null
+      and titrant_mol_per_l = {new.titrant_mol_per_l} and aliquot_ml = {new.aliquot_ml}
+    """)
+}
+
+// Returns the lowest number of a run that has exactly these readings, which are in order of volume.
+// Looking up the middle one first saves reading all of most runs.
+fn run_with_readings(
+  edit tx: Tx,
+  sample_id: Int,
+  readings: Readings,
+  among: sql.Fragment<Run>,
+) -> Int? {
   middle = readings[readings.size / 2]
   volumes = readings.map(reading => reading.volume_ml)
   potentials = readings.map(reading => reading.potential_mv)
   tx.one<Int>("""
     select number from {access.runs()}
-    where sample_id = {sample_id} and exclusion_reason is null
+    where sample_id = {sample_id} and ({among})
       and (select potential_mv = {middle.potential_mv} from reading
         where sample_id = run.sample_id and run_number = run.number
           and volume_ml = {middle.volume_ml})

@@ -81,11 +81,11 @@ def register(code, required):
     return call("/samples", {"code": code, "analyte": "oxalate", **reaction, **criteria})["id"]
 
 
-def upload(sample, number, readings):
+def upload(sample, number, readings, token=TOKEN):
     # A stronger titrant goes with a larger aliquot, so that the runs still agree.
     titrant, aliquot = [(0.02, 5), (0.04, 10), (0.1, 25)][number % 3]
     run = {"number": number, "titrant_mol_per_l": titrant, "aliquot_ml": aliquot, "readings": readings}
-    reply = call(f"/samples/{sample}/runs", run, copy=number % 2)
+    reply = call(f"/samples/{sample}/runs", run, number % 2, token)
     endpoint = model_endpoint(readings)
     assert reply["endpoint_ml"] == endpoint, (reply, endpoint)
     assert reply["mol_per_l"] == rounded(Fraction(str(titrant)) * endpoint * 5 / (2 * aliquot), 9), reply
@@ -109,6 +109,13 @@ def check_longest_curve(rng):
     with ThreadPoolExecutor(8) as pool:
         refusals = [each for each in pool.map(refusal, range(2, 10)) if each]
     assert refusals == [(409, "same_readings")] * 7, refusals
+
+    # Once they're excluded, an analyst may send one again only with another titrant and aliquot.
+    for run in call(f"/samples/{sample}")["runs"]:
+        call(f"/samples/{sample}/runs/{run['number']}/exclusion", {"reason": "bubble"})
+    ann = hire("ann", "analyst")
+    assert ending(upload, sample, run["number"] + 30, readings, ann) == "was_excluded"
+    assert ending(upload, sample, run["number"] + 31, readings, ann) == "saved"
 
 
 def check_fullest_sample(rng):
@@ -137,8 +144,8 @@ def check_fullest_sample(rng):
     return sample
 
 
-def hire_supervisor():
-    account = call("/accounts", {"name": "QA one", "role": "supervisor"})["id"]
+def hire(name, role):
+    account = call("/accounts", {"name": name, "role": role})["id"]
     return call(f"/accounts/{account}/token", {})["token"]
 
 
@@ -263,7 +270,7 @@ try:
     wait_until_up(0)
     wait_until_up(1)
     check_longest_curve(random.Random(1))
-    qa = hire_supervisor()
+    qa = hire("QA one", "supervisor")
     fullest = check_fullest_sample(random.Random(2))
     check_fullest_corrections(fullest, check_fullest_releases(fullest, qa))
     check_races(random.Random(3), qa)
