@@ -1500,6 +1500,42 @@ test "later writes can't keep a token's replacement waiting" {
   })
 }
 
+// ## Text that shows nothing
+
+fn add_account(name: Str) -> Reply {
+  admin().post("/accounts", json.object().text("name", name).text("role", "analyst").finish())
+}
+
+test "text that shows nothing is no code, analyte, name, note or reason" {
+  with_server(() => {
+    ann = hire("ann", :analyst)
+    (id, released) = (lot(ann, "A"), lot(ann, "B"))
+    _ = release(admin(), released)
+    saved = everything_saved()
+
+    for blank in [" ", "\u{200e}", "\u{ad}", "\u{3164}", "\u{fe0f}", "\u{1}", " \u{202e}"] {
+      replies = [
+        release(admin(), id, note: blank),
+        register(ann, blank),
+        ann.post("/samples", Write.register.body.replace(`"x"`, json.quote(blank))),
+        add_account(blank),
+        exclude(admin(), id, 1, blank),
+        correct(admin(), id, blank),
+        correct(admin(), id, "C", blank),
+        correct(admin(), id, "C", reason: blank),
+        withdraw(admin(), released, 1, blank),
+      ]
+      expect replies.map(reply => reply.status()) == List.filled(9, 400)
+    }
+
+    expect everything_saved() == saved
+    for at, reason in ["気泡", "bubble\u{200e}"] {
+      expect exclude(admin(), id, at + 1, reason).status() == 201
+      expect ann.get("/samples/{id}").text_at("runs.{at}.exclusion_reason") == reason
+    }
+  })
+}
+
 // ## Late retries
 
 fn keyed(client: TestClient, key: Str) -> TestClient { client.with_header("idempotency-key", key) }
