@@ -35,7 +35,8 @@ None.
 - The spread limit is a percentage of the mean, on either side of it, from 0 to 100 with up to 4 places. A replicate that's exactly at the limit agrees.
 - Endpoints, concentrations and means round a half up. Agreement is judged against means that aren't rounded.
 - Whoever registers a sample sets its criteria and its least slope. That's from 0 to 1,000,000 mV/mL with up to 3 places, and is 0 if it's left out, or if the sample is older than the field. It's shown with the criteria, except in the export.
-- A sample's reaction (1 to 100 moles of each), its criteria and its least slope can't be changed. Its code is unique, exactly as it's spelled. A code or an analyte has up to 100 characters.
+- A sample's reaction (1 to 100 moles of each), its criteria and its least slope can't be changed. Its code is unique, exactly as it's spelled. A code, an analyte or an account's name has up to 100 characters.
+- A code, an analyte, an account's name, a reason or a note gets 400 if it's blank, which means that it has only white space, control characters and Unicode's default ignorable characters. Other text is kept exactly as it's sent. Blank text that's already saved is still shown and exported, but a correction has to replace both a blank code and a blank analyte.
 - A correction needs a code, an analyte and a reason. The first two are limited as at registration, and the reason like an exclusion's. One of an unknown sample gets 404. Otherwise it gets 409 for the first of these that applies: `unchanged` if the sample already has both, exactly as they're spelled, `released` if a release stands, and `code_taken` if another sample has the code. A refused one saves nothing, and a retry with its idempotency key gets its first reply. A sample's corrections are numbered from 1, and dated as other changes are.
 - A corrected sample keeps its id, and its old code is free at once. It goes by its new code and analyte in the list of samples, the `code` filter and the export of results, even for a past day. One that an earlier build corrected while its release stood stays released under its new code and analyte, and that release's rows keep the old ones.
 - The analyst numbers a sample's runs, from 1 to 200. A number that's taken gets 409, even if that run is excluded.

@@ -125,6 +125,7 @@ It refuses any of these, whichever program sends it:
 It doesn't work out endpoints or concentrations, or compare readings, so it would take a made-up or repeated run from another program if the decision allowed for it. Nor does it stop one from moving a date by changing the decision and then changing it back, making an earlier acceptance without a majority `disagreeing` before its runs change, listing the wrong runs as agreeing, leaving out a note, adding a made-up event, or adding a first correction from a code that the sample never had, which the release sheet would then show. And the database's owner can drop these rules.
 
 ### Only tested
+- That blank text is refused, and that any which an earlier version saved still works.
 - That registration saves what it's sent, and that a run and an exclusion record who made them and when.
 - That routes accept a valid request, refuse one that's out of range, give the right error, and show what's saved. That includes fetching the runs from which the agreeing ones are listed.
 - That an upload which is otherwise valid is refused exactly when an included run of its sample has the same readings, or it's an analyst's and an excluded run has the same readings, titrant and aliquot, even if requests arrive at once.

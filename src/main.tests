@@ -14,6 +14,7 @@ import server/scenarios {
 import server/test_db
 import ./curve { Milliliters, Millivolts, Reading }
 import ./signoff { Release }
+import ./texts { NewName }
 
 with scenarios
 
@@ -1562,6 +1563,14 @@ const unseen_ranges: List<(u32, u32)> = [
   (0xe0000, 0xe0fff),
 ]
 
+test "a character is a name by itself exactly when it's in none of those ranges" {
+  for point in 0..=0x10ffff {
+    char = Char.of(u32(point)) else continue
+    expect (NewName.of("{char}") is none)
+      == unseen_ranges.any(((first, last)) => first <= point <= last)
+  }
+}
+
 type Unseen { range: u8, offset: u32 }
 type UnseenText = List<Unseen> where 1 <= it.size <= 3
 
@@ -1605,6 +1614,41 @@ test "no write takes text that shows nothing, and other text is kept as it's sen
       union all select withdrawal_reason from release
       """)
       .has([some(shown)])
+  })
+}
+
+test "blank text that an earlier build saved is still shown, and its sample and account work" {
+  old_rows: Sql = """
+    insert into account (name, role, token_hash)
+    values (' ', 'supervisor', sha256(repeat('2', 32)::bytea));
+    with added as (
+      insert into sample (code, analyte, analyte_moles, titrant_moles, required_replicates,
+        spread_limit_percent)
+      values (chr(8206), chr(8206), 1, 1, 2, 1) returning id)
+    insert into run select id, 3, 0.1, 25, 25, 0.1, 1, now(), chr(8206), 1, now() from added;
+    insert into release values (1, 1, 0.1, '[3]', '[]', '[]', chr(8206), 2, '2027-02-01T12:00Z',
+      chr(8206), 2, '2027-02-01T13:00Z')
+    """
+  test_db.run(main, database.Migrations.steps[..35], inserts: [old_rows], () => {
+    (mark, nameless) = ("\u{200e}", with_token("nameless", "2".repeat(32)))
+    expect listed_codes("") == [mark] and listed_codes("code=%E2%80%8E") == [mark]
+    for number in [1, 2] { expect run_at(admin(), 1, number, 25.05).status() == 201 }
+    expect exported_codes("2027-03-01") == [mark]
+    expect events("2027-02-01").flat_map(row => [row.code, row.analyte, row.remark])
+      == List.filled(6, Text(mark))
+
+    expect correct(admin(), 1, "LOT-8").status() == 201 and release(nameless, 1).status() == 201
+    expect events("2027-03-01").map(row => "{row.code}/{row.account_name}/") == ["LOT-8/ /"]
+    shown = nameless.get("/samples/1")
+    for field in [
+      "runs.2.exclusion_reason",
+      "releases.0.note",
+      "releases.0.withdrawal_reason",
+      "corrections.0.old_code",
+      "corrections.0.old_analyte",
+    ] {
+      expect shown.text_at(field) == mark
+    }
   })
 }
 

@@ -9,7 +9,7 @@ import server/row_ids
 import server/verbs { Verbs }
 import ./access { Bearer, SupervisingWriter }
 import ./signoff { Checked, Refusal, Release }
-import ./titration { Reason }
+import ./texts { NewReason }
 import ./workup
 
 pub fn add_routes(edit router: http.Router<Bearer>) {
@@ -81,7 +81,7 @@ fn conflict(refusal: Refusal) -> error.Error {
   }
 }
 
-data NewWithdrawal is Json { reason: Reason }
+data NewWithdrawal is Json { reason: NewReason }
 
 fn withdraw(
   supervisor: SupervisingWriter,

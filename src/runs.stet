@@ -10,7 +10,8 @@ import ./acceptance { Decision }
 import ./access { Analyst, AnyReader, Bearer, Reviewer }
 import ./chemistry { Aliquot, Concentration, Reaction }
 import ./curve { Curve, Reading, Volume, is_in_a_jump }
-import ./titration { Reason, Run, RunNumber }
+import ./texts { NewReason }
+import ./titration { Run, RunNumber }
 import ./workup
 
 pub fn add_routes(edit router: http.Router<Bearer>) {
@@ -204,7 +205,7 @@ fn show(_: AnyReader, edit tx: Tx, id: Int, number: Int) -> RunDetail {
   RunDetail { number, run: Flat(run), readings }
 }
 
-data NewExclusion is Json { reason: Reason }
+data NewExclusion is Json { reason: NewReason }
 data Excluded is Json { decision: Decision }
 
 fn exclude(

@@ -13,8 +13,9 @@ import ./chemistry { Moles, Reaction }
 import ./corrections { NumberedCorrection }
 import ./curve { LeastSlope }
 import ./releases { NumberedRelease }
+import ./texts { Name, NewName }
 import ./titration { Run }
-import ./workup { Name, Sample }
+import ./workup { Sample }
 
 pub fn add_routes(edit router: http.Router<Bearer>) {
   router.change("POST /samples", register)
@@ -23,8 +24,8 @@ pub fn add_routes(edit router: http.Router<Bearer>) {
 }
 
 data NewSample is Json {
-  code: Name,
-  analyte: Name,
+  code: NewName,
+  analyte: NewName,
   analyte_moles: Moles = 1,
   titrant_moles: Moles = 1,
   required_replicates: ReplicateCount,

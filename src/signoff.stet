@@ -3,7 +3,8 @@ import json { AsText, Json }
 import sql { Row }
 import ./acceptance { Decision, SpreadLimit }
 import ./chemistry { Concentration, MolesPerLiter }
-import ./titration { Reason, Run }
+import ./texts { NewReason, Reason }
+import ./titration { Run }
 
 // In ascending order. It's saved as JSON, since db_group can't save an array.
 pub type RunNumbers = AsText<List<Int>>
@@ -33,7 +34,7 @@ pub fn is_released(releases: Map<Int, Release>) -> Bool {
 pub data Checked {
   reported_mol_per_l: MolesPerLiter,
   agreeing_runs: List<Int>,
-  note: Reason? = none,
+  note: NewReason? = none,
 }
 
 pub Checked is Json

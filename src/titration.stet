@@ -3,12 +3,12 @@ import json { Json }
 import sql { Row }
 import ./chemistry { Aliquot, Concentration }
 import ./curve { Volume }
+import ./texts { Reason }
 
 // A change to a sample loads all of its runs, so it has a quota of them.
 pub const max_runs = 200
 
 pub type RunNumber = Int where 1 <= it <= max_runs
-pub type Reason = Text where 1 <= it.char_count() <= 2000 and not it.is_blank()
 
 pub data Run {
   titrant_mol_per_l: Concentration,

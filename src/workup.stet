@@ -10,9 +10,8 @@ import ./acceptance { Criteria, Decision }
 import ./chemistry { Reaction }
 import ./curve { LeastSlope }
 import ./signoff { Release }
-import ./titration { Reason, Run }
-
-pub type Name = Text where 1 <= it.char_count() <= 100 and not it.is_blank()
+import ./texts { Name, NewName, NewReason, Reason }
+import ./titration { Run }
 
 pub data Sample {
   code: Name,
@@ -248,7 +247,7 @@ spec fn signed(release: Release) -> Release {
   Release { ..release, withdrawal_reason: none, withdrawn_by: none, withdrawn_at: none }
 }
 
-pub data NewCorrection { code: Name, analyte: Name, reason: Reason }
+pub data NewCorrection { code: NewName, analyte: NewName, reason: NewReason }
 pub NewCorrection is Json
 
 pub data Correction {
