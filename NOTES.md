@@ -1,7 +1,7 @@
 # Notes
 
 ## Open questions about the spec
-None.
+- **Should a slight change get an excluded run past `was_excluded`?** Today it does, since only an exact repeat is refused. An analyst who sends the same file with an aliquot of 25.0001 mL for 25 has it counted again with no review. The alternative is that only a reviewer may send an excluded run's readings again, even to put a slip right.
 
 ## Rules that must always hold
 1. An endpoint lies between two adjacent readings where the second difference changes sign. A curve with no such change has no endpoint. A new run's is never at a flattest point, or on a step that's flatter than its sample's least slope.
@@ -23,7 +23,7 @@ None.
 17. A sample's code or analyte changes only by a recorded correction, which is never erased or rewritten.
 18. A correction changes no run, no decision and no decision's date.
 19. A write that's retried with its idempotency key is saved once, however late the retry comes. A token is the exception, and is made afresh.
-20. An analyst can't undo an exclusion by uploading the same run again, even as it's being excluded.
+20. An analyst can't upload an excluded run again unchanged, even as it's being excluded.
 
 ## Other rules
 - Concentration = titrant concentration × endpoint volume × `analyte_moles` ÷ (`titrant_moles` × aliquot volume). There's no correction for a blank or a dilution.

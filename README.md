@@ -33,7 +33,7 @@ In another shell with the same `ADMIN_TOKEN`:
 
 Each run ends at 24.3427 mL, and the export reports 0.097370800 mol/L from two replicates. The admin uploaded those, so another supervisor releases them. The release sheet then has one row, `released,LOT-41,chloride,1,0.097370800,2,0,1,2,QA one`, followed by its time and an empty remark.
 
-To upgrade from a build without corrections, stop its copies before the first correction, since they would put a corrected code or analyte in past release sheets. Such a build won't start on the upgraded database. Stop any other older copy soon after an upgrade. It answers 500 where the database refuses what it would save.
+To upgrade from a build without corrections, stop its copies before the first correction, since they would put a corrected code or analyte in past release sheets. Such a build won't start on the upgraded database. Stop any other older copy as soon as the new one is up. It still takes blank text and an excluded run, and answers 500 where the database refuses its decision or correction.
 
 ## Routes
 A caller sends their token as a bearer token. The roles are `analyst`, `reviewer` and `supervisor`, and each may do all that those before it may.
