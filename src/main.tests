@@ -1,54 +1,43 @@
 // These tests run the real server beside an empty database, on a simulated network and clock.
-import csv
 import json
 import keys { FakeKeys }
 import sql
 import tasks
-import time
 import server/access_test { Customer }
 import server/db { Schema }
 import server/request_search
-import server/scenarios {
-  Reply, TestClient, anonymous, as_user, kill, move_clock, served_routes, start, wait,
-}
+import server/scenarios { Reply, TestClient, anonymous, move_clock, served_routes, wait }
 import server/test_db
-import ./curve { Milliliters, Millivolts, Reading }
+import ./curve { Milliliters, Millivolts }
 import ./signoff { Release }
+import ./tests/helpers/api {
+  Line, accepted, add_account, admin, correct, decision_of, disagreeing, event_names, events,
+  exclude, exported, exported_codes, hire, is_conflict, is_same_as, keyed, listed_codes, moment,
+  register, register_with_slope, release, release_lines, run_at, send_run, titrate, too_few, upload,
+  was_excluded_as, with_token, withdraw,
+}
+import ./tests/helpers/fixtures {
+  curve_a, lot, new_sample, pair_sample, points, raised, readings_around, scattered_lot,
+  stopped_early, straight_run,
+}
+import ./tests/helpers/scene {
+  add_reading, after, broken_rule, count_rows, everything_saved, hold, skip, stray_correction,
+  stray_rename,
+}
+import ./tests/helpers/writes { Write, prepare }
 import ./texts { NewName }
 
 with scenarios
 
-const admin_token: Str = "the admin's token for tests"
+pub const admin_token: Str = "the admin's token for tests"
 
 // The test database accepts any client, so its password is empty.
 with Keys, KeyChecks =
   FakeKeys.with_keys([("DATABASE_URL", "".bytes), ("ADMIN_TOKEN", admin_token.bytes)])
 
-fn with_server(scene: fn()) { test_db.run(main, database.Migrations.steps, scene) }
-
-fn with_token(name: Str, token: Str) -> TestClient {
-  as_user(name).with_header("authorization", "Bearer {token}")
-}
-
-fn admin() -> TestClient { with_token("admin", admin_token) }
-
-fn hire(name: Str, role: Role) -> TestClient {
-  body = json.object().text("name", name).text("role", role.name).finish()
-  id = admin().post("/accounts", body).int_at("id")
-  with_token(name, admin().post("/accounts/{id}/token", "").text_at("token"))
-}
+pub fn with_server(scene: fn()) { test_db.run(main, database.Migrations.steps, scene) }
 
 // ## Samples
-
-fn register(client: TestClient, code: Str, required: Int = 3, limit: Str = "0.5") -> Reply {
-  client.post(
-    "/samples",
-    """
-      \{"code": {json.quote(code)}, "analyte": "acetic acid",
-        "required_replicates": {required}, "spread_limit_percent": {limit}}
-      """,
-  )
-}
 
 test "only a supervisor hands out tokens, and a new token ends the last one" {
   with_server(() => {
@@ -76,20 +65,6 @@ test "a sample needs a code of its own, and criteria that make sense" {
   })
 }
 
-fn new_sample(code: Str, required: Int = 3) -> Int {
-  register(admin(), code, required).int_at("id")
-}
-
-fn register_with_slope(code: Str, least_slope: Str) -> Reply {
-  admin().post(
-    "/samples",
-    """
-      \{"code": "{code}", "analyte": "acetic acid", "required_replicates": 2,
-        "spread_limit_percent": 1, "least_slope_mv_per_ml": {least_slope}}
-      """,
-  )
-}
-
 test "a sample's least slope is from 0 to 1,000,000, and is 0 if it's left out" {
   with_server(() => {
     expect admin().get("/samples/{new_sample("A")}").json_at("least_slope_mv_per_ml") == "0.000"
@@ -104,49 +79,6 @@ test "a sample's least slope is from 0 to 1,000,000, and is 0 if it's left out" 
 }
 
 // ## Uploads
-
-// A curve whose endpoint is halfway between its middle two readings.
-fn readings_around(endpoint: Milliliters) -> List<Reading> {
-  [
-    Reading { volume_ml: endpoint - 0.15, potential_mv: 100 },
-    Reading { volume_ml: endpoint - 0.05, potential_mv: 120 },
-    Reading { volume_ml: endpoint + 0.05, potential_mv: 320 },
-    Reading { volume_ml: endpoint + 0.15, potential_mv: 340 },
-  ]
-}
-
-// This makes another run's readings, with the same endpoint.
-fn raised(readings: [Reading], by: Millivolts) -> List<Reading> {
-  readings.map(reading => Reading { ..reading, potential_mv: reading.potential_mv + by })
-}
-
-fn send_run(
-  client: TestClient,
-  id: Int,
-  number: Int,
-  readings: List<Reading>,
-  aliquot: Str = "10",
-  titrant: Str = "0.1",
-) -> Reply {
-  client.post(
-    "/samples/{id}/runs",
-    """
-      \{"number": {number}, "titrant_mol_per_l": {titrant}, "aliquot_ml": {aliquot},
-        "readings": {json.encode(readings)}}
-      """,
-  )
-}
-
-// The concentration is a hundredth of the endpoint. Each number has readings of its own.
-fn upload(client: TestClient, id: Int, number: Int, endpoint: Milliliters) -> Reply {
-  send_run(client, id, number, raised(readings_around(endpoint), Millivolts(number)))
-}
-
-fn accepted(count: Int, mean: Str) -> Text {
-  `{"status":"accepted","agreeing_replicates":` + "{count},\"reported_mol_per_l\":{mean}}"
-}
-
-fn count_rows(query: Sql) -> Int { test_db.rows(query).size }
 
 test "a sample is accepted with its third agreeing run" {
   with_server(() => {
@@ -239,38 +171,6 @@ test "a run that's sent twice counts once" {
 
 // ## Endpoints
 
-// Reads a curve that's written as volume:potential, as in "24.2:194 24.3:233".
-fn points(text: Str) -> List<Reading> {
-  text.words().map(point => {
-    (volume, potential) = point.cut(':')
-    Reading {
-      volume_ml: json.decode<Milliliters>(volume),
-      potential_mv: json.decode<Millivolts>(potential else panic("each point has a colon")),
-    }
-  })
-}
-
-const curve_a: Str = "24.2:194 24.3:233 24.4:316 24.5:340"
-
-// A weak acid of 0.1 mol/L, stopped at 20 of its 25 mL.
-const stopped_early: Str = "0:243.6 4:174.9 8:151.8 12:134.5 16:117.7 20:96.9"
-
-// It needs 2 replicates within 1%.
-fn pair_sample(code: Str) -> Int { register(admin(), code, 2, "1").int_at("id") }
-
-// Returns the run's endpoint and concentration, as JSON.
-fn titrate(id: Int, number: Int, readings: List<Reading>, aliquot: Str = "25") -> (Text, Text) {
-  reply = send_run(admin(), id, number, readings, aliquot)
-  expect reply.status() == 201
-  (reply.json_at("endpoint_ml"), reply.json_at("mol_per_l"))
-}
-
-fn decision_of(id: Int) -> Text { admin().get("/samples/{id}").json_at("decision") }
-
-fn too_few(count: Int) -> Text {
-  `{"status":"too_few_replicates","agreeing_replicates":` + "{count},\"reported_mol_per_l\":null}"
-}
-
 test "runs that never reached the jump have no endpoint, and aren't accepted" {
   with_server(() => {
     (id, early) = (pair_sample("A"), points(stopped_early))
@@ -323,12 +223,6 @@ test "a step against the curve is judged by its own direction" {
 
 // ## The same readings twice
 
-fn is_same_as(reply: Reply, number: Int) -> Bool {
-  reply.status() == 409
-    and reply.text_at("code") == "same_readings"
-    and reply.text_at("error") == "run {number} already has those readings"
-}
-
 test "one file can't be uploaded as two runs of a sample" {
   with_server(() => {
     (id, a) = (pair_sample("A"), points(curve_a))
@@ -374,12 +268,6 @@ test "an excluded run's readings may be uploaded once more, to put its aliquot r
     expect first.json_at("readings") == json.encode(a)
     expect first.text_at("exclusion_reason") == "wrong aliquot"
   })
-}
-
-fn was_excluded_as(reply: Reply, number: Int) -> Bool {
-  is_conflict(reply, "was_excluded")
-    and reply.text_at("error")
-      == "run {number} was excluded with those readings, titrant and aliquot"
 }
 
 test "an analyst can't send an excluded run again unchanged, but a reviewer can" {
@@ -644,11 +532,6 @@ test "samples are listed in pages, and found by code or status" {
 
 // ## Exclusions
 
-fn exclude(client: TestClient, id: Int, number: Int, reason: Str = "air bubble") -> Reply {
-  body = json.object().text("reason", reason).finish()
-  client.post("/samples/{id}/runs/{number}/exclusion", body)
-}
-
 test "excluding a run decides again, and keeps its readings" {
   with_server(() => {
     (rex, id) = (hire("rex", :reviewer), new_sample("A", required: 2))
@@ -709,59 +592,6 @@ test "uploads and an exclusion at the same time all count in the decision" {
 }
 
 // ## Releases
-
-// With this aliquot, the concentration is the endpoint ÷ 250.
-fn run_at(client: TestClient, id: Int, number: Int, endpoint: Milliliters) -> Reply {
-  send_run(client, id, number, raised(readings_around(endpoint), Millivolts(number)), "25")
-}
-
-// A sample that needs 2 replicates within 1%, with a run at each endpoint.
-fn lot(
-  uploader: TestClient,
-  code: Str,
-  endpoints: [Milliliters] = [25, 25.1],
-  analyte: Str = "chloride",
-) -> Int {
-  body = """
-    \{"code": {json.quote(code)}, "analyte": {json.quote(analyte)}, "required_replicates": 2,
-      "spread_limit_percent": 1}
-    """
-  id = uploader.post("/samples", body).int_at("id")
-  for at, endpoint in endpoints {
-    expect run_at(uploader, id, at + 1, endpoint).status() == 201
-  }
-
-  id
-}
-
-// Its runs 3 and 4 agree on 0.08002. Run 1 is a stray, run 8 is excluded, and the rest have no
-// endpoint.
-fn scattered_lot(uploader: TestClient, code: Str) -> Int {
-  id = lot(uploader, code, [20.4])
-  _ = (run_at(uploader, id, 3, 20), run_at(uploader, id, 4, 20.01), run_at(uploader, id, 8, 40))
-  for number in [2, 5, 6, 7] { _ = straight_run(uploader, id, number) }
-  expect exclude(admin(), id, 8).json_at("decision") == accepted(2, "0.080020000")
-  id
-}
-
-// The default value and runs are those of a default `lot`.
-fn release(
-  client: TestClient,
-  id: Int,
-  value: Str = "0.1002",
-  runs: List<Int> = [1, 2],
-  note: Str? = none,
-) -> Reply {
-  rest = if note is some(text) { ", \"note\": {json.quote(text)}" } else { "" }
-  client.post(
-    "/samples/{id}/releases",
-    "\{\"reported_mol_per_l\": {value}, \"agreeing_runs\": {json.encode(runs)}{rest}}",
-  )
-}
-
-fn is_conflict(reply: Reply, code: Str) -> Bool {
-  reply.status() == 409 and reply.text_at("code") == code
-}
 
 test "a supervisor releases an accepted result, once" {
   with_server(() => {
@@ -916,15 +746,6 @@ test "of a release and an upload at once, just the first to get its turn is save
 
 // ## Most replicates have to agree
 
-fn disagreeing(count: Int) -> Text {
-  `{"status":"disagreeing","agreeing_replicates":` + "{count},\"reported_mol_per_l\":null}"
-}
-
-// A run with no endpoint.
-fn straight_run(client: TestClient, id: Int, number: Int) -> Reply {
-  send_run(client, id, number, raised(points("1:0 2:10 3:20"), Millivolts(number)), "25")
-}
-
 test "a wild run can't move the result to two strays" {
   with_server(() => {
     (ann, rex) = (hire("ann", :analyst), hire("rex", :reviewer))
@@ -997,16 +818,6 @@ test "an exclusion decides an earlier acceptance again" {
 }
 
 // ## Withdrawals
-
-fn withdraw(
-  client: TestClient,
-  id: Int,
-  number: Int,
-  reason: Str = "third run requested",
-) -> Reply {
-  body = json.object().text("reason", reason).finish()
-  client.post("/samples/{id}/releases/{number}/withdrawal", body)
-}
 
 test "a withdrawn release is kept, and its sample may change and be released again" {
   with_server(() => {
@@ -1088,11 +899,6 @@ test "the first withdrawal stands, even if several come at once" {
 
 // ## Finding releases
 
-fn listed_codes(query: Str) -> List<Text> {
-  reply = admin().get("/samples?{query}")
-  List.filled_by(reply.int_at("items.size"), at => reply.text_at("items.{at}.code"))
-}
-
 test "samples show whether a release stands, and are found by that" {
   with_server(() => {
     ann = hire("ann", :analyst)
@@ -1148,17 +954,6 @@ test "a sample from before releases has none, and its exported result outlasts t
 }
 
 // ## Corrections
-
-fn correct(
-  client: TestClient,
-  id: Int,
-  code: Str,
-  analyte: Str = "chloride",
-  reason: Str = "digits swapped",
-) -> Reply {
-  body = json.object().text("code", code).text("analyte", analyte).text("reason", reason).finish()
-  client.post("/samples/{id}/corrections", body)
-}
 
 test "a corrected sample goes by its new code and analyte, and keeps its runs and decision" {
   with_server(() => {
@@ -1412,56 +1207,11 @@ test "only the token that an account was given last works" (renewed: AccountIds)
   })
 }
 
-// A request for each route that writes. Any of them would be saved after `prepare`.
-table Write   | route: Str                                 | body: Str {
-  add_account | "/accounts"                                | `{"name": "eve", "role": "supervisor"}`
-  renew       | "/accounts/:id/token"                      | `{}`
-  register    | "/samples"                                 | `{"code": "B", "analyte": "x", "required_replicates": 1, "spread_limit_percent": 1}`
-  upload      | "/samples/:id/runs"                        | `{"number": 2, "titrant_mol_per_l": 1, "aliquot_ml": 1, "readings": [{"volume_ml": 1, "potential_mv": 1}]}`
-  exclude     | "/samples/:id/runs/:number/exclusion"      | `{"reason": "spite"}`
-  release     | "/samples/:id/releases"                    | `{"reported_mol_per_l": 0.25, "agreeing_runs": [1], "note": "seen"}`
-  withdraw    | "/samples/:id/releases/:number/withdrawal" | `{"reason": "spite"}`
-  correct     | "/samples/:id/corrections"                 | `{"code": "B", "analyte": "x", "reason": "spite"}`
-}
-
-// Returns a supervisor who may send the write, and its path.
-fn prepare(write: Write) -> (TestClient, Text) {
-  // Sue's account and the sample both have the id 2.
-  (sue, _, id) = (hire("sue", :supervisor), new_sample("first"), new_sample("A", required: 1))
-  _ = upload(admin(), id, 1, 25)
-  if write is :withdraw { _ = release(sue, id, "0.25", [1]) }
-  (sue, write.route.replace(":id", "{id}").replace(":number", "1"))
-}
-
 test "those are all of the routes that write" {
   with_server(() => {
     writes = served_routes().filter(((method, _)) => method != "GET").map(((_, route)) => route)
     expect writes.sorted() == Write.all.map(write => copy write.route).sorted()
   })
-}
-
-// Takes a lock in the scene's database, as a slow transaction would, and keeps it for a while.
-fn hold(lock: sql.Statement, span: Duration) {
-  with db.Pool = db.new_pool(), db.Db = test_db.of_scene() {
-    db.transaction_no_retry(tx => {
-      _ = tx.execute_and_count(lock)
-      wait(span)
-    })
-  }
-}
-
-fn after(delay: Duration, call: fn() -> Reply) -> Reply {
-  wait(delay)
-  call()
-}
-
-fn everything_saved() -> List<List<Text?>> {
-  test_db.rows("""
-    select account::text from account union all select sample::text from sample
-    union all select run::text from run union all select reading::text from reading
-    union all select release::text from release
-    union all select correction::text from correction order by 1
-    """)
 }
 
 type Delay = in_its_body | in_the_database
@@ -1502,10 +1252,6 @@ test "later writes can't keep a token's replacement waiting" {
 }
 
 // ## Text that shows nothing
-
-fn add_account(name: Str) -> Reply {
-  admin().post("/accounts", json.object().text("name", name).text("role", "analyst").finish())
-}
 
 test "text that shows nothing is no code, analyte, name, note or reason" {
   with_server(() => {
@@ -1654,8 +1400,6 @@ test "blank text that an earlier build saved is still shown, and its sample and 
 
 // ## Late retries
 
-fn keyed(client: TestClient, key: Str) -> TestClient { client.with_header("idempotency-key", key) }
-
 test "a retry after a day, or a year, gets its first reply and undoes nothing" {
   with_server(() => {
     (ann, rex) = (hire("ann", :analyst), hire("rex", :reviewer))
@@ -1746,27 +1490,6 @@ test "a token is made afresh, even under a key that's been used" {
 }
 
 // ## Exports
-// A scene begins on 2027-03-01, just after 09:00 UTC.
-
-data Line { code: Text, analyte: Text, reported_mol_per_l: Text, agreeing_replicates: Int }
-Line is csv.Csv
-
-fn exported(day: Str) -> List<Line> {
-  reply = admin().get("/results.csv?day={day}")
-  expect reply.status() == 200
-  csv.decode<Line>(reply.body, ',')
-}
-
-fn exported_codes(day: Str) -> List<Text> { exported(day).map(line => line.code) }
-
-fn moment(text: Str) -> Moment { time.parse(text) else panic("it's a timestamp") }
-
-// Time passes quickest while the server is off.
-fn skip(span: Duration) {
-  kill()
-  wait(span)
-  start([])
-}
 
 test "the export has only accepted results, and only for a supervisor" {
   with_server(() => {
@@ -1926,35 +1649,6 @@ test "an ordinary code is exported as it is, and leading zeros are protected" {
 }
 
 // ## The release sheet
-
-// The sheet's lines, after its header.
-fn release_lines(day: Str) -> List<Text> {
-  reply = admin().get("/releases.csv?day={day}")
-  expect reply.status() == 200
-  lines = reply.body.trim_prefix("\u{feff}").lines().map(line => copy line)
-  expect lines[0]
-    == "event,code,analyte,release_number,reported_mol_per_l,agreeing_count,left_out_count,"
-      + "excluded_count,account_id,account_name,at,remark"
-  copy lines[1..]
-}
-
-data Event is csv.Csv {
-  event: Text,
-  code: Text,
-  analyte: Text,
-  release_number: Int,
-  account_name: Text,
-  at: Text,
-  remark: Text,
-}
-
-fn events(day: Str) -> List<Event> {
-  csv.decode<Event>(admin().get("/releases.csv?day={day}").body, ',')
-}
-
-fn event_names(day: Str) -> List<Text> {
-  events(day).map(row => "{row.event} {row.code} {row.release_number}")
-}
 
 test "a day's release sheet has that day's events, and later ones leave it alone" {
   with_server(() => {
@@ -2639,21 +2333,6 @@ test "a release stands only under the name in its row, whatever comes at once" (
 
 // ## Faults and stray statements
 
-// Commits the statements together, or returns the name of the database's rule that refused them.
-// Any other refusal fails the test, so that a foreign key or a typo can't pass for a rule.
-fn broken_rule(statements: [sql.Statement]) -> Text? {
-  with db.Pool = db.new_pool(), db.Db = test_db.of_scene() {
-    db.transaction(tx => for statement in statements { tx.execute(statement) }) catch e {
-      detail = "{e.detail()}"
-      name =
-        detail.strip_prefix("it broke the rule ") else detail.cut_text("(violates ").1 else detail
-      return copy name.trim_suffix(")")
-    }
-  }
-
-  none
-}
-
 test "the database refuses to erase a reading, a run or a reason" {
   with_server(() => {
     id = new_sample("A")
@@ -2691,8 +2370,6 @@ test "the database refuses to erase a reading, a run or a reason" {
     ]) is none
   })
 }
-
-fn add_reading(number: Int) -> sql.Statement { "insert into reading values (1, {number}, 40, 500)" }
 
 test "the database refuses to add a reading to a run that's already saved" {
   with_server(() => {
@@ -2880,15 +2557,6 @@ test "the database refuses a standing release that doesn't match its sample, or 
     expect withdraw(admin(), id, 1).status() == 201
     expect broken_rule(changes) is none
   })
-}
-
-// Each pair is a code and an analyte of the first sample.
-fn stray_correction(number: Int, from: (Str, Str), to: (Str, Str)) -> sql.Statement {
-  "insert into correction values (1, {number}, {from.0}, {from.1}, {to.0}, {to.1}, 'stray', 1, now())"
-}
-
-fn stray_rename(to: (Str, Str)) -> sql.Statement {
-  "update sample set code = {to.0}, analyte = {to.1} where id = 1"
 }
 
 test "the database takes a new code or analyte only with its correction, and keeps that" {
