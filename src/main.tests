@@ -13,11 +13,11 @@ import ./signoff { Release }
 import ./tests/helpers/api {
   Line, accepted, add_account, admin, correct, decision_of, disagreeing, event_names, events,
   exclude, exported, exported_codes, hire, is_conflict, is_same_as, keyed, listed_codes, moment,
-  register, register_with_slope, release, release_lines, run_at, send_run, titrate, too_few, upload,
-  was_excluded_as, with_token, withdraw,
+  register, release, release_lines, run_at, send_run, titrate, too_few, upload, was_excluded_as,
+  with_token, withdraw,
 }
 import ./tests/helpers/fixtures {
-  curve_a, lot, new_sample, pair_sample, points, raised, readings_around, scattered_lot,
+  agreeing_pair, curve_a, new_sample, points, raised, readings_around, scattered_sample,
   stopped_early, straight_run,
 }
 import ./tests/helpers/scene {
@@ -67,13 +67,14 @@ test "a sample needs a code of its own, and criteria that make sense" {
 
 test "a sample's least slope is from 0 to 1,000,000, and is 0 if it's left out" {
   with_server(() => {
-    expect admin().get("/samples/{new_sample("A")}").json_at("least_slope_mv_per_ml") == "0.000"
+    expect admin().get("/samples/{new_sample(admin(), "A")}").json_at("least_slope_mv_per_ml")
+      == "0.000"
     for slope in ["0", "0.001", "1000000"] {
-      expect register_with_slope("slope {slope}", slope).status() == 201
+      expect register(admin(), "slope {slope}", least_slope: slope).status() == 201
     }
 
     for slope in ["-1", "-0.001", "0.0001", "1000000.001"] {
-      expect register_with_slope("B", slope).status() == 400
+      expect register(admin(), "B", least_slope: slope).status() == 400
     }
   })
 }
@@ -82,7 +83,7 @@ test "a sample's least slope is from 0 to 1,000,000, and is 0 if it's left out" 
 
 test "a sample is accepted with its third agreeing run" {
   with_server(() => {
-    (ann, id) = (hire("ann", :analyst), new_sample("A"))
+    (ann, id) = (hire("ann", :analyst), new_sample(admin(), "A", required: 3, limit: "0.5"))
     first = upload(ann, id, 1, 25)
     expect first.status() == 201
     expect first.json_at("endpoint_ml") == "25.0000" and first.json_at("mol_per_l") == "0.250000000"
@@ -106,7 +107,7 @@ test "a run uses its sample's reaction" {
 
 test "a run with no endpoint is kept, and isn't a replicate" {
   with_server(() => {
-    id = new_sample("A", required: 1)
+    id = new_sample(admin(), "A", required: 1)
     reply = send_run(admin(), id, 1, copy readings_around(25)[..3])
     expect reply.status() == 201 and reply.json_at("endpoint_ml") == "null"
     expect reply.text_at("decision.status") == "too_few_replicates"
@@ -116,7 +117,7 @@ test "a run with no endpoint is kept, and isn't a replicate" {
 
 test "an upload that's refused saves nothing" {
   with_server(() => {
-    (id, good) = (new_sample("A"), readings_around(25))
+    (id, good) = (new_sample(admin(), "A"), readings_around(25))
     expect send_run(anonymous(), id, 1, good).status() == 401
     expect send_run(admin(), id + 1, 1, good).status() == 404
     for number in [0, 201] { expect send_run(admin(), id, number, good).status() == 400 }
@@ -131,7 +132,7 @@ test "an upload that's refused saves nothing" {
 
 test "a number with too many places, or out of range, is refused and never rounded" {
   with_server(() => {
-    id = new_sample("A")
+    id = new_sample(admin(), "A")
     for titrant in ["0", "0.1000000001", "1000.000000001"] {
       expect send_run(admin(), id, 1, readings_around(25), "1000", titrant).status() == 400
     }
@@ -160,7 +161,7 @@ test "a number with too many places, or out of range, is refused and never round
 
 test "a run that's sent twice counts once" {
   with_server(() => {
-    id = new_sample("A", required: 2)
+    id = new_sample(admin(), "A")
     statuses = tasks.map_index(2, _ => upload(admin(), id, 1, 25).status())
     expect statuses.sorted() == [201, 409]
     expect upload(admin(), id, 1, 26).status() == 409
@@ -173,7 +174,7 @@ test "a run that's sent twice counts once" {
 
 test "runs that never reached the jump have no endpoint, and aren't accepted" {
   with_server(() => {
-    (id, early) = (pair_sample("A"), points(stopped_early))
+    (id, early) = (new_sample(admin(), "A"), points(stopped_early))
     expect titrate(id, 1, early) == ("null", "null")
     expect titrate(id, 2, raised(early, 0.1)) == ("null", "null")
     expect decision_of(id) == too_few(0)
@@ -188,16 +189,16 @@ test "runs that never reached the jump have no endpoint, and aren't accepted" {
 test "noise has an endpoint only if its sample's least slope allows it" {
   with_server(() => {
     noise = points("10:143 11:139 12:134 13:130 14:127")
-    expect titrate(pair_sample("A"), 1, noise) == ("11.5000", "0.046000000")
-    expect titrate(register_with_slope("B", "50").int_at("id"), 1, noise) == ("null", "null")
+    expect titrate(new_sample(admin(), "A"), 1, noise) == ("11.5000", "0.046000000")
+    expect titrate(new_sample(admin(), "B", least_slope: "50"), 1, noise) == ("null", "null")
   })
 }
 
 test "a step that's exactly at the least slope counts" {
   with_server(() => {
-    expect titrate(register_with_slope("A", "830").int_at("id"), 1, points(curve_a))
+    expect titrate(new_sample(admin(), "A", least_slope: "830"), 1, points(curve_a))
       == ("24.3427", "0.097370800")
-    expect titrate(register_with_slope("B", "830.001").int_at("id"), 1, points(curve_a))
+    expect titrate(new_sample(admin(), "B", least_slope: "830.001"), 1, points(curve_a))
       == ("null", "null")
   })
 }
@@ -205,19 +206,19 @@ test "a step that's exactly at the least slope counts" {
 test "of equally steep sign changes, the middle one is the endpoint, or the later of two" {
   with_server(() => {
     three = points("24:0 24.1:1 24.2:6 24.3:10 24.4:15 24.5:19 24.6:24 24.7:25")
-    expect titrate(pair_sample("A"), 1, three) == ("24.3500", "0.097400000")
+    expect titrate(new_sample(admin(), "A"), 1, three) == ("24.3500", "0.097400000")
     two = points("24:0 24.1:1 24.2:6 24.3:10 24.4:15 24.5:16")
-    expect titrate(pair_sample("B"), 1, two).0 == "24.3200"
+    expect titrate(new_sample(admin(), "B"), 1, two).0 == "24.3200"
     one_through_zeros = points("1:0 2:1 3:3 4:5 5:7 6:8")
-    expect titrate(pair_sample("C"), 1, one_through_zeros).0 == "3.0000"
+    expect titrate(new_sample(admin(), "C"), 1, one_through_zeros).0 == "3.0000"
   })
 }
 
 test "a step against the curve is judged by its own direction" {
   with_server(() => {
     against = points("0:0 1:-100 2:-99 3:-199")
-    expect titrate(pair_sample("A"), 1, against).0 == "1.5000"
-    expect titrate(register_with_slope("B", "1.001").int_at("id"), 1, against).0 == "null"
+    expect titrate(new_sample(admin(), "A"), 1, against).0 == "1.5000"
+    expect titrate(new_sample(admin(), "B", least_slope: "1.001"), 1, against).0 == "null"
   })
 }
 
@@ -225,7 +226,7 @@ test "a step against the curve is judged by its own direction" {
 
 test "one file can't be uploaded as two runs of a sample" {
   with_server(() => {
-    (id, a) = (pair_sample("A"), points(curve_a))
+    (id, a) = (new_sample(admin(), "A"), points(curve_a))
     _ = titrate(id, 1, a)
     expect send_run(admin(), id, 1, a, "25").text_at("code") == "number_taken"
 
@@ -236,13 +237,13 @@ test "one file can't be uploaded as two runs of a sample" {
 
     _ = titrate(id, 2, points("24.2:194 24.3:233 24.4:316 24.5:340.001"))
     expect decision_of(id) == accepted(2, "0.097370800")
-    _ = titrate(pair_sample("B"), 1, a)
+    _ = titrate(new_sample(admin(), "B"), 1, a)
   })
 }
 
 test "the other refusals come before the same readings, and so does a retry's first reply" {
   with_server(() => {
-    (id, a) = (pair_sample("A"), points(curve_a))
+    (id, a) = (new_sample(admin(), "A"), points(curve_a))
     retrying = admin().with_header("idempotency-key", "up")
     first = send_run(retrying, id, 1, a)
     again = send_run(retrying, id, 1, a)
@@ -258,7 +259,7 @@ test "the other refusals come before the same readings, and so does a retry's fi
 
 test "an excluded run's readings may be uploaded once more, to put its aliquot right" {
   with_server(() => {
-    (id, a) = (pair_sample("A"), points(curve_a))
+    (id, a) = (new_sample(admin(), "A"), points(curve_a))
     _ = titrate(id, 1, a)
     expect exclude(hire("rex", :reviewer), id, 1, "wrong aliquot").status() == 201
     expect titrate(id, 2, a, aliquot: "20") == ("24.3427", "0.121713500")
@@ -273,7 +274,7 @@ test "an excluded run's readings may be uploaded once more, to put its aliquot r
 test "an analyst can't send an excluded run again unchanged, but a reviewer can" {
   with_server(() => {
     (ann, rex) = (hire("ann", :analyst), hire("rex", :reviewer))
-    (id, second) = (lot(ann, "A"), raised(readings_around(25.1), 2))
+    (id, second) = (new_sample(ann, "A", agreeing_pair), raised(readings_around(25.1), 2))
     expect exclude(rex, id, 2).status() == 201
 
     saved = everything_saved()
@@ -293,7 +294,7 @@ test "an analyst can't send an excluded run again unchanged, but a reviewer can"
 test "the other refusals come before an excluded run, and so does a retry's first reply" {
   with_server(() => {
     ann = hire("ann", :analyst)
-    (id, a) = (lot(ann, "A"), points(curve_a))
+    (id, a) = (new_sample(ann, "A", agreeing_pair), points(curve_a))
     first = send_run(keyed(ann, "up"), id, 3, a)
     expect exclude(admin(), id, 3).status() == 201
     again = send_run(keyed(ann, "up"), id, 3, a)
@@ -309,7 +310,7 @@ test "the other refusals come before an excluded run, and so does a retry's firs
 
 test "of eight uploads of one file at once, just one is saved" {
   with_server(() => {
-    id = pair_sample("A")
+    id = new_sample(admin(), "A")
     replies = tasks.map_index(8, at => send_run(admin(), id, at + 1, points(curve_a), "25"))
     saved = admin().get("/samples/{id}").int_at("runs.0.number")
     expect replies.count(reply => reply.status() == 201) == 1
@@ -338,7 +339,7 @@ type Round { is_second_sample: Bool, excluded: FewRuns?, files: Files }
 type Rounds = List<Round> where 5 <= it.size <= 8
 
 fn compare_files_with_model(rounds: [Round]) {
-  ids = [new_sample("A"), new_sample("B")]
+  ids = [new_sample(admin(), "A"), new_sample(admin(), "B")]
   var included: List<Map<File, Int>> = [Map(), Map()], sent = 0
   for round in rounds {
     at = if round.is_second_sample { 1 } else { 0 }
@@ -394,7 +395,7 @@ type Sendings = List<Sending> where 3 <= it.size <= 6
 // Each run that's saved is excluded at once. Then an analyst sends them all again.
 fn compare_exclusions_with_model(sendings: [Sending]) {
   staff = Role.all.map(role => hire(role.name, role))
-  ids = [new_sample("A"), new_sample("B")]
+  ids = [new_sample(admin(), "A"), new_sample(admin(), "B")]
   var excluded = Map<(Int, File, Amounts), Int>()
   for at, sent in sendings + sendings.map(sent => Sending { ..sent, by: :analyst }) {
     (id, number) = (ids[Int(sent.is_second_sample)], 100 - at)
@@ -443,7 +444,7 @@ test "an analyst can't slip a run back in while it's being excluded" {
   (exclusion_delay, upload_delay) = each((100ms, 100ms), (100ms, 200ms), (200ms, 100ms))
   with_server(() => {
     ann = hire("ann", :analyst)
-    id = lot(ann, "A")
+    id = new_sample(ann, "A", agreeing_pair)
     (_, excluded, uploaded) = tasks.all(
       () => hold("update sample set status = status", 1s),
       () => after(exclusion_delay, () => exclude(admin(), id, 2)),
@@ -492,7 +493,7 @@ test "runs from before these rules keep their results, and their readings are co
 
 test "a sample shows its runs, and which of them its value comes from" {
   with_server(() => {
-    (ann, id) = (hire("ann", :analyst), new_sample("A"))
+    (ann, id) = (hire("ann", :analyst), new_sample(admin(), "A", required: 3, limit: "0.5"))
     endpoints: List<Milliliters> = [25, 25.2, 25.01, 25.02]
     for at, endpoint in endpoints { _ = upload(ann, id, at + 1, endpoint) }
 
@@ -517,7 +518,7 @@ test "a sample shows its runs, and which of them its value comes from" {
 
 test "samples are listed in pages, and found by code or status" {
   with_server(() => {
-    ids = ["A", "B", "C"].map(code => new_sample(code, required: 1))
+    ids = ["A", "B", "C"].map(code => new_sample(admin(), code, required: 1))
     _ = upload(admin(), ids[1], 1, 25)
 
     first = admin().get("/samples?limit=2")
@@ -534,7 +535,7 @@ test "samples are listed in pages, and found by code or status" {
 
 test "excluding a run decides again, and keeps its readings" {
   with_server(() => {
-    (rex, id) = (hire("rex", :reviewer), new_sample("A", required: 2))
+    (rex, id) = (hire("rex", :reviewer), new_sample(admin(), "A"))
     _ = upload(rex, id, 1, 25)
     _ = upload(rex, id, 2, 30)
     expect upload(rex, id, 3, 25.02).text_at("decision.status") == "disagreeing"
@@ -553,7 +554,7 @@ test "excluding a run decides again, and keeps its readings" {
 
 test "an exclusion needs a reviewer, a reason and a run" {
   with_server(() => {
-    (ann, id) = (hire("ann", :analyst), new_sample("A"))
+    (ann, id) = (hire("ann", :analyst), new_sample(admin(), "A"))
     _ = upload(ann, id, 1, 25)
     expect exclude(ann, id, 1).status() == 403 and exclude(anonymous(), id, 1).status() == 401
     for reason in ["", " \n"] { expect exclude(admin(), id, 1, reason).status() == 400 }
@@ -564,7 +565,7 @@ test "an exclusion needs a reviewer, a reason and a run" {
 
 test "the first reason stands, even if two reviewers give theirs at once" {
   with_server(() => {
-    (reviewers, id) = ([hire("rex", :reviewer), hire("ria", :reviewer)], new_sample("A"))
+    (reviewers, id) = ([hire("rex", :reviewer), hire("ria", :reviewer)], new_sample(admin(), "A"))
     _ = upload(admin(), id, 1, 25)
     statuses = tasks.map_index(2, i => exclude(reviewers[i], id, 1, "reason {i}").status())
     expect statuses.sorted() == [201, 409]
@@ -579,7 +580,7 @@ test "the first reason stands, even if two reviewers give theirs at once" {
 
 test "uploads and an exclusion at the same time all count in the decision" {
   with_server(() => {
-    (ann, rex, id) = (hire("ann", :analyst), hire("rex", :reviewer), new_sample("A"))
+    (ann, rex, id) = (hire("ann", :analyst), hire("rex", :reviewer), new_sample(admin(), "A"))
     _ = upload(ann, id, 9, 30)
     statuses = tasks.map_index(6, i => {
       if i == 0 { return exclude(rex, id, 9).status() }
@@ -596,7 +597,7 @@ test "uploads and an exclusion at the same time all count in the decision" {
 test "a supervisor releases an accepted result, once" {
   with_server(() => {
     (ann, rex, qa) = (hire("ann", :analyst), hire("rex", :reviewer), hire("QA one", :supervisor))
-    id = lot(ann, "LOT-1", [25])
+    id = new_sample(ann, "LOT-1", [25])
     expect is_conflict(release(qa, id, "0.1", [1]), "not_accepted")
     expect run_at(ann, id, 2, 25.1).json_at("decision") == accepted(2, "0.100200000")
     before = ann.get("/samples/{id}")
@@ -627,7 +628,7 @@ test "a supervisor releases an accepted result, once" {
 
 test "a release needs exactly the sample's value and runs" {
   with_server(() => {
-    id = lot(hire("ann", :analyst), "A")
+    id = new_sample(hire("ann", :analyst), "A", agreeing_pair)
     for value in ["0.100200001", "0.100199999", "0", "-0.1002"] {
       expect is_conflict(release(admin(), id, value), "result_changed")
     }
@@ -646,7 +647,7 @@ test "a release needs exactly the sample's value and runs" {
 test "a release that leaves a run out needs a note" {
   with_server(() => {
     (ann, qa) = (hire("ann", :analyst), hire("QA one", :supervisor))
-    id = scattered_lot(ann, "A")
+    id = scattered_sample(ann, "A")
     expect is_conflict(release(qa, id, "0.08002", [3, 4]), "note_needed")
     for note in ["", " \n", "é".repeat(2001)] {
       expect release(qa, id, "0.08002", [3, 4], note).status() == 400
@@ -660,7 +661,7 @@ test "a release that leaves a run out needs a note" {
     expect release(retrying, id, "0.08002", [3, 4], "=see deviation 12").body == noted.body
 
     // A run with no endpoint is enough.
-    other = lot(ann, "B")
+    other = new_sample(ann, "B", agreeing_pair)
     _ = send_run(ann, other, 3, points("1:0 2:1 3:2 4:3"), "25")
     expect is_conflict(release(qa, other), "note_needed")
     expect release(qa, other, note: "é".repeat(2000)).json_at("left_out_runs") == "[3]"
@@ -670,7 +671,7 @@ test "a release that leaves a run out needs a note" {
 test "a release gets the first refusal that applies" {
   with_server(() => {
     (ann, qa) = (hire("ann", :analyst), hire("QA one", :supervisor))
-    id = lot(qa, "A", [25])
+    id = new_sample(qa, "A", [25])
     _ = send_run(admin(), id, 3, points("1:0 2:1 3:2 4:3"), "25")
     expect is_conflict(release(qa, id, "1"), "not_accepted")
     _ = run_at(ann, id, 2, 25.1)
@@ -686,7 +687,7 @@ test "a release gets the first refusal that applies" {
 
 test "of eight releases at once, just one is saved" {
   with_server(() => {
-    id = lot(hire("ann", :analyst), "A")
+    id = new_sample(hire("ann", :analyst), "A", agreeing_pair)
     replies = tasks.map_index(8, _ => release(admin(), id))
     expect replies.count(reply => reply.status() == 201) == 1
     expect replies.count(reply => is_conflict(reply, "already_released")) == 7
@@ -696,7 +697,7 @@ test "of eight releases at once, just one is saved" {
 test "a released sample takes no upload or exclusion" {
   with_server(() => {
     ann = hire("ann", :analyst)
-    (id, retrying) = (lot(ann, "LOT-1", [25]), ann.with_header("idempotency-key", "up"))
+    (id, retrying) = (new_sample(ann, "LOT-1", [25]), ann.with_header("idempotency-key", "up"))
     second = run_at(retrying, id, 2, 25.1)
     expect release(admin(), id).status() == 201
     saved = everything_saved()
@@ -718,7 +719,7 @@ test "a released sample takes no upload or exclusion" {
     expect everything_saved() == saved
 
     // Another sample is free until its own release.
-    other = scattered_lot(ann, "LOT-2")
+    other = scattered_sample(ann, "LOT-2")
     expect release(admin(), other, "0.08002", [3, 4], "scatter").status() == 201
     expect is_conflict(exclude(admin(), other, 8), "already_excluded")
   })
@@ -728,7 +729,7 @@ test "of a release and an upload at once, just the first to get its turn is save
   (release_delay, upload_delay) = each((100ms, 100ms), (100ms, 200ms), (200ms, 100ms))
   with_server(() => {
     ann = hire("ann", :analyst)
-    id = lot(ann, "A")
+    id = new_sample(ann, "A", agreeing_pair)
     (_, released, uploaded) = tasks.all(
       () => hold("update sample set status = status", 1s),
       () => after(release_delay, () => release(admin(), id)),
@@ -749,7 +750,7 @@ test "of a release and an upload at once, just the first to get its turn is save
 test "a wild run can't move the result to two strays" {
   with_server(() => {
     (ann, rex) = (hire("ann", :analyst), hire("rex", :reviewer))
-    id = lot(ann, "A", [25, 25.01, 25.02, 25.03, 25.6, 25.62])
+    id = new_sample(ann, "A", [25, 25.01, 25.02, 25.03, 25.6, 25.62])
     expect decision_of(id) == accepted(4, "0.100060000")
 
     expect run_at(ann, id, 7, 28.4).json_at("decision") == disagreeing(2)
@@ -762,12 +763,12 @@ test "a wild run can't move the result to two strays" {
 test "half of the replicates aren't enough, and a run with no endpoint isn't one" {
   with_server(() => {
     ann = hire("ann", :analyst)
-    half = lot(ann, "A", [24, 25, 25.1, 26])
+    half = new_sample(ann, "A", [24, 25, 25.1, 26])
     expect decision_of(half) == disagreeing(2)
     expect run_at(ann, half, 5, 25.05).json_at("decision") == accepted(3, "0.100200000")
-    expect decision_of(lot(ann, "B", [25, 25.05, 26, 26.05, 28])) == disagreeing(2)
+    expect decision_of(new_sample(ann, "B", [25, 25.05, 26, 26.05, 28])) == disagreeing(2)
 
-    pair = lot(ann, "C")
+    pair = new_sample(ann, "C", agreeing_pair)
     for number in [3, 4] {
       expect straight_run(ann, pair, number).json_at("decision") == accepted(2, "0.100200000")
     }
@@ -822,7 +823,7 @@ test "an exclusion decides an earlier acceptance again" {
 test "a withdrawn release is kept, and its sample may change and be released again" {
   with_server(() => {
     (ann, rex, qa) = (hire("ann", :analyst), hire("rex", :reviewer), hire("QA one", :supervisor))
-    id = lot(ann, "LOT-1")
+    id = new_sample(ann, "LOT-1", agreeing_pair)
     first = release(qa, id, runs: [2, 1])
     decided_at = ann.get("/samples/{id}").text_at("decided_at")
 
@@ -856,7 +857,7 @@ test "a withdrawn release is kept, and its sample may change and be released aga
 test "a supervisor can't release their own run, but may withdraw another's release of it" {
   with_server(() => {
     (ann, qa, sue) = (hire("ann", :analyst), hire("QA one", :supervisor), hire("sue", :supervisor))
-    id = lot(ann, "A", [25])
+    id = new_sample(ann, "A", [25])
     _ = run_at(qa, id, 2, 25.1)
     expect is_conflict(release(qa, id), "own_runs")
     expect release(sue, id).status() == 201
@@ -872,7 +873,7 @@ test "a supervisor can't release their own run, but may withdraw another's relea
 
 test "a late retry gets its first reply, and releases or withdraws nothing" {
   with_server(() => {
-    id = lot(hire("ann", :analyst), "A")
+    id = new_sample(hire("ann", :analyst), "A", agreeing_pair)
     releasing = admin().with_header("idempotency-key", "sign")
     withdrawing = admin().with_header("idempotency-key", "unsign")
     (released, withdrawn) = (release(releasing, id, note: "checked"), withdraw(withdrawing, id, 1))
@@ -888,7 +889,7 @@ test "a late retry gets its first reply, and releases or withdraws nothing" {
 
 test "the first withdrawal stands, even if several come at once" {
   with_server(() => {
-    id = lot(hire("ann", :analyst), "A")
+    id = new_sample(hire("ann", :analyst), "A", agreeing_pair)
     _ = release(admin(), id)
     replies = tasks.map_index(4, i => withdraw(admin(), id, 1, "reason {i}"))
     expect replies.count(reply => is_conflict(reply, "already_withdrawn")) == 3
@@ -902,8 +903,10 @@ test "the first withdrawal stands, even if several come at once" {
 test "samples show whether a release stands, and are found by that" {
   with_server(() => {
     ann = hire("ann", :analyst)
-    ids = ["waiting", "released", "withdrawn", "again"].map(code => lot(ann, code))
-    _ = lot(ann, "unfinished", [25])
+    ids = ["waiting", "released", "withdrawn", "again"].map(
+      code => new_sample(ann, code, agreeing_pair)
+    )
+    _ = new_sample(ann, "unfinished", [25])
     expect listed_codes("status=accepted&released=false").size == 4
     expect listed_codes("released=true") == []
 
@@ -958,7 +961,7 @@ test "a sample from before releases has none, and its exported result outlasts t
 test "a corrected sample goes by its new code and analyte, and keeps its runs and decision" {
   with_server(() => {
     (ann, rex) = (hire("ann", :analyst), hire("rex", :reviewer))
-    id = lot(ann, "LOT-14", analyte: "chlorid")
+    id = new_sample(ann, "LOT-14", agreeing_pair, analyte: "chlorid")
     before = ann.get("/samples/{id}")
     expect before.json_at("decision") == accepted(2, "0.100200000")
     expect before.json_at("corrections") == "[]"
@@ -996,8 +999,10 @@ test "a corrected sample goes by its new code and analyte, and keeps its runs an
 test "a correction frees the old code, and can't take another sample's or change nothing" {
   with_server(() => {
     (ann, rex) = (hire("ann", :analyst), hire("rex", :reviewer))
-    (id, retrying) =
-      (lot(ann, "LOT-14", analyte: "chlorid"), rex.with_header("idempotency-key", "fix"))
+    (id, retrying) = (
+      new_sample(ann, "LOT-14", agreeing_pair, analyte: "chlorid"),
+      rex.with_header("idempotency-key", "fix"),
+    )
     first = correct(retrying, id, "LOT-41")
     expect register(ann, "LOT-14").status() == 201
 
@@ -1014,7 +1019,7 @@ test "a correction frees the old code, and can't take another sample's or change
 test "a correction needs a reviewer, a sample, and just a code, an analyte and a reason" {
   with_server(() => {
     (ann, rex) = (hire("ann", :analyst), hire("rex", :reviewer))
-    id = lot(ann, "LOT-41")
+    id = new_sample(ann, "LOT-41", agreeing_pair)
     saved = everything_saved()
     expect correct(ann, id, "LOT-42").status() == 403
     expect correct(anonymous(), id, "LOT-42").status() == 401
@@ -1046,8 +1051,10 @@ test "a correction needs a reviewer, a sample, and just a code, an analyte and a
 test "a sample lists all of its corrections, and still takes runs" {
   with_server(() => {
     (ann, rex, qa) = (hire("ann", :analyst), hire("rex", :reviewer), hire("QA one", :supervisor))
-    (id, retrying) =
-      (lot(ann, "LOT-14", analyte: "chlorid"), rex.with_header("idempotency-key", "fix"))
+    (id, retrying) = (
+      new_sample(ann, "LOT-14", agreeing_pair, analyte: "chlorid"),
+      rex.with_header("idempotency-key", "fix"),
+    )
     first = correct(retrying, id, "LOT-41")
     second = correct(qa, id, "LOT-41", "sodium chloride", "as on the order")
     expect second.status() == 201 and second.int_at("number") == 2
@@ -1067,7 +1074,7 @@ test "of two corrections and a registration at once, just one gets the code" {
   with_server(() => {
     (ann, rex) = (hire("ann", :analyst), hire("rex", :reviewer))
     codes = ["A", "B"]
-    ids = codes.map(code => lot(ann, code, []))
+    ids = codes.map(code => new_sample(ann, code))
     replies = tasks.map_index(3, at => {
       if at < 2 { correct(rex, ids[at], "LOT-50") } else { register(ann, "LOT-50") }
     })
@@ -1084,7 +1091,7 @@ test "of two corrections and a registration at once, just one gets the code" {
 
 test "corrections of one sample at once each begin where the last ended, and are dated in turn" {
   with_server(() => {
-    id = lot(admin(), "A")
+    id = new_sample(admin(), "A", agreeing_pair)
     codes = ["B", "C", "D", "E"]
     free_at = Clock.now() + 1s
     (_, replies, uploaded) = tasks.all(
@@ -1112,7 +1119,7 @@ test "corrections of one sample at once each begin where the last ended, and are
 
 test "two samples can't trade codes at once, but can by way of a third" {
   with_server(() => {
-    (a, b) = (lot(admin(), "A", []), lot(admin(), "B", []))
+    (a, b) = (new_sample(admin(), "A"), new_sample(admin(), "B"))
     (first, second) = tasks.all(() => correct(admin(), a, "B"), () => correct(admin(), b, "A"))
     expect is_conflict(first, "code_taken") and is_conflict(second, "code_taken")
     for (id, code) in [(a, "C"), (b, "A"), (a, "B")] {
@@ -1256,7 +1263,7 @@ test "later writes can't keep a token's replacement waiting" {
 test "text that shows nothing is no code, analyte, name, note or reason" {
   with_server(() => {
     ann = hire("ann", :analyst)
-    (id, released) = (lot(ann, "A"), lot(ann, "B"))
+    (id, released) = (new_sample(ann, "A", agreeing_pair), new_sample(ann, "B", agreeing_pair))
     _ = release(admin(), released)
     saved = everything_saved()
 
@@ -1264,7 +1271,7 @@ test "text that shows nothing is no code, analyte, name, note or reason" {
       replies = [
         release(admin(), id, note: blank),
         register(ann, blank),
-        ann.post("/samples", Write.register.body.replace(`"x"`, json.quote(blank))),
+        register(ann, "C", analyte: blank),
         add_account(blank),
         exclude(admin(), id, 1, blank),
         correct(admin(), id, blank),
@@ -1403,7 +1410,7 @@ test "blank text that an earlier build saved is still shown, and its sample and 
 test "a retry after a day, or a year, gets its first reply and undoes nothing" {
   with_server(() => {
     (ann, rex) = (hire("ann", :analyst), hire("rex", :reviewer))
-    id = lot(ann, "A")
+    id = new_sample(ann, "A", agreeing_pair)
     firsts = send_keyed_writes(ann, rex)
     expect firsts.all(reply => reply.status() == 201)
     expect withdraw(admin(), id, 1).status() == 201 and correct(rex, 2, "LOT-41").status() == 201
@@ -1493,7 +1500,7 @@ test "a token is made afresh, even under a key that's been used" {
 
 test "the export has only accepted results, and only for a supervisor" {
   with_server(() => {
-    ids = ["agrees", "disagrees", "withdrawn", "no runs"].map(code => new_sample(code, required: 2))
+    ids = ["agrees", "disagrees", "withdrawn", "no runs"].map(code => new_sample(admin(), code))
     for id in ids[..3] { _ = upload(admin(), id, 1, 25) }
     _ = upload(admin(), ids[0], 2, 25.02)
     _ = upload(admin(), ids[1], 2, 30)
@@ -1503,7 +1510,7 @@ test "the export has only accepted results, and only for a supervisor" {
     expect exported("2027-03-01") == [
       Line {
         code: "agrees",
-        analyte: "acetic acid",
+        analyte: "chloride",
         reported_mol_per_l: "0.250100000",
         agreeing_replicates: 2,
       },
@@ -1524,7 +1531,7 @@ test "the export has only accepted results, and only for a supervisor" {
 
 test "a result moves to a later day only if its decision changes" {
   with_server(() => {
-    ids = ["same", "changed"].map(code => new_sample(code, required: 1))
+    ids = ["same", "changed"].map(code => new_sample(admin(), code, required: 1))
     for id in ids { _ = upload(admin(), id, 1, 25) }
 
     skip(24h)
@@ -1537,7 +1544,7 @@ test "a result moves to a later day only if its decision changes" {
 test "a day ends at the lab's midnight" {
   // That's 11:00 UTC.
   test_db.run(main, database.Migrations.steps, settings: ["LAB_TIME_ZONE=Pacific/Auckland"], () => {
-    ids = ["before", "after"].map(code => new_sample(code, required: 1))
+    ids = ["before", "after"].map(code => new_sample(admin(), code, required: 1))
     skip(115m)
     _ = upload(admin(), ids[0], 1, 25)
     skip(10m)
@@ -1548,7 +1555,7 @@ test "a day ends at the lab's midnight" {
 
 test "a result that waits past midnight isn't put on a sheet that's already been exported" {
   with_server(() => {
-    (id, midnight) = (new_sample("A", required: 1), moment("2027-03-02T00:00:00Z"))
+    (id, midnight) = (new_sample(admin(), "A", required: 1), moment("2027-03-02T00:00:00Z"))
     skip(midnight - Clock.now() - 1m)
     wait(midnight - Clock.now() - 1s)
 
@@ -1574,7 +1581,7 @@ test "changes that wait for a sample are dated in their turn" (changes: QueuedCh
   set_time_limit(5m)
   with_server(() => {
     // The runs all agree, so each change alters their number, and with it the decision.
-    id = new_sample("A", required: 1)
+    id = new_sample(admin(), "A", required: 1)
     for number in 1..=5 { _ = upload(admin(), id, number, 25) }
 
     free_at = Clock.now() + 1s
@@ -1624,7 +1631,7 @@ test "midnight is in one day only, even when the clocks go back" {
 
 test "the export is in the order of the decisions, and not of the samples" {
   with_server(() => {
-    ids = ["A", "B", "C"].map(code => new_sample(code, required: 1))
+    ids = ["A", "B", "C"].map(code => new_sample(admin(), code, required: 1))
     for at in [1, 2, 0] {
       _ = upload(admin(), ids[at], 1, 25)
       wait(1s)
@@ -1636,14 +1643,17 @@ test "the export is in the order of the decisions, and not of the samples" {
 
 test "a sample's code can't run as a spreadsheet's formula, or add a column" {
   with_server(() => {
-    _ = upload(admin(), new_sample(`=1+1,"x"`, required: 1), 1, 25)
+    _ = upload(admin(), new_sample(admin(), `=1+1,"x"`, required: 1), 1, 25)
     expect exported_codes("2027-03-01") == [`'=1+1,"x"`]
   })
 }
 
 test "an ordinary code is exported as it is, and leading zeros are protected" {
   with_server(() => {
-    for code in ["LOT-41", "007"] { _ = upload(admin(), new_sample(code, required: 1), 1, 25) }
+    for code in ["LOT-41", "007"] {
+      _ = upload(admin(), new_sample(admin(), code, required: 1), 1, 25)
+    }
+
     expect exported_codes("2027-03-01") == ["LOT-41", "'007"]
   })
 }
@@ -1653,7 +1663,7 @@ test "an ordinary code is exported as it is, and leading zeros are protected" {
 test "a day's release sheet has that day's events, and later ones leave it alone" {
   with_server(() => {
     (ann, rex, qa) = (hire("ann", :analyst), hire("rex", :reviewer), hire("QA one", :supervisor))
-    id = lot(ann, "LOT-1")
+    id = new_sample(ann, "LOT-1", agreeing_pair)
     first_at = release(qa, id).text_at("released_at")
     first_day = qa.get("/releases.csv?day=2027-03-01").bytes()
     expect release_lines("2027-03-01")
@@ -1685,7 +1695,7 @@ test "a day's release sheet has that day's events, and later ones leave it alone
 test "a row has its release's counts, and its own account, time and remark" {
   with_server(() => {
     (ann, qa) = (hire("ann", :analyst), hire("QA one", :supervisor))
-    id = scattered_lot(ann, "A")
+    id = scattered_sample(ann, "A")
     released_at = release(qa, id, "0.08002", [3, 4], "=see deviation 12").text_at("released_at")
     wait(1s)
     withdrawn_at = withdraw(admin(), id, 1, "scatter").text_at("withdrawn_at")
@@ -1703,14 +1713,7 @@ test "each text in the release sheet is guarded as a code is in the results" {
   text = each(`=1+1,"x"`, "007", "@a", "-a", "+a", "true", "1e5", "a\n=b", "OCT-7")
   with_server(() => {
     (ann, qa) = (hire("ann", :analyst), hire(text, :supervisor))
-    body = json.object()
-      .text("code", text)
-      .text("analyte", text)
-      .put("required_replicates", 1)
-      .put("spread_limit_percent", 1)
-      .finish()
-    id = ann.post("/samples", body).int_at("id")
-    _ = run_at(ann, id, 1, 25)
+    id = new_sample(ann, text, [25], required: 1, analyte: text)
     _ = release(qa, id, "0.1", [1], text)
     _ = withdraw(qa, id, 1, text)
 
@@ -1725,7 +1728,7 @@ test "each text in the release sheet is guarded as a code is in the results" {
 test "the release sheet is in the order of the events, even if the clock goes back" {
   with_server(() => {
     ann = hire("ann", :analyst)
-    (a, b) = (lot(ann, "A"), lot(ann, "B"))
+    (a, b) = (new_sample(ann, "A", agreeing_pair), new_sample(ann, "B", agreeing_pair))
     step = each(0s, -1m)
     for (id, withdrawn) in [(b, 0), (a, 0), (b, 1), (b, 0), (a, 1)] {
       reply = if withdrawn > 0 { withdraw(admin(), id, withdrawn) } else { release(admin(), id) }
@@ -1741,7 +1744,7 @@ test "the release sheet is in the order of the events, even if the clock goes ba
 test "a release that's slow to be saved doesn't turn up before rows that were exported" {
   with_server(() => {
     (ann, qa) = (hire("ann", :analyst), hire("QA one", :supervisor))
-    (a, b) = (lot(ann, "A"), lot(ann, "B"))
+    (a, b) = (new_sample(ann, "A", agreeing_pair), new_sample(ann, "B", agreeing_pair))
 
     // The first release is dated, and then waits for the account that it refers to.
     (_, _, _, early) = tasks.all(
@@ -1763,7 +1766,7 @@ test "a release that's slow to be saved doesn't turn up before rows that were ex
 test "a release sheet's day ends at the lab's midnight" {
   // That's 11:00 UTC.
   test_db.run(main, database.Migrations.steps, settings: ["LAB_TIME_ZONE=Pacific/Auckland"], () => {
-    id = lot(hire("ann", :analyst), "A")
+    id = new_sample(hire("ann", :analyst), "A", agreeing_pair)
     skip(115m)
     _ = release(admin(), id)
     skip(10m)
@@ -1803,7 +1806,7 @@ test "a sample that an earlier build corrected while it was released stays so, a
 test "a released sample takes no correction until its release is withdrawn" {
   with_server(() => {
     (ann, rex) = (hire("ann", :analyst), hire("rex", :reviewer))
-    (id, _) = (lot(ann, "LOT-67"), lot(ann, "LOT-1", []))
+    (id, _) = (new_sample(ann, "LOT-67", agreeing_pair), new_sample(ann, "LOT-1"))
     expect release(admin(), id).status() == 201
 
     saved = everything_saved()
@@ -1831,7 +1834,7 @@ test "a released sample takes no correction until its release is withdrawn" {
 test "a correction that comes with a release is refused, or is in the release's row" {
   (release_delay, correction_delay) = each((100ms, 100ms), (100ms, 200ms), (200ms, 100ms))
   with_server(() => {
-    id = lot(hire("ann", :analyst), "A")
+    id = new_sample(hire("ann", :analyst), "A", agreeing_pair)
     (_, released, corrected) = tasks.all(
       () => hold("update sample set status = status", 1s),
       () => after(release_delay, () => release(admin(), id)),
@@ -1959,7 +1962,7 @@ fn is_near_mean(value: Int, values: [Int], percent: Int) -> Bool {
 
 // A database rule that's stricter than `decide` would show here, as a 500.
 fn compare_with_model(code: Str, actions: [Action], required: Int, percent: Int) {
-  id = register(admin(), code, required, "{percent}").int_at("id")
+  id = new_sample(admin(), code, required: required, limit: "{percent}")
   var taken = Set<Int>(), excluded = Set<Int>(), included = Map<Int, Int>()
   for action in actions {
     match action {
@@ -2036,7 +2039,7 @@ type ModelRelease { value: Text, lists: List<List<Int>>, stands: Bool = true }
 // Returns how each step ended, as a status or a conflict's code.
 fn compare_releases_with_model(steps: [Step]) -> List<Text> {
   people = [hire("sue", :supervisor), hire("sam", :supervisor)]
-  id = register(admin(), "A", 1, "2").int_at("id")
+  id = new_sample(admin(), "A", required: 1, limit: "2")
   var runs = Map<Int, ModelRun>()
   var made = List<ModelRelease>()
   var rows = List<Text>()
@@ -2220,7 +2223,10 @@ fn compare_corrections_with_model(papers: [Paperwork]) {
       :register(code) => if made.any(sample => sample.name().0 == code) {
         expect is_conflict(register(ann, code.text), "code_taken")
       } else {
-        made.push(ModelSample { id: lot(ann, code.text), names: [(code, :chloride)] })
+        made.push(ModelSample {
+          id: new_sample(ann, code.text, agreeing_pair),
+          names: [(code, :chloride)],
+        })
       }
       :correct(place, code, analyte) => {
         id = made.get(place)?.id else 999
@@ -2304,7 +2310,7 @@ type Bursts = List<Acts> where 4 <= it.size <= 6
 test "a release stands only under the name in its row, whatever comes at once" (bursts: Bursts) {
   set_time_limit(5m)
   with_server(() => {
-    id = lot(hire("ann", :analyst), "A")
+    id = new_sample(hire("ann", :analyst), "A", agreeing_pair)
     var latest = release(admin(), id).int_at("number")
     for acts in bursts {
       number = latest
@@ -2335,7 +2341,7 @@ test "a release stands only under the name in its row, whatever comes at once" (
 
 test "the database refuses to erase a reading, a run or a reason" {
   with_server(() => {
-    id = new_sample("A")
+    id = new_sample(admin(), "A")
     for number in [1, 2] {
       _ = send_run(admin(), id, number, raised(readings_around(25)[..3], Millivolts(number)))
     }
@@ -2373,7 +2379,7 @@ test "the database refuses to erase a reading, a run or a reason" {
 
 test "the database refuses to add a reading to a run that's already saved" {
   with_server(() => {
-    _ = send_run(admin(), new_sample("A"), 1, copy readings_around(25)[..3])
+    _ = send_run(admin(), new_sample(admin(), "A"), 1, copy readings_around(25)[..3])
     expect broken_rule([add_reading(1)]) == "reading_comes_with_its_run"
 
     // Writing the run in the same transaction doesn't make it new.
@@ -2401,7 +2407,7 @@ test "a database from before these rules is upgraded, and its runs are kept by t
 
 test "the database refuses to change what was registered, or to move a result to another day" {
   with_server(() => {
-    _ = new_sample("A")
+    _ = new_sample(admin(), "A")
     expect broken_rule(["delete from sample"]) == "sample_is_kept"
 
     rewrites: List<sql.Statement> = [
@@ -2417,18 +2423,18 @@ test "the database refuses to change what was registered, or to move a result to
     }
 
     expect broken_rule(["update sample set code = 'B'"]) == "correction_is_recorded"
-    expect broken_rule(["update sample set analyte = 'chloride'"]) == "correction_is_recorded"
+    expect broken_rule(["update sample set analyte = 'bromide'"]) == "correction_is_recorded"
     expect broken_rule(["update sample set least_slope_mv_per_ml = 1"]) == "least_slope_is_final"
   })
 }
 
 test "the database refuses a decision that doesn't follow from the runs" {
   with_server(() => {
-    (agrees, disagrees) = (new_sample("A", required: 2), new_sample("B", required: 2))
+    (agrees, disagrees) = (new_sample(admin(), "A"), new_sample(admin(), "B"))
     for number in [1, 2] { _ = upload(admin(), agrees, number, 25) }
     _ = upload(admin(), disagrees, 1, 25)
     _ = upload(admin(), disagrees, 2, 30)
-    alone = new_sample("D", required: 2)
+    alone = new_sample(admin(), "D")
     _ = upload(admin(), alone, 1, 25)
 
     strays: List<sql.Statement> = [
@@ -2479,7 +2485,7 @@ test "the database lets an acceptance without a majority stay, but not outlast a
 
 test "the database refuses to erase or rewrite a release, a withdrawal or a row of their sheet" {
   with_server(() => {
-    id = lot(hire("ann", :analyst), "A")
+    id = new_sample(hire("ann", :analyst), "A", agreeing_pair)
     _ = (release(admin(), id), withdraw(admin(), id, 1), release(admin(), id))
 
     expect broken_rule(["delete from release_event"]) == "release_event_is_kept"
@@ -2528,7 +2534,7 @@ fn stray_release(number: Int, value: Str, runs: [Str], by: Int = 1) -> sql.State
 
 test "the database refuses a standing release that doesn't match its sample, or a second one" {
   with_server(() => {
-    id = scattered_lot(hire("ann", :analyst), "A")
+    id = scattered_sample(hire("ann", :analyst), "A")
     runs: List<Str> = ["[3,4]", "[1,2,5,6,7]", "[8]"]
     mismatches: List<sql.Statement> = [
       stray_release(1, "0.080020001", runs),
@@ -2561,7 +2567,7 @@ test "the database refuses a standing release that doesn't match its sample, or 
 
 test "the database takes a new code or analyte only with its correction, and keeps that" {
   with_server(() => {
-    _ = lot(admin(), "A", [])
+    _ = new_sample(admin(), "A")
     a = ("A", "chloride")
     b = ("B", "chloride")
     c = ("B", "bromide")
@@ -2585,7 +2591,7 @@ test "the database takes a new code or analyte only with its correction, and kee
 test "whatever fails, retried changes are saved once and in full" {
   set_time_limit(5m)
   with_server(() => {
-    id = new_sample("A", required: 1)
+    id = new_sample(admin(), "A", required: 1)
     _ = upload(admin(), id, 1, 30)
     send = [
       admin().with_header("idempotency-key", "up"),
@@ -2611,7 +2617,7 @@ test "whatever fails, a retried withdrawal and release are saved once, with thei
   set_time_limit(5m)
   with_server(() => {
     ann = hire("ann", :analyst)
-    (a, b) = (lot(ann, "A"), lot(ann, "B"))
+    (a, b) = (new_sample(ann, "A", agreeing_pair), new_sample(ann, "B", agreeing_pair))
     _ = release(admin(), a)
     _ = simulate(() => withdraw_and_release(a, b))
     (withdrawn, released) = withdraw_and_release(a, b)
@@ -2632,7 +2638,7 @@ fn withdraw_and_release(withdrawn: Int, released: Int) -> (Reply, Reply) {
 test "whatever fails, a retried correction is saved once, and one sample gets its code" {
   set_time_limit(5m)
   with_server(() => {
-    ids = ["A", "B"].map(code => lot(admin(), code, []))
+    ids = ["A", "B"].map(code => new_sample(admin(), code))
     _ = simulate(() => correct_both(ids))
     replies = correct_both(ids)
     expect replies.count(reply => is_conflict(reply, "code_taken")) == 1
@@ -2655,11 +2661,11 @@ fn correct_both(ids: [Int]) -> List<Reply> {
 fn set_up_team(name: Str) -> Customer {
   supervisor = hire("{name} sue", :supervisor)
   (reviewer, analyst) = (hire("{name} rex", :reviewer), hire("{name} ann", :analyst))
-  id = register(analyst, name, required: 1).int_at("id")
+  id = new_sample(analyst, name, required: 1)
   for number in [1, 2, 3] { _ = upload(analyst, id, number, 25) }
   _ = exclude(reviewer, id, 1)
   _ = correct(reviewer, id, name, "oxalate")
-  released = lot(analyst, "{name} lot")
+  released = new_sample(analyst, "{name} lot", agreeing_pair)
   _ = release(supervisor, released, note: "checked")
   _ = withdraw(supervisor, released, 1)
   _ = release(supervisor, released)

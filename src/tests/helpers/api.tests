@@ -32,22 +32,21 @@ pub fn keyed(client: TestClient, key: Str) -> TestClient {
 
 // ## Changes
 
-pub fn register(client: TestClient, code: Str, required: Int = 3, limit: Str = "0.5") -> Reply {
+// The numbers are sent as they're spelled, so that a test can send one that isn't valid.
+pub fn register(
+  client: TestClient,
+  code: Str,
+  required: Int = 2,
+  limit: Str = "1",
+  analyte: Str = "chloride",
+  least_slope: Str? = none,
+) -> Reply {
+  rest = if least_slope is some(slope) { ", \"least_slope_mv_per_ml\": {slope}" } else { "" }
   client.post(
     "/samples",
     """
-      \{"code": {json.quote(code)}, "analyte": "acetic acid",
-        "required_replicates": {required}, "spread_limit_percent": {limit}}
-      """,
-  )
-}
-
-pub fn register_with_slope(code: Str, least_slope: Str) -> Reply {
-  admin().post(
-    "/samples",
-    """
-      \{"code": "{code}", "analyte": "acetic acid", "required_replicates": 2,
-        "spread_limit_percent": 1, "least_slope_mv_per_ml": {least_slope}}
+      \{"code": {json.quote(code)}, "analyte": {json.quote(analyte)},
+        "required_replicates": {required}, "spread_limit_percent": {limit}{rest}}
       """,
   )
 }
@@ -91,7 +90,7 @@ pub fn exclude(client: TestClient, id: Int, number: Int, reason: Str = "air bubb
   client.post("/samples/{id}/runs/{number}/exclusion", body)
 }
 
-// The default value and runs are those of a default `lot`.
+// The default value and runs are those of a sample with an `agreeing_pair`.
 pub fn release(
   client: TestClient,
   id: Int,

@@ -44,25 +44,17 @@ pub fn straight_run(client: TestClient, id: Int, number: Int) -> Reply {
   send_run(client, id, number, raised(points("1:0 2:10 3:20"), Millivolts(number)), "25")
 }
 
-pub fn new_sample(code: Str, required: Int = 3) -> Int {
-  register(admin(), code, required).int_at("id")
-}
-
-// It needs 2 replicates within 1%.
-pub fn pair_sample(code: Str) -> Int { register(admin(), code, 2, "1").int_at("id") }
-
-// A sample that needs 2 replicates within 1%, with a run at each endpoint.
-pub fn lot(
+// Registers a sample, uploads a run at each endpoint, numbered from 1, and returns the sample's id.
+pub fn new_sample(
   uploader: TestClient,
   code: Str,
-  endpoints: [Milliliters] = [25, 25.1],
+  endpoints: [Milliliters] = [],
+  required: Int = 2,
+  limit: Str = "1",
   analyte: Str = "chloride",
+  least_slope: Str? = none,
 ) -> Int {
-  body = """
-    \{"code": {json.quote(code)}, "analyte": {json.quote(analyte)}, "required_replicates": 2,
-      "spread_limit_percent": 1}
-    """
-  id = uploader.post("/samples", body).int_at("id")
+  id = register(uploader, code, required, limit, analyte, least_slope).int_at("id")
   for at, endpoint in endpoints {
     expect run_at(uploader, id, at + 1, endpoint).status() == 201
   }
@@ -70,10 +62,13 @@ pub fn lot(
   id
 }
 
+// A sample with runs at these endpoints is accepted at 0.1002.
+pub const agreeing_pair: List<Milliliters> = [25, 25.1]
+
 // Its runs 3 and 4 agree on 0.08002. Run 1 is a stray, run 8 is excluded, and the rest have no
 // endpoint.
-pub fn scattered_lot(uploader: TestClient, code: Str) -> Int {
-  id = lot(uploader, code, [20.4])
+pub fn scattered_sample(uploader: TestClient, code: Str) -> Int {
+  id = new_sample(uploader, code, [20.4])
   _ = (run_at(uploader, id, 3, 20), run_at(uploader, id, 4, 20.01), run_at(uploader, id, 8, 40))
   for number in [2, 5, 6, 7] { _ = straight_run(uploader, id, number) }
   expect exclude(admin(), id, 8).json_at("decision") == accepted(2, "0.080020000")

@@ -18,7 +18,8 @@ pub table Write | route: Str                                 | body: Str {
 // Returns a supervisor who may send the write, and its path.
 pub fn prepare(write: Write) -> (TestClient, Text) {
   // Sue's account and the sample both have the id 2.
-  (sue, _, id) = (hire("sue", :supervisor), new_sample("first"), new_sample("A", required: 1))
+  (sue, _, id) =
+    (hire("sue", :supervisor), new_sample(admin(), "first"), new_sample(admin(), "A", required: 1))
   _ = upload(admin(), id, 1, 25)
   if write is :withdraw { _ = release(sue, id, "0.25", [1]) }
   (sue, write.route.replace(":id", "{id}").replace(":number", "1"))
