@@ -13,12 +13,12 @@ import ./signoff { Release }
 import ./tests/helpers/api {
   Line, accepted, add_account, admin, correct, decision_of, disagreeing, event_names, events,
   exclude, exported, exported_codes, hire, is_conflict, is_same_as, keyed, listed_codes, moment,
-  register, release, release_lines, run_at, send_run, titrate, too_few, upload, was_excluded_as,
-  with_token, withdraw,
+  register, release, release_lines, send_run, titrate, too_few, was_excluded_as, with_token,
+  withdraw,
 }
 import ./tests/helpers/fixtures {
-  agreeing_pair, curve_a, new_sample, points, raised, readings_around, scattered_sample,
-  stopped_early, straight_run,
+  agreeing_pair, curve_a, new_sample, points, raised, readings_around, readings_of_run, run_at,
+  scattered_sample, stopped_early, straight_run,
 }
 import ./tests/helpers/scene {
   add_reading, after, broken_rule, count_rows, everything_saved, hold, skip, stray_correction,
@@ -84,14 +84,16 @@ test "a sample's least slope is from 0 to 1,000,000, and is 0 if it's left out" 
 test "a sample is accepted with its third agreeing run" {
   with_server(() => {
     (ann, id) = (hire("ann", :analyst), new_sample(admin(), "A", required: 3, limit: "0.5"))
-    first = upload(ann, id, 1, 25)
+    first = run_at(ann, id, 1, 25, aliquot: "10")
     expect first.status() == 201
     expect first.json_at("endpoint_ml") == "25.0000" and first.json_at("mol_per_l") == "0.250000000"
-    expect upload(ann, id, 2, 25.02).text_at("decision.status") == "too_few_replicates"
-    expect upload(ann, id, 3, 25.07).json_at("decision") == accepted(3, "0.250300000")
+    expect run_at(ann, id, 2, 25.02, aliquot: "10").text_at("decision.status")
+      == "too_few_replicates"
+    expect run_at(ann, id, 3, 25.07, aliquot: "10").json_at("decision")
+      == accepted(3, "0.250300000")
 
     // A wild run drags the mean away from the others.
-    wild = upload(ann, id, 4, 30)
+    wild = run_at(ann, id, 4, 30, aliquot: "10")
     expect wild.text_at("decision.status") == "disagreeing"
     expect wild.json_at("decision.reported_mol_per_l") == "null"
   })
@@ -101,7 +103,8 @@ test "a run uses its sample's reaction" {
   with_server(() => {
     body = `{"code": "A", "analyte": "sulfuric acid", "titrant_moles": 2, "required_replicates": 1, "spread_limit_percent": 1}`
     id = admin().post("/samples", body).int_at("id")
-    expect upload(admin(), id, 1, 25).json_at("decision") == accepted(1, "0.125000000")
+    expect run_at(admin(), id, 1, 25, aliquot: "10").json_at("decision")
+      == accepted(1, "0.125000000")
   })
 }
 
@@ -162,9 +165,9 @@ test "a number with too many places, or out of range, is refused and never round
 test "a run that's sent twice counts once" {
   with_server(() => {
     id = new_sample(admin(), "A")
-    statuses = tasks.map_index(2, _ => upload(admin(), id, 1, 25).status())
+    statuses = tasks.map_index(2, _ => run_at(admin(), id, 1, 25).status())
     expect statuses.sorted() == [201, 409]
-    expect upload(admin(), id, 1, 26).status() == 409
+    expect run_at(admin(), id, 1, 26).status() == 409
     expect count_rows("select * from run where endpoint_ml = 25") == 1
     expect count_rows("select * from reading") == 4
   })
@@ -228,7 +231,7 @@ test "one file can't be uploaded as two runs of a sample" {
   with_server(() => {
     (id, a) = (new_sample(admin(), "A"), points(curve_a))
     _ = titrate(id, 1, a)
-    expect send_run(admin(), id, 1, a, "25").text_at("code") == "number_taken"
+    expect send_run(admin(), id, 1, a).text_at("code") == "number_taken"
 
     respelled = `{"number": 2, "titrant_mol_per_l": 0.1, "aliquot_ml": 20, "readings": [{"volume_ml": 24.20, "potential_mv": 194}, {"volume_ml": 24.3, "potential_mv": 233}, {"volume_ml": 24.4, "potential_mv": 316}, {"volume_ml": 24.5, "potential_mv": 340}]}`
     expect is_same_as(admin().post("/samples/{id}/runs", respelled), 1)
@@ -274,7 +277,7 @@ test "an excluded run's readings may be uploaded once more, to put its aliquot r
 test "an analyst can't send an excluded run again unchanged, but a reviewer can" {
   with_server(() => {
     (ann, rex) = (hire("ann", :analyst), hire("rex", :reviewer))
-    (id, second) = (new_sample(ann, "A", agreeing_pair), raised(readings_around(25.1), 2))
+    (id, second) = (new_sample(ann, "A", agreeing_pair), readings_of_run(2, 25.1))
     expect exclude(rex, id, 2).status() == 201
 
     saved = everything_saved()
@@ -311,7 +314,7 @@ test "the other refusals come before an excluded run, and so does a retry's firs
 test "of eight uploads of one file at once, just one is saved" {
   with_server(() => {
     id = new_sample(admin(), "A")
-    replies = tasks.map_index(8, at => send_run(admin(), id, at + 1, points(curve_a), "25"))
+    replies = tasks.map_index(8, at => send_run(admin(), id, at + 1, points(curve_a)))
     saved = admin().get("/samples/{id}").int_at("runs.0.number")
     expect replies.count(reply => reply.status() == 201) == 1
     expect replies.count(reply => is_same_as(reply, saved)) == 7
@@ -448,7 +451,7 @@ test "an analyst can't slip a run back in while it's being excluded" {
     (_, excluded, uploaded) = tasks.all(
       () => hold("update sample set status = status", 1s),
       () => after(exclusion_delay, () => exclude(admin(), id, 2)),
-      () => after(upload_delay, () => send_run(ann, id, 3, raised(readings_around(25.1), 2), "25")),
+      () => after(upload_delay, () => send_run(ann, id, 3, readings_of_run(2, 25.1))),
     )
 
     expect is_same_as(uploaded, 2) or was_excluded_as(uploaded, 2)
@@ -472,7 +475,7 @@ test "runs from before these rules keep their results, and their readings are co
     """
   test_db.run(main, database.Migrations.steps[..19], inserts: [old_rows], () => {
     early = points(stopped_early)
-    expect is_same_as(send_run(admin(), 1, 3, early, "25"), 1)
+    expect is_same_as(send_run(admin(), 1, 3, early), 1)
     expect titrate(1, 4, raised(early, 0.1)) == ("null", "null")
 
     sample = admin().get("/samples/1")
@@ -483,9 +486,9 @@ test "runs from before these rules keep their results, and their readings are co
 
     excluded = exclude(admin(), 1, 1)
     expect excluded.status() == 201 and excluded.json_at("decision") == too_few(1)
-    expect is_same_as(send_run(admin(), 1, 3, early, "25"), 2)
+    expect is_same_as(send_run(admin(), 1, 3, early), 2)
     expect exclude(admin(), 1, 2).status() == 201
-    expect was_excluded_as(send_run(hire("ann", :analyst), 1, 3, early, "25"), 1)
+    expect was_excluded_as(send_run(hire("ann", :analyst), 1, 3, early), 1)
   })
 }
 
@@ -493,18 +496,17 @@ test "runs from before these rules keep their results, and their readings are co
 
 test "a sample shows its runs, and which of them its value comes from" {
   with_server(() => {
-    (ann, id) = (hire("ann", :analyst), new_sample(admin(), "A", required: 3, limit: "0.5"))
-    endpoints: List<Milliliters> = [25, 25.2, 25.01, 25.02]
-    for at, endpoint in endpoints { _ = upload(ann, id, at + 1, endpoint) }
+    ann = hire("ann", :analyst)
+    id = new_sample(ann, "A", [25, 25.2, 25.01, 25.02], required: 3, limit: "0.5")
 
     sample = ann.get("/samples/{id}")
     expect sample.text_at("code") == "A" and sample.json_at("spread_limit_percent") == "0.5000"
-    expect sample.json_at("decision") == accepted(3, "0.250100000")
+    expect sample.json_at("decision") == accepted(3, "0.100040000")
     expect sample.json_at("agreeing_runs") == "[1,3,4]" and sample.int_at("runs.size") == 4
-    expect sample.json_at("runs.1.mol_per_l") == "0.252000000"
+    expect sample.json_at("runs.1.mol_per_l") == "0.100800000"
     expect sample.int_at("runs.1.uploaded_by") == 2
     expect ann.get("/samples/{id}/runs/2").json_at("readings")
-      == json.encode(raised(readings_around(25.2), 2))
+      == json.encode(readings_of_run(2, 25.2))
 
     for path in ["/samples/{id + 1}", "/samples/{id}/runs/5", "/samples/{id + 1}/runs/1"] {
       expect ann.get(path).status() == 404
@@ -519,7 +521,7 @@ test "a sample shows its runs, and which of them its value comes from" {
 test "samples are listed in pages, and found by code or status" {
   with_server(() => {
     ids = ["A", "B", "C"].map(code => new_sample(admin(), code, required: 1))
-    _ = upload(admin(), ids[1], 1, 25)
+    _ = run_at(admin(), ids[1], 1, 25)
 
     first = admin().get("/samples?limit=2")
     expect first.int_at("items.size") == 2
@@ -536,15 +538,15 @@ test "samples are listed in pages, and found by code or status" {
 test "excluding a run decides again, and keeps its readings" {
   with_server(() => {
     (rex, id) = (hire("rex", :reviewer), new_sample(admin(), "A"))
-    _ = upload(rex, id, 1, 25)
-    _ = upload(rex, id, 2, 30)
-    expect upload(rex, id, 3, 25.02).text_at("decision.status") == "disagreeing"
-    expect exclude(rex, id, 2).json_at("decision") == accepted(2, "0.250100000")
+    _ = run_at(rex, id, 1, 25)
+    _ = run_at(rex, id, 2, 30)
+    expect run_at(rex, id, 3, 25.02).text_at("decision.status") == "disagreeing"
+    expect exclude(rex, id, 2).json_at("decision") == accepted(2, "0.100040000")
 
     run = rex.get("/samples/{id}/runs/2")
     expect run.text_at("exclusion_reason") == "air bubble" and run.int_at("excluded_by") == 2
     expect run.json_at("endpoint_ml") == "30.0000"
-    expect run.json_at("readings") == json.encode(raised(readings_around(30), 2))
+    expect run.json_at("readings") == json.encode(readings_of_run(2, 30))
 
     // An exclusion can withdraw an acceptance too.
     expect exclude(rex, id, 1).text_at("decision.status") == "too_few_replicates"
@@ -555,7 +557,7 @@ test "excluding a run decides again, and keeps its readings" {
 test "an exclusion needs a reviewer, a reason and a run" {
   with_server(() => {
     (ann, id) = (hire("ann", :analyst), new_sample(admin(), "A"))
-    _ = upload(ann, id, 1, 25)
+    _ = run_at(ann, id, 1, 25)
     expect exclude(ann, id, 1).status() == 403 and exclude(anonymous(), id, 1).status() == 401
     for reason in ["", " \n"] { expect exclude(admin(), id, 1, reason).status() == 400 }
     expect exclude(admin(), id, 2).status() == 404 and exclude(admin(), id + 1, 1).status() == 404
@@ -566,13 +568,13 @@ test "an exclusion needs a reviewer, a reason and a run" {
 test "the first reason stands, even if two reviewers give theirs at once" {
   with_server(() => {
     (reviewers, id) = ([hire("rex", :reviewer), hire("ria", :reviewer)], new_sample(admin(), "A"))
-    _ = upload(admin(), id, 1, 25)
+    _ = run_at(admin(), id, 1, 25)
     statuses = tasks.map_index(2, i => exclude(reviewers[i], id, 1, "reason {i}").status())
     expect statuses.sorted() == [201, 409]
 
     // Nor does a new upload under its number replace it.
-    expect upload(admin(), id, 1, 25).status() == 409
-    expect upload(admin(), id, 2, 25).status() == 201
+    expect run_at(admin(), id, 1, 25).status() == 409
+    expect run_at(admin(), id, 2, 25).status() == 201
     reason = admin().get("/samples/{id}/runs/1").text_at("exclusion_reason")
     expect reason == if statuses[0] == 201 { "reason 0" } else { "reason 1" }
   })
@@ -581,14 +583,14 @@ test "the first reason stands, even if two reviewers give theirs at once" {
 test "uploads and an exclusion at the same time all count in the decision" {
   with_server(() => {
     (ann, rex, id) = (hire("ann", :analyst), hire("rex", :reviewer), new_sample(admin(), "A"))
-    _ = upload(ann, id, 9, 30)
+    _ = run_at(ann, id, 9, 30)
     statuses = tasks.map_index(6, i => {
       if i == 0 { return exclude(rex, id, 9).status() }
-      upload(ann, id, i, Milliliters.units(250_000 + 100 * i)).status()
+      run_at(ann, id, i, Milliliters.units(250_000 + 100 * i)).status()
     })
 
     expect statuses.all(status => status == 201)
-    expect ann.get("/samples/{id}").json_at("decision") == accepted(5, "0.250300000")
+    expect ann.get("/samples/{id}").json_at("decision") == accepted(5, "0.100120000")
   })
 }
 
@@ -662,7 +664,7 @@ test "a release that leaves a run out needs a note" {
 
     // A run with no endpoint is enough.
     other = new_sample(ann, "B", agreeing_pair)
-    _ = send_run(ann, other, 3, points("1:0 2:1 3:2 4:3"), "25")
+    _ = straight_run(ann, other, 3)
     expect is_conflict(release(qa, other), "note_needed")
     expect release(qa, other, note: "é".repeat(2000)).json_at("left_out_runs") == "[3]"
   })
@@ -672,7 +674,7 @@ test "a release gets the first refusal that applies" {
   with_server(() => {
     (ann, qa) = (hire("ann", :analyst), hire("QA one", :supervisor))
     id = new_sample(qa, "A", [25])
-    _ = send_run(admin(), id, 3, points("1:0 2:1 3:2 4:3"), "25")
+    _ = straight_run(admin(), id, 3)
     expect is_conflict(release(qa, id, "1"), "not_accepted")
     _ = run_at(ann, id, 2, 25.1)
     expect is_conflict(release(qa, id, "1"), "result_changed")
@@ -702,10 +704,10 @@ test "a released sample takes no upload or exclusion" {
     expect release(admin(), id).status() == 201
     saved = everything_saved()
 
-    first_readings = raised(readings_around(25), 1)
+    first_readings = readings_of_run(1, 25)
     expect is_conflict(run_at(ann, id, 3, 25.2), "released")
-    expect is_conflict(send_run(ann, id, 3, first_readings, "25"), "released")
-    expect is_conflict(send_run(ann, id, 3, points("1:0 2:1 3:2 4:3")), "released")
+    expect is_conflict(send_run(ann, id, 3, first_readings), "released")
+    expect is_conflict(straight_run(ann, id, 3), "released")
     expect is_conflict(exclude(admin(), id, 1), "released")
 
     // The other refusals come first, and so does a retry's first reply.
@@ -1501,17 +1503,17 @@ test "a token is made afresh, even under a key that's been used" {
 test "the export has only accepted results, and only for a supervisor" {
   with_server(() => {
     ids = ["agrees", "disagrees", "withdrawn", "no runs"].map(code => new_sample(admin(), code))
-    for id in ids[..3] { _ = upload(admin(), id, 1, 25) }
-    _ = upload(admin(), ids[0], 2, 25.02)
-    _ = upload(admin(), ids[1], 2, 30)
-    expect upload(admin(), ids[2], 2, 25).text_at("decision.status") == "accepted"
+    for id in ids[..3] { _ = run_at(admin(), id, 1, 25) }
+    _ = run_at(admin(), ids[0], 2, 25.02)
+    _ = run_at(admin(), ids[1], 2, 30)
+    expect run_at(admin(), ids[2], 2, 25).text_at("decision.status") == "accepted"
     _ = exclude(admin(), ids[2], 2)
 
     expect exported("2027-03-01") == [
       Line {
         code: "agrees",
         analyte: "chloride",
-        reported_mol_per_l: "0.250100000",
+        reported_mol_per_l: "0.100040000",
         agreeing_replicates: 2,
       },
     ]
@@ -1532,11 +1534,11 @@ test "the export has only accepted results, and only for a supervisor" {
 test "a result moves to a later day only if its decision changes" {
   with_server(() => {
     ids = ["same", "changed"].map(code => new_sample(admin(), code, required: 1))
-    for id in ids { _ = upload(admin(), id, 1, 25) }
+    for id in ids { _ = run_at(admin(), id, 1, 25) }
 
     skip(24h)
     expect send_run(admin(), ids[0], 2, copy readings_around(25)[..3]).status() == 201
-    expect upload(admin(), ids[1], 2, 25.02).status() == 201
+    expect run_at(admin(), ids[1], 2, 25.02).status() == 201
     expect exported_codes("2027-03-01") == ["same"] and exported_codes("2027-03-02") == ["changed"]
   })
 }
@@ -1546,9 +1548,9 @@ test "a day ends at the lab's midnight" {
   test_db.run(main, database.Migrations.steps, settings: ["LAB_TIME_ZONE=Pacific/Auckland"], () => {
     ids = ["before", "after"].map(code => new_sample(admin(), code, required: 1))
     skip(115m)
-    _ = upload(admin(), ids[0], 1, 25)
+    _ = run_at(admin(), ids[0], 1, 25)
     skip(10m)
-    _ = upload(admin(), ids[1], 1, 25)
+    _ = run_at(admin(), ids[1], 1, 25)
     expect exported_codes("2027-03-01") == ["before"] and exported_codes("2027-03-02") == ["after"]
   })
 }
@@ -1561,7 +1563,7 @@ test "a result that waits past midnight isn't put on a sheet that's already been
 
     (_, uploaded, _) = tasks.all(
       () => hold("update sample set status = status", 2s),
-      () => after(100ms, () => upload(admin(), id, 1, 25)),
+      () => after(100ms, () => run_at(admin(), id, 1, 25)),
       () => {
         wait(1.5s)
         expect exported_codes("2027-03-01") == []
@@ -1582,14 +1584,14 @@ test "changes that wait for a sample are dated in their turn" (changes: QueuedCh
   with_server(() => {
     // The runs all agree, so each change alters their number, and with it the decision.
     id = new_sample(admin(), "A", required: 1)
-    for number in 1..=5 { _ = upload(admin(), id, number, 25) }
+    for number in 1..=5 { _ = run_at(admin(), id, number, 25) }
 
     free_at = Clock.now() + 1s
     (_, replies) = tasks.all(
       () => hold("update sample set status = status", 1s),
       () => tasks.map_index(changes.size, at => after(100ms * changes[at].sent_after, () => {
         if changes[at].is_exclusion { return exclude(admin(), id, 1 + at) }
-        upload(admin(), id, 6 + at, 25)
+        run_at(admin(), id, 6 + at, 25)
       })),
     )
 
@@ -1633,7 +1635,7 @@ test "the export is in the order of the decisions, and not of the samples" {
   with_server(() => {
     ids = ["A", "B", "C"].map(code => new_sample(admin(), code, required: 1))
     for at in [1, 2, 0] {
-      _ = upload(admin(), ids[at], 1, 25)
+      _ = run_at(admin(), ids[at], 1, 25)
       wait(1s)
     }
 
@@ -1643,7 +1645,7 @@ test "the export is in the order of the decisions, and not of the samples" {
 
 test "a sample's code can't run as a spreadsheet's formula, or add a column" {
   with_server(() => {
-    _ = upload(admin(), new_sample(admin(), `=1+1,"x"`, required: 1), 1, 25)
+    _ = run_at(admin(), new_sample(admin(), `=1+1,"x"`, required: 1), 1, 25)
     expect exported_codes("2027-03-01") == [`'=1+1,"x"`]
   })
 }
@@ -1651,7 +1653,7 @@ test "a sample's code can't run as a spreadsheet's formula, or add a column" {
 test "an ordinary code is exported as it is, and leading zeros are protected" {
   with_server(() => {
     for code in ["LOT-41", "007"] {
-      _ = upload(admin(), new_sample(admin(), code, required: 1), 1, 25)
+      _ = run_at(admin(), new_sample(admin(), code, required: 1), 1, 25)
     }
 
     expect exported_codes("2027-03-01") == ["LOT-41", "'007"]
@@ -1967,7 +1969,7 @@ fn compare_with_model(code: Str, actions: [Action], required: Int, percent: Int)
   for action in actions {
     match action {
       :add(number, value) => {
-        readings = raised(readings_around(Milliliters(value)), Millivolts(number))
+        readings = readings_of_run(number, Milliliters(value))
         reply = send_run(admin(), id, number, readings, aliquot: "1", titrant: "0.000000001")
         expect reply.status() == if taken.has(number) { 409 } else { 201 }
         if taken.add(number) { included[number] = value }
@@ -2400,7 +2402,8 @@ test "a database from before these rules is upgraded, and its runs are kept by t
     """
   test_db.run(main, database.Migrations.steps[..12], inserts: [old_rows], () => {
     expect broken_rule([add_reading(1)]) == "reading_comes_with_its_run"
-    expect upload(admin(), 1, 2, 25.02).json_at("decision") == accepted(2, "0.250100000")
+    expect run_at(admin(), 1, 2, 25.02, aliquot: "10").json_at("decision")
+      == accepted(2, "0.250100000")
     expect exclude(admin(), 1, 1).json_at("decision") == accepted(1, "0.250200000")
   })
 }
@@ -2431,30 +2434,30 @@ test "the database refuses to change what was registered, or to move a result to
 test "the database refuses a decision that doesn't follow from the runs" {
   with_server(() => {
     (agrees, disagrees) = (new_sample(admin(), "A"), new_sample(admin(), "B"))
-    for number in [1, 2] { _ = upload(admin(), agrees, number, 25) }
-    _ = upload(admin(), disagrees, 1, 25)
-    _ = upload(admin(), disagrees, 2, 30)
+    for number in [1, 2] { _ = run_at(admin(), agrees, number, 25) }
+    _ = run_at(admin(), disagrees, 1, 25)
+    _ = run_at(admin(), disagrees, 2, 30)
     alone = new_sample(admin(), "D")
-    _ = upload(admin(), alone, 1, 25)
+    _ = run_at(admin(), alone, 1, 25)
 
     strays: List<sql.Statement> = [
-      "update sample set reported_mol_per_l = 0.250000001 where id = {agrees}",
+      "update sample set reported_mol_per_l = 0.100000001 where id = {agrees}",
       "update sample set reported_mol_per_l = null where id = {agrees}",
       "update sample set agreeing_replicates = 3 where id = {agrees}",
       "update sample set status = 'disagreeing', reported_mol_per_l = null where id = {agrees}",
-      "update sample set status = 'accepted', reported_mol_per_l = 0.25 where id = {alone}",
+      "update sample set status = 'accepted', reported_mol_per_l = 0.1 where id = {alone}",
       "update sample set status = 'too_few_replicates' where id = {disagrees}",
-      "update sample set reported_mol_per_l = 0.275 where id = {disagrees}",
+      "update sample set reported_mol_per_l = 0.11 where id = {disagrees}",
       "update run set exclusion_reason = 'spill', excluded_by = 1, excluded_at = now() where number = 2",
       """
         insert into run
           (sample_id, number, titrant_mol_per_l, aliquot_ml, endpoint_ml, mol_per_l, uploaded_by, uploaded_at)
-        values ({agrees}, 3, 0.1, 10, 25, 0.25, 1, now())
+        values ({agrees}, 3, 0.1, 25, 25, 0.1, 1, now())
         """,
       """
         insert into sample (code, analyte, analyte_moles, titrant_moles, required_replicates,
           spread_limit_percent, status, agreeing_replicates, reported_mol_per_l)
-        values ('C', 'chloride', 1, 1, 1, 1, 'accepted', 1, 0.25)
+        values ('C', 'chloride', 1, 1, 1, 1, 'accepted', 1, 0.1)
         """,
     ]
     for stray in strays { expect broken_rule([stray]) == "decision_follows_from_runs" }
@@ -2592,7 +2595,7 @@ test "whatever fails, retried changes are saved once and in full" {
   set_time_limit(5m)
   with_server(() => {
     id = new_sample(admin(), "A", required: 1)
-    _ = upload(admin(), id, 1, 30)
+    _ = run_at(admin(), id, 1, 30)
     send = [
       admin().with_header("idempotency-key", "up"),
       admin().with_header("idempotency-key", "ex"),
@@ -2600,14 +2603,14 @@ test "whatever fails, retried changes are saved once and in full" {
     _ = simulate(() => upload_and_exclude(send, id))
     expect upload_and_exclude(send, id).all(reply => reply.status() == 201)
 
-    expect admin().get("/samples/{id}").json_at("decision") == accepted(1, "0.250000000")
+    expect admin().get("/samples/{id}").json_at("decision") == accepted(1, "0.100000000")
     expect count_rows("select * from run") == 2 and count_rows("select * from reading") == 8
   })
 }
 
 fn upload_and_exclude(clients: [TestClient], id: Int) -> List<Reply> {
   tasks.map_index(2, i => if i == 0 {
-    upload(clients[0], id, 2, 25)
+    run_at(clients[0], id, 2, 25)
   } else {
     exclude(clients[1], id, 1)
   })
@@ -2662,7 +2665,7 @@ fn set_up_team(name: Str) -> Customer {
   supervisor = hire("{name} sue", :supervisor)
   (reviewer, analyst) = (hire("{name} rex", :reviewer), hire("{name} ann", :analyst))
   id = new_sample(analyst, name, required: 1)
-  for number in [1, 2, 3] { _ = upload(analyst, id, number, 25) }
+  for number in [1, 2, 3] { _ = run_at(analyst, id, number, 25) }
   _ = exclude(reviewer, id, 1)
   _ = correct(reviewer, id, name, "oxalate")
   released = new_sample(analyst, "{name} lot", agreeing_pair)

@@ -4,9 +4,8 @@ import json
 import time
 import server/scenarios { Reply, TestClient, as_user }
 import /src/access { Role }
-import /src/curve { Milliliters, Millivolts, Reading }
+import /src/curve { Reading }
 import /src/main { admin_token }
-import ./fixtures { raised, readings_around }
 
 // ## Callers
 
@@ -56,7 +55,7 @@ pub fn send_run(
   id: Int,
   number: Int,
   readings: List<Reading>,
-  aliquot: Str = "10",
+  aliquot: Str = "25",
   titrant: Str = "0.1",
 ) -> Reply {
   client.post(
@@ -66,16 +65,6 @@ pub fn send_run(
         "readings": {json.encode(readings)}}
       """,
   )
-}
-
-// The concentration is a hundredth of the endpoint. Each number has readings of its own.
-pub fn upload(client: TestClient, id: Int, number: Int, endpoint: Milliliters) -> Reply {
-  send_run(client, id, number, raised(readings_around(endpoint), Millivolts(number)))
-}
-
-// With this aliquot, the concentration is the endpoint ÷ 250.
-pub fn run_at(client: TestClient, id: Int, number: Int, endpoint: Milliliters) -> Reply {
-  send_run(client, id, number, raised(readings_around(endpoint), Millivolts(number)), "25")
 }
 
 // Returns the run's endpoint and concentration, as JSON.

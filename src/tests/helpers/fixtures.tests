@@ -2,7 +2,7 @@
 import json
 import server/scenarios { Reply, TestClient }
 import /src/curve { Milliliters, Millivolts, Reading }
-import ./api { accepted, admin, exclude, register, run_at, send_run }
+import ./api { accepted, admin, exclude, register, send_run }
 
 // ## Curves
 
@@ -37,11 +37,27 @@ pub fn raised(readings: [Reading], by: Millivolts) -> List<Reading> {
   readings.map(reading => Reading { ..reading, potential_mv: reading.potential_mv + by })
 }
 
+// Each run's number gives it readings of its own.
+pub fn readings_of_run(number: Int, endpoint: Milliliters) -> List<Reading> {
+  raised(readings_around(endpoint), Millivolts(number))
+}
+
 // ## Runs and samples
+
+// The titrant is 0.1 mol/L, so the concentration is the endpoint ÷ 250, or ÷ 100 with 10 mL.
+pub fn run_at(
+  client: TestClient,
+  id: Int,
+  number: Int,
+  endpoint: Milliliters,
+  aliquot: Str = "25",
+) -> Reply {
+  send_run(client, id, number, readings_of_run(number, endpoint), aliquot)
+}
 
 // A run with no endpoint.
 pub fn straight_run(client: TestClient, id: Int, number: Int) -> Reply {
-  send_run(client, id, number, raised(points("1:0 2:10 3:20"), Millivolts(number)), "25")
+  send_run(client, id, number, raised(points("1:0 2:10 3:20"), Millivolts(number)))
 }
 
 // Registers a sample, uploads a run at each endpoint, numbered from 1, and returns the sample's id.
