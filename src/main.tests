@@ -13,16 +13,16 @@ import ./signoff { Release }
 import ./tests/helpers/api {
   Line, accepted, add_account, admin, correct, decision_of, disagreeing, event_names, events,
   exclude, exported, exported_codes, hire, is_conflict, is_same_as, keyed, listed_codes, moment,
-  register, release, release_lines, send_run, titrate, too_few, was_excluded_as, with_token,
-  withdraw,
+  register, release, release_lines, replace_token, send_run, titrate, too_few, was_excluded_as,
+  with_token, withdraw,
 }
 import ./tests/helpers/fixtures {
   agreeing_pair, curve_a, new_sample, points, raised, readings_around, readings_of_run, run_at,
   scattered_sample, stopped_early, straight_run,
 }
 import ./tests/helpers/scene {
-  add_reading, after, broken_rule, count_rows, everything_saved, hold, skip, stray_correction,
-  stray_rename,
+  add_reading, after, broken_rule, count_rows, everything_saved, hold, hold_samples, skip,
+  stray_correction, stray_rename,
 }
 import ./tests/helpers/writes { Write, prepare }
 import ./texts { NewName }
@@ -37,6 +37,11 @@ with Keys, KeyChecks =
 
 pub fn with_server(scene: fn()) { test_db.run(main, database.Migrations.steps, scene) }
 
+pub fn with_server_in(zone: Str, inserts: [Sql] = [], scene: fn()) {
+  settings = ["LAB_TIME_ZONE={zone}"]
+  test_db.run(main, database.Migrations.steps, settings: settings, inserts: inserts, scene)
+}
+
 // ## Samples
 
 test "only a supervisor hands out tokens, and a new token ends the last one" {
@@ -44,11 +49,11 @@ test "only a supervisor hands out tokens, and a new token ends the last one" {
     (ann, rex) = (hire("ann", :analyst), hire("rex", :reviewer))
     expect register(ann, "A").status() == 201 and register(anonymous(), "B").status() == 401
     for client in [ann, rex] {
-      expect client.post("/accounts", `{"name":"eve","role":"supervisor"}`).status() == 403
-      expect client.post("/accounts/2/token", "").status() == 403
+      expect add_account(client, "eve", :supervisor).status() == 403
+      expect replace_token(client, 2).status() == 403
     }
 
-    expect admin().post("/accounts/2/token", "").status() == 201
+    expect replace_token(admin(), 2).status() == 201
     expect register(ann, "B").status() == 401
   })
 }
@@ -247,7 +252,7 @@ test "one file can't be uploaded as two runs of a sample" {
 test "the other refusals come before the same readings, and so does a retry's first reply" {
   with_server(() => {
     (id, a) = (new_sample(admin(), "A"), points(curve_a))
-    retrying = admin().with_header("idempotency-key", "up")
+    retrying = keyed(admin(), "up")
     first = send_run(retrying, id, 1, a)
     again = send_run(retrying, id, 1, a)
     expect first.status() == 201 and again.status() == 201 and again.body == first.body
@@ -449,7 +454,7 @@ test "an analyst can't slip a run back in while it's being excluded" {
     ann = hire("ann", :analyst)
     id = new_sample(ann, "A", agreeing_pair)
     (_, excluded, uploaded) = tasks.all(
-      () => hold("update sample set status = status", 1s),
+      () => hold_samples(1s),
       () => after(exclusion_delay, () => exclude(admin(), id, 2)),
       () => after(upload_delay, () => send_run(ann, id, 3, readings_of_run(2, 25.1))),
     )
@@ -608,7 +613,7 @@ test "a supervisor releases an accepted result, once" {
     skip(1h)
     for client in [ann, rex] { expect release(client, id, runs: [2, 1]).status() == 403 }
     expect release(qa, id + 1).status() == 404
-    retrying = qa.with_header("idempotency-key", "sign")
+    retrying = keyed(qa, "sign")
     first = release(retrying, id, runs: [2, 1])
     released_at = first.text_at("released_at")
     expect first.status() == 201 and released_at.starts_with("2027-03-01T10:0")
@@ -655,7 +660,7 @@ test "a release that leaves a run out needs a note" {
       expect release(qa, id, "0.08002", [3, 4], note).status() == 400
     }
 
-    retrying = qa.with_header("idempotency-key", "sign")
+    retrying = keyed(qa, "sign")
     noted = release(retrying, id, "0.08002", [3, 4], "=see deviation 12")
     expect noted.status() == 201 and noted.text_at("note") == "=see deviation 12"
     expect noted.json_at("left_out_runs") == "[1,2,5,6,7]"
@@ -699,7 +704,7 @@ test "of eight releases at once, just one is saved" {
 test "a released sample takes no upload or exclusion" {
   with_server(() => {
     ann = hire("ann", :analyst)
-    (id, retrying) = (new_sample(ann, "LOT-1", [25]), ann.with_header("idempotency-key", "up"))
+    (id, retrying) = (new_sample(ann, "LOT-1", [25]), keyed(ann, "up"))
     second = run_at(retrying, id, 2, 25.1)
     expect release(admin(), id).status() == 201
     saved = everything_saved()
@@ -733,7 +738,7 @@ test "of a release and an upload at once, just the first to get its turn is save
     ann = hire("ann", :analyst)
     id = new_sample(ann, "A", agreeing_pair)
     (_, released, uploaded) = tasks.all(
-      () => hold("update sample set status = status", 1s),
+      () => hold_samples(1s),
       () => after(release_delay, () => release(admin(), id)),
       () => after(upload_delay, () => run_at(ann, id, 3, 25.2)),
     )
@@ -876,8 +881,8 @@ test "a supervisor can't release their own run, but may withdraw another's relea
 test "a late retry gets its first reply, and releases or withdraws nothing" {
   with_server(() => {
     id = new_sample(hire("ann", :analyst), "A", agreeing_pair)
-    releasing = admin().with_header("idempotency-key", "sign")
-    withdrawing = admin().with_header("idempotency-key", "unsign")
+    releasing = keyed(admin(), "sign")
+    withdrawing = keyed(admin(), "unsign")
     (released, withdrawn) = (release(releasing, id, note: "checked"), withdraw(withdrawing, id, 1))
     again = release(releasing, id, note: "checked")
     expect again.status() == 201 and again.body == released.body
@@ -1001,10 +1006,8 @@ test "a corrected sample goes by its new code and analyte, and keeps its runs an
 test "a correction frees the old code, and can't take another sample's or change nothing" {
   with_server(() => {
     (ann, rex) = (hire("ann", :analyst), hire("rex", :reviewer))
-    (id, retrying) = (
-      new_sample(ann, "LOT-14", agreeing_pair, analyte: "chlorid"),
-      rex.with_header("idempotency-key", "fix"),
-    )
+    (id, retrying) =
+      (new_sample(ann, "LOT-14", agreeing_pair, analyte: "chlorid"), keyed(rex, "fix"))
     first = correct(retrying, id, "LOT-41")
     expect register(ann, "LOT-14").status() == 201
 
@@ -1053,10 +1056,8 @@ test "a correction needs a reviewer, a sample, and just a code, an analyte and a
 test "a sample lists all of its corrections, and still takes runs" {
   with_server(() => {
     (ann, rex, qa) = (hire("ann", :analyst), hire("rex", :reviewer), hire("QA one", :supervisor))
-    (id, retrying) = (
-      new_sample(ann, "LOT-14", agreeing_pair, analyte: "chlorid"),
-      rex.with_header("idempotency-key", "fix"),
-    )
+    (id, retrying) =
+      (new_sample(ann, "LOT-14", agreeing_pair, analyte: "chlorid"), keyed(rex, "fix"))
     first = correct(retrying, id, "LOT-41")
     second = correct(qa, id, "LOT-41", "sodium chloride", "as on the order")
     expect second.status() == 201 and second.int_at("number") == 2
@@ -1097,7 +1098,7 @@ test "corrections of one sample at once each begin where the last ended, and are
     codes = ["B", "C", "D", "E"]
     free_at = Clock.now() + 1s
     (_, replies, uploaded) = tasks.all(
-      () => hold("update sample set status = status", 1s),
+      () => hold_samples(1s),
       () => tasks.map_index(
         4,
         at => after(100ms * (1 + at), () => correct(admin(), id, codes[at])),
@@ -1160,7 +1161,7 @@ test "a supervisor whose token is replaced can't get another with a request that
     (_, late) = tasks.all(
       () => {
         wait(500ms)
-        expect admin().post("/accounts/2/token", "").status() == 201
+        expect replace_token(admin(), 2).status() == 201
       },
       () => sue.with_slow_body(1s).post("/accounts/2/token", "\{}"),
     )
@@ -1171,7 +1172,7 @@ test "a supervisor whose token is replaced can't get another with a request that
 
 test "the admin's token is a setting, so no route replaces it" {
   with_server(() => {
-    refused = hire("sue", :supervisor).post("/accounts/1/token", "")
+    refused = replace_token(hire("sue", :supervisor), 1)
     expect refused.status() == 409 and refused.contains("token_is_a_setting")
     expect admin().get("/samples").status() == 200
   })
@@ -1202,7 +1203,7 @@ test "only the token that an account was given last works" (renewed: AccountIds)
     for role in Role.all { given.push([hire(role.name, role)]) }
 
     for id in renewed {
-      reply = admin().post("/accounts/{id}/token", "")
+      reply = replace_token(admin(), id)
       if reply.status() == 201 {
         given[id - 1].push(with_token("new", reply.text_at("token")))
       }
@@ -1234,7 +1235,7 @@ test "nothing is saved with a token once its replacement has been answered" {
     (saved, late, _) = tasks.all(
       () => {
         wait(500ms)
-        expect admin().post("/accounts/2/token", "").status() == 201
+        expect replace_token(admin(), 2).status() == 201
         everything_saved()
       },
       () => after(100ms, () => client.post(path, write.body)),
@@ -1252,8 +1253,8 @@ test "later writes can't keep a token's replacement waiting" {
     (_, first, replaced, later) = tasks.all(
       () => hold("lock table sample in exclusive mode", 2s),
       () => after(100ms, () => register(sue, "A")),
-      () => after(500ms, () => admin().post("/accounts/2/token", "")),
-      () => after(1s, () => sue.post("/accounts", Write.add_account.body)),
+      () => after(500ms, () => replace_token(admin(), 2)),
+      () => after(1s, () => add_account(sue, "eve", :supervisor)),
     )
 
     expect first.status() == 201 and replaced.status() == 201 and later.status() == 401
@@ -1274,7 +1275,7 @@ test "text that shows nothing is no code, analyte, name, note or reason" {
         release(admin(), id, note: blank),
         register(ann, blank),
         register(ann, "C", analyte: blank),
-        add_account(blank),
+        add_account(admin(), blank, :analyst),
         exclude(admin(), id, 1, blank),
         correct(admin(), id, blank),
         correct(admin(), id, "C", blank),
@@ -1436,7 +1437,7 @@ fn send_keyed_writes(analyst: TestClient, reviewer: TestClient) -> List<Reply> {
     release(keyed(admin(), "sign"), 1),
     register(keyed(analyst, "new"), "LOT-14"),
     correct(keyed(reviewer, "fix"), 2, "LOT-44"),
-    keyed(admin(), "hire").post("/accounts", Write.add_account.body),
+    add_account(keyed(admin(), "hire"), "eve", :supervisor),
   ]
 }
 
@@ -1492,8 +1493,7 @@ test "a key that an earlier build saved loses its time limit too" {
 test "a token is made afresh, even under a key that's been used" {
   with_server(() => {
     _ = hire("ann", :analyst)
-    tokens =
-      List.filled_by(2, _ => keyed(admin(), "renew").post("/accounts/2/token", "").text_at("token"))
+    tokens = List.filled_by(2, _ => replace_token(keyed(admin(), "renew"), 2).text_at("token"))
     expect tokens.map(token => with_token("ann", token).get("/samples").status()) == [401, 200]
   })
 }
@@ -1545,7 +1545,7 @@ test "a result moves to a later day only if its decision changes" {
 
 test "a day ends at the lab's midnight" {
   // That's 11:00 UTC.
-  test_db.run(main, database.Migrations.steps, settings: ["LAB_TIME_ZONE=Pacific/Auckland"], () => {
+  with_server_in("Pacific/Auckland", () => {
     ids = ["before", "after"].map(code => new_sample(admin(), code, required: 1))
     skip(115m)
     _ = run_at(admin(), ids[0], 1, 25)
@@ -1562,7 +1562,7 @@ test "a result that waits past midnight isn't put on a sheet that's already been
     wait(midnight - Clock.now() - 1s)
 
     (_, uploaded, _) = tasks.all(
-      () => hold("update sample set status = status", 2s),
+      () => hold_samples(2s),
       () => after(100ms, () => run_at(admin(), id, 1, 25)),
       () => {
         wait(1.5s)
@@ -1588,7 +1588,7 @@ test "changes that wait for a sample are dated in their turn" (changes: QueuedCh
 
     free_at = Clock.now() + 1s
     (_, replies) = tasks.all(
-      () => hold("update sample set status = status", 1s),
+      () => hold_samples(1s),
       () => tasks.map_index(changes.size, at => after(100ms * changes[at].sent_after, () => {
         if changes[at].is_exclusion { return exclude(admin(), id, 1 + at) }
         run_at(admin(), id, 6 + at, 25)
@@ -1623,8 +1623,7 @@ test "midnight is in one day only, even when the clocks go back" {
       returning id, decided_at)
     insert into run select id, 1, 0.1, 10, 25, 0.25, 1, decided_at from added
     """
-  settings = ["LAB_TIME_ZONE=Europe/Berlin"]
-  test_db.run(main, database.Migrations.steps, settings: settings, inserts: [results], () => {
+  with_server_in("Europe/Berlin", [results], () => {
     expect exported_codes("2026-10-24") == ["at 24 21:59:59.999"]
     expect exported_codes("2026-10-25") == ["at 24 22:00", "at 25 22:59:59.999"]
     expect exported_codes("2026-10-26") == ["at 25 23:00"]
@@ -1767,7 +1766,7 @@ test "a release that's slow to be saved doesn't turn up before rows that were ex
 
 test "a release sheet's day ends at the lab's midnight" {
   // That's 11:00 UTC.
-  test_db.run(main, database.Migrations.steps, settings: ["LAB_TIME_ZONE=Pacific/Auckland"], () => {
+  with_server_in("Pacific/Auckland", () => {
     id = new_sample(hire("ann", :analyst), "A", agreeing_pair)
     skip(115m)
     _ = release(admin(), id)
@@ -1821,7 +1820,7 @@ test "a released sample takes no correction until its release is withdrawn" {
     expect everything_saved() == saved and ann.get("/samples/{id}").json_at("corrections") == "[]"
 
     expect withdraw(admin(), id, 1).status() == 201
-    retrying = rex.with_header("idempotency-key", "fix")
+    retrying = keyed(rex, "fix")
     first = correct(retrying, id, "LOT-76", "bromide")
     expect first.status() == 201 and release(admin(), id).int_at("number") == 2
     expect events("2027-03-01")
@@ -1838,7 +1837,7 @@ test "a correction that comes with a release is refused, or is in the release's 
   with_server(() => {
     id = new_sample(hire("ann", :analyst), "A", agreeing_pair)
     (_, released, corrected) = tasks.all(
-      () => hold("update sample set status = status", 1s),
+      () => hold_samples(1s),
       () => after(release_delay, () => release(admin(), id)),
       () => after(correction_delay, () => correct(admin(), id, "B")),
     )
@@ -1951,10 +1950,9 @@ fn model_decision(values: Map<Int, Int>, required: Int, percent: Int) -> (List<I
     return (numbers, accepted(agreeing.size, "0.{mean.zero_pad(9)}"))
   }
 
-  status = if values.size < required { "too_few_replicates" } else { "disagreeing" }
   (
     numbers,
-    "\{\"status\":\"{status}\",\"agreeing_replicates\":{agreeing.size},\"reported_mol_per_l\":null}",
+    if values.size < required { too_few(agreeing.size) } else { disagreeing(agreeing.size) },
   )
 }
 
@@ -2596,10 +2594,7 @@ test "whatever fails, retried changes are saved once and in full" {
   with_server(() => {
     id = new_sample(admin(), "A", required: 1)
     _ = run_at(admin(), id, 1, 30)
-    send = [
-      admin().with_header("idempotency-key", "up"),
-      admin().with_header("idempotency-key", "ex"),
-    ]
+    send = [keyed(admin(), "up"), keyed(admin(), "ex")]
     _ = simulate(() => upload_and_exclude(send, id))
     expect upload_and_exclude(send, id).all(reply => reply.status() == 201)
 
@@ -2633,8 +2628,8 @@ test "whatever fails, a retried withdrawal and release are saved once, with thei
 
 fn withdraw_and_release(withdrawn: Int, released: Int) -> (Reply, Reply) {
   tasks.all(
-    () => withdraw(admin().with_header("idempotency-key", "unsign"), withdrawn, 1),
-    () => release(admin().with_header("idempotency-key", "sign"), released),
+    () => withdraw(keyed(admin(), "unsign"), withdrawn, 1),
+    () => release(keyed(admin(), "sign"), released),
   )
 }
 
@@ -2653,10 +2648,7 @@ test "whatever fails, a retried correction is saved once, and one sample gets it
 }
 
 fn correct_both(ids: [Int]) -> List<Reply> {
-  tasks.map_index(
-    2,
-    at => correct(admin().with_header("idempotency-key", "fix {at}"), ids[at], "C"),
-  )
+  tasks.map_index(2, at => correct(keyed(admin(), "fix {at}"), ids[at], "C"))
 }
 
 // ## Every route, including those that are added later

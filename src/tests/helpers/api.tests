@@ -16,13 +16,8 @@ pub fn with_token(name: Str, token: Str) -> TestClient {
 pub fn admin() -> TestClient { with_token("admin", admin_token) }
 
 pub fn hire(name: Str, role: Role) -> TestClient {
-  body = json.object().text("name", name).text("role", role.name).finish()
-  id = admin().post("/accounts", body).int_at("id")
-  with_token(name, admin().post("/accounts/{id}/token", "").text_at("token"))
-}
-
-pub fn add_account(name: Str) -> Reply {
-  admin().post("/accounts", json.object().text("name", name).text("role", "analyst").finish())
+  id = add_account(admin(), name, role).int_at("id")
+  with_token(name, replace_token(admin(), id).text_at("token"))
 }
 
 pub fn keyed(client: TestClient, key: Str) -> TestClient {
@@ -30,6 +25,14 @@ pub fn keyed(client: TestClient, key: Str) -> TestClient {
 }
 
 // ## Changes
+
+pub fn add_account(client: TestClient, name: Str, role: Role) -> Reply {
+  client.post("/accounts", json.object().text("name", name).text("role", role.name).finish())
+}
+
+pub fn replace_token(client: TestClient, id: Int) -> Reply {
+  client.post("/accounts/{id}/token", "")
+}
 
 // The numbers are sent as they're spelled, so that a test can send one that isn't valid.
 pub fn register(
@@ -122,8 +125,7 @@ pub fn is_conflict(reply: Reply, code: Str) -> Bool {
 }
 
 pub fn is_same_as(reply: Reply, number: Int) -> Bool {
-  reply.status() == 409
-    and reply.text_at("code") == "same_readings"
+  is_conflict(reply, "same_readings")
     and reply.text_at("error") == "run {number} already has those readings"
 }
 
@@ -142,16 +144,13 @@ pub fn listed_codes(query: Str) -> List<Text> {
 
 pub fn decision_of(id: Int) -> Text { admin().get("/samples/{id}").json_at("decision") }
 
-pub fn accepted(count: Int, mean: Str) -> Text {
-  `{"status":"accepted","agreeing_replicates":` + "{count},\"reported_mol_per_l\":{mean}}"
-}
+// These three give a decision's JSON, from its number of agreeing replicates.
+pub fn accepted(count: Int, mean: Str) -> Text { decision_json("accepted", count, mean) }
+pub fn too_few(count: Int) -> Text { decision_json("too_few_replicates", count, "null") }
+pub fn disagreeing(count: Int) -> Text { decision_json("disagreeing", count, "null") }
 
-pub fn too_few(count: Int) -> Text {
-  `{"status":"too_few_replicates","agreeing_replicates":` + "{count},\"reported_mol_per_l\":null}"
-}
-
-pub fn disagreeing(count: Int) -> Text {
-  `{"status":"disagreeing","agreeing_replicates":` + "{count},\"reported_mol_per_l\":null}"
+fn decision_json(status: Str, count: Int, value: Str) -> Text {
+  "\{\"status\":\"{status}\",\"agreeing_replicates\":{count},\"reported_mol_per_l\":{value}}"
 }
 
 // ## Sheets

@@ -41,6 +41,9 @@ pub fn hold(lock: sql.Statement, span: Duration) {
   }
 }
 
+// Makes each change to a sample wait for its turn.
+pub fn hold_samples(span: Duration) { hold("update sample set status = status", span) }
+
 // Commits the statements together, or returns the name of the database's rule that refused them.
 // Any other refusal fails the test, so that a foreign key or a typo can't pass for a rule.
 pub fn broken_rule(statements: [sql.Statement]) -> Text? {
