@@ -2,6 +2,8 @@
 import sql
 import server/db { Schema }
 import server/scenarios { move_clock }
+import /src/chemistry { MolesPerLiter }
+import /src/curve { Milliliters, Reading }
 import /src/database
 import /src/main { run_scene }
 import ./helpers/api {
@@ -9,7 +11,9 @@ import ./helpers/api {
   hire, is_conflict, is_same_as, keyed, listed_codes, moment, release, release_lines, send_run,
   titrate, too_few, was_excluded_as, with_token, withdraw,
 }
-import ./helpers/fixtures { points, raised, run_at, stopped_early, straight_run }
+import ./helpers/fixtures {
+  agreeing_pair, points, raised, readings_around, run_at, stopped_early, straight_run,
+}
 import ./helpers/scene { add_reading, broken_rule, count_rows, stray_correction, stray_rename }
 import ./helpers/writes { Write }
 
@@ -24,19 +28,61 @@ table OldDatabase     | step_count: Size {
   before_majorities   | 35  // accepted_on_a_majority
 }
 
-fn upgrade(from: OldDatabase, rows: [Sql], scene: fn()) {
-  run_scene(database.Migrations.steps[..from.step_count], rows, scene)
+// Beside `rows`, the old database has the analyst Ann, who is account 2.
+fn upgrade(from: OldDatabase, rows: List<Sql>, scene: fn()) {
+  ann: List<Sql> = ["insert into account (name, role) values ('ann', 'analyst')"]
+  run_scene(database.Migrations.steps[..from.step_count], ann + rows, scene)
 }
+
+// Sample 1, with a limit of 1%. Ann uploaded a run at each endpoint, and each has these readings.
+// It was accepted if it has a value, and otherwise it had too few replicates.
+type OldSample {
+  code: Text = "A",
+  analyte: Text = "chloride",
+  required: Int = 2,
+  endpoints: List<Milliliters> = [],
+  readings: List<Reading> = [],
+  agreeing: Int = 0,
+  value: MolesPerLiter? = none,
+}
+
+// It's one statement, since the database takes a decision and readings only with their runs. The
+// last run is saved first, so that a query which doesn't sort them is caught.
+fn OldSample.insert(self) -> Sql {
+  status = if @value is none { "too_few_replicates" } else { "accepted" }
+  volumes = @readings.map(reading => reading.volume_ml)
+  potentials = @readings.map(reading => reading.potential_mv)
+  """
+    with added as (
+      insert into sample (code, analyte, analyte_moles, titrant_moles, required_replicates,
+        spread_limit_percent, status, agreeing_replicates, reported_mol_per_l, decided_at)
+      values ({@code}, {@analyte}, 1, 1, {@required}, 1, {status}, {@agreeing}, {@value},
+        '2027-02-01T12:00Z')
+      returning id, decided_at),
+    runs as (
+      insert into run select id, number, 0.1, 25, endpoint, endpoint / 250, 2, decided_at
+      from added, unnest({@endpoints}::numeric[]) with ordinality sent (endpoint, number)
+      order by number desc
+      returning sample_id, number)
+    insert into reading select * from runs, unnest({volumes}::numeric[], {potentials}::numeric[])
+    """
+}
+
+const one_run_accepted = OldSample { required: 1, endpoints: [25], agreeing: 1, value: 0.1 }
+
+// The admin's release of that sample.
+const release_of_one_run: Sql =
+  "insert into release values (1, 1, 0.1, '[1]', '[]', '[]', null, 1, '2027-02-01T12:00Z')"
 
 // ## From the first build
 
 test "an upgrade ends a token that was stored for the admin, and keeps the others" {
   (admins, anns) = ("0".repeat(32), "1".repeat(32))
-  old_rows: Sql = """
-    update account set token_hash = sha256(repeat('0', 32)::bytea);
-    insert into account (name, role, token_hash) values ('ann', 'analyst', sha256(repeat('1', 32)::bytea))
+  old_tokens: Sql = """
+    update account set token_hash = sha256(repeat('0', 32)::bytea) where name = 'admin';
+    update account set token_hash = sha256(repeat('1', 32)::bytea) where name = 'ann'
     """
-  upgrade(:first_build, [old_rows], () => {
+  upgrade(:first_build, [old_tokens], () => {
     expect with_token("old admin", admins).get("/samples").status() == 401
     expect with_token("ann", anns).get("/samples").status() == 200
     expect broken_rule(["update account set token_hash = 'x' where id = 1"])
@@ -45,40 +91,26 @@ test "an upgrade ends a token that was stored for the admin, and keeps the other
 }
 
 test "the first build's runs take no more readings, and its sample still takes changes" {
-  old_rows: Sql = """
-    insert into sample (code, analyte, analyte_moles, titrant_moles, required_replicates,
-      spread_limit_percent, status, agreeing_replicates, reported_mol_per_l)
-    values ('A', 'chloride', 1, 1, 1, 0.5, 'accepted', 1, 0.25);
-    insert into run values (1, 1, 0.1, 10, 25, 0.25, 1, now());
-    insert into reading
-    values (1, 1, 24.85, 100), (1, 1, 24.95, 120), (1, 1, 25.05, 320), (1, 1, 25.15, 340)
-    """
-  upgrade(:first_build, [old_rows], () => {
+  sample = OldSample { ..one_run_accepted, readings: readings_around(25) }
+  upgrade(:first_build, [sample.insert()], () => {
     expect broken_rule([add_reading(1)]) == "reading_comes_with_its_run"
-    expect run_at(admin(), 1, 2, 25.02, aliquot: "10").json_at("decision")
-      == accepted(2, "0.250100000")
-    expect exclude(admin(), 1, 1).json_at("decision") == accepted(1, "0.250200000")
+    expect run_at(admin(), 1, 2, 25.02).json_at("decision") == accepted(2, "0.100040000")
+    expect exclude(admin(), 1, 1).json_at("decision") == accepted(1, "0.100080000")
   })
 }
 
 // ## From before least slopes
 
 test "runs that ended at a flattest point keep their results, and their readings are compared" {
-  old_rows: Sql = """
-    with added as (
-      insert into sample (code, analyte, analyte_moles, titrant_moles, required_replicates,
-        spread_limit_percent, status, agreeing_replicates, reported_mol_per_l, decided_at)
-      values ('A', 'acetic acid', 1, 1, 2, 1, 'accepted', 2, 0.0497776, '2027-02-01T12:00Z')
-      returning id, decided_at),
-    runs as (
-      insert into run
-      select id, n, 0.1, 25, 12.4444, 0.0497776, 1, decided_at from added, unnest(array[2, 1]) n
-      returning sample_id, number)
-    insert into reading select sample_id, number, v, e from runs,
-      (values (0, 243.6), (4, 174.9), (8, 151.8), (12, 134.5), (16, 117.7), (20, 96.9)) p (v, e)
-    """
-  upgrade(:before_least_slopes, [old_rows], () => {
-    early = points(stopped_early)
+  early = points(stopped_early)
+  stopped = OldSample {
+    endpoints: [12.4444, 12.4444],
+    readings: early,
+    agreeing: 2,
+    value: 0.0497776,
+  }
+
+  upgrade(:before_least_slopes, [stopped.insert()], () => {
     expect is_same_as(send_run(admin(), 1, 3, early), 1)
     expect titrate(1, 4, raised(early, 0.1)) == ("null", "null")
 
@@ -99,17 +131,8 @@ test "runs that ended at a flattest point keep their results, and their readings
 // ## From before releases
 
 test "a sample from before releases has none, and its exported result outlasts them" {
-  old_rows: Sql = """
-    insert into account (name, role) values ('ann', 'analyst');
-    with added as (
-      insert into sample (code, analyte, analyte_moles, titrant_moles, required_replicates,
-        spread_limit_percent, status, agreeing_replicates, reported_mol_per_l, decided_at)
-      values ('A', 'chloride', 1, 1, 2, 1, 'accepted', 2, 0.1002, '2027-02-01T12:00Z')
-      returning id, decided_at)
-    insert into run select id, n, 0.1, 25, v, v / 250, 2, decided_at
-    from added, (values (2, 25.1), (1, 25)) r (n, v)
-    """
-  upgrade(:before_releases, [old_rows], () => {
+  pair = OldSample { endpoints: agreeing_pair, agreeing: 2, value: 0.1002 }
+  upgrade(:before_releases, [pair.insert()], () => {
     sample = admin().get("/samples/1")
     expect sample.json_at("released") == "false" and sample.json_at("releases") == "[]"
     path = "/results.csv?day=2027-02-01"
@@ -125,14 +148,8 @@ test "a sample from before releases has none, and its exported result outlasts t
 // ## From before corrections
 
 test "a sample from before corrections has none, and takes one that only changes case" {
-  old_rows: Sql = """
-    with added as (
-      insert into sample (code, analyte, analyte_moles, titrant_moles, required_replicates,
-        spread_limit_percent, agreeing_replicates)
-      values ('lot-7', 'chloride', 1, 1, 2, 1, 1) returning id)
-    insert into run select id, 1, 0.1, 25, 25, 0.1, 1, now() from added
-    """
-  upgrade(:before_corrections, [old_rows], () => {
+  sample = OldSample { code: "lot-7", endpoints: [25], agreeing: 1 }
+  upgrade(:before_corrections, [sample.insert()], () => {
     before = admin().get("/samples/1")
     expect before.json_at("corrections") == "[]" and before.int_at("runs.0.number") == 1
     corrected = correct(hire("rex", :reviewer), 1, "LOT-7")
@@ -145,16 +162,8 @@ test "a sample from before corrections has none, and takes one that only changes
 }
 
 test "a release from before corrections keeps its code and analyte in the sheet" {
-  old_rows: Sql = """
-    insert into account (name, role) values ('ann', 'analyst');
-    with added as (
-      insert into sample (code, analyte, analyte_moles, titrant_moles, required_replicates,
-        spread_limit_percent, status, agreeing_replicates, reported_mol_per_l)
-      values ('LOT-14', 'chlorid', 1, 1, 1, 1, 'accepted', 1, 0.1) returning id)
-    insert into run select id, 1, 0.1, 25, 25, 0.1, 2, now() from added;
-    insert into release values (1, 1, 0.1, '[1]', '[]', '[]', null, 1, '2027-02-01T12:00Z')
-    """
-  upgrade(:before_corrections, [old_rows], () => {
+  sample = OldSample { ..one_run_accepted, code: "LOT-14", analyte: "chlorid" }
+  upgrade(:before_corrections, [sample.insert(), release_of_one_run], () => {
     old_day: List<Text> = [
       "released,LOT-14,chlorid,1,0.100000000,1,0,0,1,admin,2027-02-01T12:00:00.000Z,",
     ]
@@ -174,19 +183,10 @@ test "a release from before corrections keeps its code and analyte in the sheet"
 // ## From before a majority was needed
 // That build also took blank text, corrected a released sample and ended a key after a day.
 
-// Runs at 24, 25, 25.1 and 26, which an earlier build accepted on the middle two.
+// That build accepted this sample on its middle two runs.
 fn with_old_acceptance(scene: fn()) {
-  old_rows: Sql = """
-    insert into account (name, role) values ('ann', 'analyst');
-    with added as (
-      insert into sample (code, analyte, analyte_moles, titrant_moles, required_replicates,
-        spread_limit_percent, status, agreeing_replicates, reported_mol_per_l, decided_at)
-      values ('A', 'chloride', 1, 1, 2, 1, 'accepted', 2, 0.1002, '2027-02-01T12:00Z')
-      returning id, decided_at)
-    insert into run select id, n, 0.1, 25, v, v / 250, 2, decided_at
-    from added, (values (1, 24), (2, 25), (3, 25.1), (4, 26)) r (n, v)
-    """
-  upgrade(:before_majorities, [old_rows], scene)
+  sample = OldSample { endpoints: [24, 25, 25.1, 26], agreeing: 2, value: 0.1002 }
+  upgrade(:before_majorities, [sample.insert()], scene)
 }
 
 fn has_old_acceptance(code: Str) -> Bool {
@@ -236,19 +236,17 @@ test "the database lets an acceptance without a majority stay, but not outlast a
 }
 
 test "blank text that an earlier build saved is still shown, and its sample and account work" {
-  old_rows: Sql = """
+  mark = "\u{200e}"  // This is chr(8206).
+  sample = OldSample { code: mark, analyte: mark }
+  other_blanks: Sql = """
     insert into account (name, role, token_hash)
     values (' ', 'supervisor', sha256(repeat('2', 32)::bytea));
-    with added as (
-      insert into sample (code, analyte, analyte_moles, titrant_moles, required_replicates,
-        spread_limit_percent)
-      values (chr(8206), chr(8206), 1, 1, 2, 1) returning id)
-    insert into run select id, 3, 0.1, 25, 25, 0.1, 1, now(), chr(8206), 1, now() from added;
-    insert into release values (1, 1, 0.1, '[3]', '[]', '[]', chr(8206), 2, '2027-02-01T12:00Z',
-      chr(8206), 2, '2027-02-01T13:00Z')
+    insert into run values (1, 3, 0.1, 25, 25, 0.1, 1, now(), chr(8206), 1, now());
+    insert into release values (1, 1, 0.1, '[3]', '[]', '[]', chr(8206), 3, '2027-02-01T12:00Z',
+      chr(8206), 3, '2027-02-01T13:00Z')
     """
-  upgrade(:before_majorities, [old_rows], () => {
-    (mark, nameless) = ("\u{200e}", with_token("nameless", "2".repeat(32)))
+  upgrade(:before_majorities, [sample.insert(), other_blanks], () => {
+    nameless = with_token("nameless", "2".repeat(32))
     expect listed_codes("") == [mark] and listed_codes("code=%E2%80%8E") == [mark]
     for number in [1, 2] { expect run_at(admin(), 1, number, 25.05).status() == 201 }
     expect exported_codes("2027-03-01") == [mark]
@@ -271,18 +269,12 @@ test "blank text that an earlier build saved is still shown, and its sample and 
 }
 
 test "a sample that an earlier build corrected while it was released stays so, as do its rows" {
-  old_rows: Sql = """
-    insert into account (name, role) values ('ann', 'analyst');
-    with added as (
-      insert into sample (code, analyte, analyte_moles, titrant_moles, required_replicates,
-        spread_limit_percent, status, agreeing_replicates, reported_mol_per_l, decided_at)
-      values ('REL-A', 'chlorid', 1, 1, 1, 1, 'accepted', 1, 0.1, '2027-02-01T12:00Z') returning id)
-    insert into run select id, 1, 0.1, 25, 25, 0.1, 2, now() from added;
-    insert into release values (1, 1, 0.1, '[1]', '[]', '[]', null, 1, '2027-02-01T12:00Z');
+  sample = OldSample { ..one_run_accepted, code: "REL-A", analyte: "chlorid" }
+  correction: Sql = """
     with renamed as (update sample set code = 'REL-B', analyte = 'chloride')
     insert into correction values (1, 1, 'REL-A', 'chlorid', 'REL-B', 'chloride', 'typo', 1, now())
     """
-  upgrade(:before_majorities, [old_rows], () => {
+  upgrade(:before_majorities, [sample.insert(), release_of_one_run, correction], () => {
     old_day: List<Text> = [
       "released,REL-A,chlorid,1,0.100000000,1,0,0,1,admin,2027-02-01T12:00:00.000Z,",
     ]
@@ -298,9 +290,8 @@ test "a sample that an earlier build corrected while it was released stays so, a
 }
 
 test "a key that an earlier build saved loses its time limit too" {
-  // That build saved these for the admin's key "hire", which would end at 10:00.
-  old_rows: Sql = """
-    insert into account (name, role) values ('eve', 'supervisor');
+  // That build saved this for the admin's key "hire", which added account 2 and would end at 10:00.
+  old_key: Sql = """
     insert into acted_once (who, key, sum, status, rank, response, at, until_ms) values ('1',
       chr(10) || chr(10) || '94d0a46017c980d4d2ec508d2860eacccf5d4720acddf97c7b5850e18f056884',
       decode('db12491bb13dafd667395d9668f60e9f7e1b9f997011945f66b5fb40921a32ba', 'hex'), 201, 2,
@@ -308,7 +299,7 @@ test "a key that an earlier build saved loses its time limit too" {
         || '1085e593026e707d37ff5d24b2bd307e672116dbb91c63340ba3', 'hex'),
       '2027-02-28T10:00Z', 1803895200000)
     """
-  upgrade(:before_majorities, [old_rows], () => {
+  upgrade(:before_majorities, [old_key], () => {
     for span in [0s, 25h] {
       move_clock(span)
       again = keyed(admin(), "hire").post("/accounts", Write.add_account.body)
