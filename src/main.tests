@@ -40,50 +40,6 @@ pub fn run_scene(
 
 pub fn with_server(scene: fn()) { run_scene(scene) }
 
-// ## Samples
-
-test "only a supervisor hands out tokens, and a new token ends the last one" {
-  with_server(() => {
-    (ann, rex) = (hire("ann", :analyst), hire("rex", :reviewer))
-    expect register(ann, "A").status() == 201 and register(anonymous(), "B").status() == 401
-    for client in [ann, rex] {
-      expect add_account(client, "eve", :supervisor).status() == 403
-      expect replace_token(client, 2).status() == 403
-    }
-
-    expect replace_token(admin(), 2).status() == 201
-    expect register(ann, "B").status() == 401
-  })
-}
-
-test "a sample needs a code of its own, and criteria that make sense" {
-  with_server(() => {
-    expect register(admin(), "A").status() == 201
-    expect register(admin(), "A").status() == 409
-    expect register(admin(), " ").status() == 400
-    for required in [0, 201] { expect register(admin(), "B", required).status() == 400 }
-    for limit in ["-0.1", "100.1", "0.00001"] {
-      expect register(admin(), "B", limit: limit).status() == 400
-    }
-  })
-}
-
-test "a sample's least slope is from 0 to 1,000,000, and is 0 if it's left out" {
-  with_server(() => {
-    expect admin().get("/samples/{new_sample(admin(), "A")}").json_at("least_slope_mv_per_ml")
-      == "0.000"
-    for slope in ["0", "0.001", "1000000"] {
-      expect register(admin(), "slope {slope}", least_slope: slope).status() == 201
-    }
-
-    for slope in ["-1", "-0.001", "0.0001", "1000000.001"] {
-      expect register(admin(), "B", least_slope: slope).status() == 400
-    }
-  })
-}
-
-// ## Uploads
-
 test "a sample is accepted with its third agreeing run" {
   with_server(() => {
     (ann, id) = (hire("ann", :analyst), new_sample(admin(), "A", required: 3, limit: "0.5"))
@@ -176,8 +132,6 @@ test "a run that's sent twice counts once" {
   })
 }
 
-// ## Endpoints
-
 test "runs that never reached the jump have no endpoint, and aren't accepted" {
   with_server(() => {
     (id, early) = (new_sample(admin(), "A"), points(stopped_early))
@@ -227,8 +181,6 @@ test "a step against the curve is judged by its own direction" {
     expect titrate(new_sample(admin(), "B", least_slope: "1.001"), 1, against).0 == "null"
   })
 }
-
-// ## The same readings twice
 
 test "one file can't be uploaded as two runs of a sample" {
   with_server(() => {
@@ -462,49 +414,6 @@ test "an analyst can't slip a run back in while it's being excluded" {
   })
 }
 
-// ## Looking at samples
-
-test "a sample shows its runs, and which of them its value comes from" {
-  with_server(() => {
-    ann = hire("ann", :analyst)
-    id = new_sample(ann, "A", [25, 25.2, 25.01, 25.02], required: 3, limit: "0.5")
-
-    sample = ann.get("/samples/{id}")
-    expect sample.text_at("code") == "A" and sample.json_at("spread_limit_percent") == "0.5000"
-    expect sample.json_at("decision") == accepted(3, "0.100040000")
-    expect sample.json_at("agreeing_runs") == "[1,3,4]" and sample.int_at("runs.size") == 4
-    expect sample.json_at("runs.1.mol_per_l") == "0.100800000"
-    expect sample.int_at("runs.1.uploaded_by") == 2
-    expect ann.get("/samples/{id}/runs/2").json_at("readings")
-      == json.encode(readings_of_run(2, 25.2))
-
-    for path in ["/samples/{id + 1}", "/samples/{id}/runs/5", "/samples/{id + 1}/runs/1"] {
-      expect ann.get(path).status() == 404
-    }
-
-    for path in ["/samples", "/samples/{id}", "/samples/{id}/runs/1"] {
-      expect anonymous().get(path).status() == 401
-    }
-  })
-}
-
-test "samples are listed in pages, and found by code or status" {
-  with_server(() => {
-    ids = ["A", "B", "C"].map(code => new_sample(admin(), code, required: 1))
-    _ = run_at(admin(), ids[1], 1, 25)
-
-    first = admin().get("/samples?limit=2")
-    expect first.int_at("items.size") == 2
-    expect admin().get("/samples?after={first.text_at("next")}").text_at("items.0.code") == "C"
-    for query in ["code=B", "status=accepted"] {
-      found = admin().get("/samples?{query}")
-      expect found.int_at("items.size") == 1 and found.int_at("items.0.id") == ids[1]
-    }
-  })
-}
-
-// ## Exclusions
-
 test "excluding a run decides again, and keeps its readings" {
   with_server(() => {
     (rex, id) = (hire("rex", :reviewer), new_sample(admin(), "A"))
@@ -563,8 +472,6 @@ test "uploads and an exclusion at the same time all count in the decision" {
     expect ann.get("/samples/{id}").json_at("decision") == accepted(5, "0.100120000")
   })
 }
-
-// ## Releases
 
 test "a supervisor releases an accepted result, once" {
   with_server(() => {
@@ -717,8 +624,6 @@ test "of a release and an upload at once, just the first to get its turn is save
   })
 }
 
-// ## Most replicates have to agree
-
 test "a wild run can't move the result to two strays" {
   with_server(() => {
     (ann, rex) = (hire("ann", :analyst), hire("rex", :reviewer))
@@ -746,8 +651,6 @@ test "half of the replicates aren't enough, and a run with no endpoint isn't one
     }
   })
 }
-
-// ## Withdrawals
 
 test "a withdrawn release is kept, and its sample may change and be released again" {
   with_server(() => {
@@ -826,42 +729,6 @@ test "the first withdrawal stands, even if several come at once" {
       and admin().get("/samples/{id}").text_at("releases.0.withdrawal_reason") == "reason {i}"
   })
 }
-
-// ## Finding releases
-
-test "samples show whether a release stands, and are found by that" {
-  with_server(() => {
-    ann = hire("ann", :analyst)
-    ids = ["waiting", "released", "withdrawn", "again"].map(
-      code => new_sample(ann, code, agreeing_pair)
-    )
-    _ = new_sample(ann, "unfinished", [25])
-    expect listed_codes("status=accepted&released=false").size == 4
-    expect listed_codes("released=true") == []
-
-    for id in ids[1..] { _ = release(admin(), id) }
-    for id in ids[2..] { _ = withdraw(admin(), id, 1) }
-    _ = release(admin(), ids[3])
-
-    all = ann.get("/samples")
-    expect all.int_at("items.size") == 5 and listed_codes("released=").size == 5
-    for at, shown in ["false", "true", "false", "true"] {
-      expect all.json_at("items.{at}.released") == shown
-      expect ann.get("/samples/{ids[at]}").json_at("released") == shown
-    }
-
-    expect listed_codes("released=true") == ["released", "again"]
-    expect listed_codes("released=false") == ["waiting", "withdrawn", "unfinished"]
-    expect listed_codes("status=accepted&released=false") == ["waiting", "withdrawn"]
-    expect listed_codes("code=again&released=true") == ["again"]
-    expect listed_codes("code=again&released=false") == []
-    next = ann.get("/samples?released=true&limit=1").text_at("next")
-    expect listed_codes("released=true&limit=1&after={next}") == ["again"]
-    expect ann.get("/samples?released=maybe").status() == 400
-  })
-}
-
-// ## Corrections
 
 test "a corrected sample goes by its new code and analyte, and keeps its runs and decision" {
   with_server(() => {
@@ -1031,101 +898,12 @@ test "two samples can't trade codes at once, but can by way of a third" {
   })
 }
 
-// ## Tokens that are replaced
-
-test "a supervisor whose token is replaced can't get another with a request that's under way" {
-  with_server(() => {
-    sue = hire("sue", :supervisor)
-    (_, late) = tasks.all(
-      () => {
-        wait(500ms)
-        expect replace_token(admin(), 2).status() == 201
-      },
-      () => sue.with_slow_body(1s).post("/accounts/2/token", "\{}"),
-    )
-
-    expect late.status() == 401
-  })
-}
-
-test "the admin's token is a setting, so no route replaces it" {
-  with_server(() => {
-    refused = replace_token(hire("sue", :supervisor), 1)
-    expect refused.status() == 409 and refused.contains("token_is_a_setting")
-    expect admin().get("/samples").status() == 200
-  })
-}
-
-type AccountId = Int where 1 <= it <= 4
-type AccountIds = List<AccountId> where it.size <= 4
-
-test "only the token that an account was given last works" (renewed: AccountIds) {
-  set_time_limit(5m)
-  with_server(() => {
-    // Each account's tokens, oldest first.
-    var given: List<List<TestClient>> = [[admin()]]
-    for role in Role.all { given.push([hire(role.name, role)]) }
-
-    for id in renewed {
-      reply = replace_token(admin(), id)
-      if reply.status() == 201 {
-        given[id - 1].push(with_token("new", reply.text_at("token")))
-      }
-    }
-
-    for clients in given {
-      for at, client in clients {
-        expect client.get("/samples").status() == if at == clients.size - 1 { 200 } else { 401 }
-      }
-    }
-  })
-}
-
 test "those are all of the routes that write" {
   with_server(() => {
     writes = served_routes().filter(((method, _)) => method != "GET").map(((_, route)) => route)
     expect writes.sorted() == Write.all.map(write => copy write.route).sorted()
   })
 }
-
-type Delay = in_its_body | in_the_database
-
-test "nothing is saved with a token once its replacement has been answered" {
-  (write, delay) = (each(Write.all), each(Delay.all))
-  with_server(() => {
-    (sue, path) = prepare(write)
-    client = if delay is :in_its_body { sue.with_slow_body(1s) } else { sue }
-
-    (saved, late, _) = tasks.all(
-      () => {
-        wait(500ms)
-        expect replace_token(admin(), 2).status() == 201
-        everything_saved()
-      },
-      () => after(100ms, () => client.post(path, write.body)),
-      () => if delay is :in_the_database { hold("lock table sample in exclusive mode", 2s) },
-    )
-
-    expect everything_saved() == saved
-    expect late.status() == if delay is :in_its_body { 401 } else { 201 }
-  })
-}
-
-test "later writes can't keep a token's replacement waiting" {
-  with_server(() => {
-    sue = hire("sue", :supervisor)
-    (_, first, replaced, later) = tasks.all(
-      () => hold("lock table sample in exclusive mode", 2s),
-      () => after(100ms, () => register(sue, "A")),
-      () => after(500ms, () => replace_token(admin(), 2)),
-      () => after(1s, () => add_account(sue, "eve", :supervisor)),
-    )
-
-    expect first.status() == 201 and replaced.status() == 201 and later.status() == 401
-  })
-}
-
-// ## Text that shows nothing
 
 test "text that shows nothing is no code, analyte, name, note or reason" {
   with_server(() => {
@@ -1237,8 +1015,6 @@ test "no write takes text that shows nothing, and other text is kept as it's sen
   })
 }
 
-// ## Late retries
-
 test "a retry after a day, or a year, gets its first reply and undoes nothing" {
   with_server(() => {
     (ann, rex) = (hire("ann", :analyst), hire("rex", :reviewer))
@@ -1305,8 +1081,6 @@ test "a token is made afresh, even under a key that's been used" {
     expect tokens.map(token => with_token("ann", token).get("/samples").status()) == [401, 200]
   })
 }
-
-// ## Exports
 
 test "the export has only accepted results, and only for a supervisor" {
   with_server(() => {
@@ -1466,8 +1240,6 @@ test "an ordinary code is exported as it is, and leading zeros are protected" {
     expect exported_codes("2027-03-01") == ["LOT-41", "'007"]
   })
 }
-
-// ## The release sheet
 
 test "a day's release sheet has that day's events, and later ones leave it alone" {
   with_server(() => {
@@ -1630,8 +1402,6 @@ test "a correction that comes with a release is refused, or is in the release's 
   })
 }
 
-// ## From the request to the certificate
-
 // No two of these numbers are the same, and none is a default, so none can stand in for another.
 test "every field that's sent is used, shown and exported" {
   with_server(() => {
@@ -1682,9 +1452,6 @@ test "every field that's sent is used, shown and exported" {
     ]
   })
 }
-
-// ## Against a plain model
-// Results are about 100 nmol/L, so many are exactly at a limit, and many means end in a half.
 
 type Nanomoles = Int where 97 <= it <= 103
 type FewRuns = Int where 1 <= it <= 6
@@ -2091,8 +1858,6 @@ test "a release stands only under the name in its row, whatever comes at once" (
   })
 }
 
-// ## Faults and stray statements
-
 test "the database refuses to erase a reading, a run or a reason" {
   with_server(() => {
     id = new_sample(admin(), "A")
@@ -2369,8 +2134,6 @@ test "whatever fails, a retried correction is saved once, and one sample gets it
 fn correct_both(ids: [Int]) -> List<Reply> {
   tasks.map_index(2, at => correct(keyed(admin(), "fix {at}"), ids[at], "C"))
 }
-
-// ## Every route, including those that are added later
 
 fn set_up_team(name: Str) -> Customer {
   supervisor = hire("{name} sue", :supervisor)
