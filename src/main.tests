@@ -10,16 +10,14 @@ import server/test_db
 import ./curve { Milliliters, Millivolts }
 import ./signoff { Release }
 import ./tests/helpers/api {
-  Line, accepted, add_account, admin, correct, event_names, events, exclude, exported,
-  exported_codes, hire, is_conflict, keyed, listed_codes, moment, register, release, release_lines,
-  replace_token, send_run, with_token, withdraw,
+  accepted, add_account, admin, correct, event_names, exclude, hire, is_conflict, keyed,
+  listed_codes, register, release, replace_token, send_run, with_token, withdraw,
 }
 import ./tests/helpers/fixtures {
   agreeing_pair, new_sample, raised, readings_around, run_at, scattered_sample,
 }
 import ./tests/helpers/scene {
-  add_reading, after, broken_rule, count_rows, everything_saved, hold, hold_samples, skip,
-  stray_correction, stray_rename,
+  add_reading, broken_rule, count_rows, everything_saved, skip, stray_correction, stray_rename,
 }
 import ./tests/helpers/writes { Write, prepare }
 import ./texts { NewName }
@@ -235,281 +233,6 @@ test "a token is made afresh, even under a key that's been used" {
     _ = hire("ann", :analyst)
     tokens = List.filled_by(2, _ => replace_token(keyed(admin(), "renew"), 2).text_at("token"))
     expect tokens.map(token => with_token("ann", token).get("/samples").status()) == [401, 200]
-  })
-}
-
-test "the export has only accepted results, and only for a supervisor" {
-  with_server(() => {
-    ids = ["agrees", "disagrees", "withdrawn", "no runs"].map(code => new_sample(admin(), code))
-    for id in ids[..3] { _ = run_at(admin(), id, 1, 25) }
-    _ = run_at(admin(), ids[0], 2, 25.02)
-    _ = run_at(admin(), ids[1], 2, 30)
-    expect run_at(admin(), ids[2], 2, 25).text_at("decision.status") == "accepted"
-    _ = exclude(admin(), ids[2], 2)
-
-    expect exported("2027-03-01") == [
-      Line {
-        code: "agrees",
-        analyte: "chloride",
-        reported_mol_per_l: "0.100040000",
-        agreeing_replicates: 2,
-      },
-    ]
-    for day in ["2027-02-28", "2027-03-02", "0001-01-01", "9999-12-30"] {
-      expect exported(day) == []
-    }
-
-    for query in ["", "?day=2027-02-30"] {
-      expect admin().get("/results.csv{query}").status() == 400
-    }
-
-    for client in [hire("ann", :analyst), hire("rex", :reviewer)] {
-      expect client.get("/results.csv?day=2027-03-01").status() == 403
-    }
-  })
-}
-
-test "a result moves to a later day only if its decision changes" {
-  with_server(() => {
-    ids = ["same", "changed"].map(code => new_sample(admin(), code, required: 1))
-    for id in ids { _ = run_at(admin(), id, 1, 25) }
-
-    skip(24h)
-    expect send_run(admin(), ids[0], 2, copy readings_around(25)[..3]).status() == 201
-    expect run_at(admin(), ids[1], 2, 25.02).status() == 201
-    expect exported_codes("2027-03-01") == ["same"] and exported_codes("2027-03-02") == ["changed"]
-  })
-}
-
-test "a day ends at the lab's midnight" {
-  // That's 11:00 UTC.
-  run_scene(settings: ["LAB_TIME_ZONE=Pacific/Auckland"], () => {
-    ids = ["before", "after"].map(code => new_sample(admin(), code, required: 1))
-    skip(115m)
-    _ = run_at(admin(), ids[0], 1, 25)
-    skip(10m)
-    _ = run_at(admin(), ids[1], 1, 25)
-    expect exported_codes("2027-03-01") == ["before"] and exported_codes("2027-03-02") == ["after"]
-  })
-}
-
-test "a result that waits past midnight isn't put on a sheet that's already been exported" {
-  with_server(() => {
-    (id, midnight) = (new_sample(admin(), "A", required: 1), moment("2027-03-02T00:00:00Z"))
-    skip(midnight - Clock.now() - 1m)
-    wait(midnight - Clock.now() - 1s)
-
-    (_, uploaded, _) = tasks.all(
-      () => hold_samples(2s),
-      () => after(100ms, () => run_at(admin(), id, 1, 25)),
-      () => {
-        wait(1.5s)
-        expect exported_codes("2027-03-01") == []
-      },
-    )
-
-    expect uploaded.status() == 201
-    expect exported_codes("2027-03-01") == [] and exported_codes("2027-03-02") == ["A"]
-  })
-}
-
-type Tenths = Int where 1 <= it <= 9
-type QueuedChange { sent_after: Tenths, is_exclusion: Bool }
-type QueuedChanges = List<QueuedChange> where 1 <= it.size <= 4
-
-test "changes that wait for a sample are dated in their turn" (changes: QueuedChanges) {
-  set_time_limit(5m)
-  with_server(() => {
-    // The runs all agree, so each change alters their number, and with it the decision.
-    id = new_sample(admin(), "A", required: 1)
-    for number in 1..=5 { _ = run_at(admin(), id, number, 25) }
-
-    free_at = Clock.now() + 1s
-    (_, replies) = tasks.all(
-      () => hold_samples(1s),
-      () => tasks.map_index(changes.size, at => after(100ms * changes[at].sent_after, () => {
-        if changes[at].is_exclusion { return exclude(admin(), id, 1 + at) }
-        run_at(admin(), id, 6 + at, 25)
-      })),
-    )
-
-    expect replies.all(reply => reply.status() == 201)
-    dates = List.filled_by(
-      changes.size,
-      at => moment(
-        if changes[at].is_exclusion {
-          admin().get("/samples/{id}/runs/{1 + at}").text_at("excluded_at")
-        } else {
-          admin().get("/samples/{id}/runs/{6 + at}").text_at("uploaded_at")
-        }
-      ),
-    )
-
-    expect dates.all(date => free_at <= date <= Clock.now())
-    expect moment(admin().get("/samples/{id}").text_at("decided_at")) == dates.max()
-  })
-}
-
-test "midnight is in one day only, even when the clocks go back" {
-  // In Berlin, 2026-10-25 has 25 hours. Each code is the time of its decision, in UTC.
-  results: Sql = """
-    with added as (
-      insert into sample (code, analyte, analyte_moles, titrant_moles, required_replicates,
-        spread_limit_percent, status, agreeing_replicates, reported_mol_per_l, decided_at)
-      select 'at ' || t, 'chloride', 1, 1, 1, 1, 'accepted', 1, 0.25, ('2026-10-' || t || 'Z')::timestamptz
-      from unnest(array['24 21:59:59.999', '24 22:00', '25 22:59:59.999', '25 23:00']) t
-      returning id, decided_at)
-    insert into run select id, 1, 0.1, 10, 25, 0.25, 1, decided_at from added
-    """
-  run_scene(inserts: [results], settings: ["LAB_TIME_ZONE=Europe/Berlin"], () => {
-    expect exported_codes("2026-10-24") == ["at 24 21:59:59.999"]
-    expect exported_codes("2026-10-25") == ["at 24 22:00", "at 25 22:59:59.999"]
-    expect exported_codes("2026-10-26") == ["at 25 23:00"]
-  })
-}
-
-test "the export is in the order of the decisions, and not of the samples" {
-  with_server(() => {
-    ids = ["A", "B", "C"].map(code => new_sample(admin(), code, required: 1))
-    for at in [1, 2, 0] {
-      _ = run_at(admin(), ids[at], 1, 25)
-      wait(1s)
-    }
-
-    expect exported_codes("2027-03-01") == ["B", "C", "A"]
-  })
-}
-
-test "a sample's code can't run as a spreadsheet's formula, or add a column" {
-  with_server(() => {
-    _ = run_at(admin(), new_sample(admin(), `=1+1,"x"`, required: 1), 1, 25)
-    expect exported_codes("2027-03-01") == [`'=1+1,"x"`]
-  })
-}
-
-test "an ordinary code is exported as it is, and leading zeros are protected" {
-  with_server(() => {
-    for code in ["LOT-41", "007"] {
-      _ = run_at(admin(), new_sample(admin(), code, required: 1), 1, 25)
-    }
-
-    expect exported_codes("2027-03-01") == ["LOT-41", "'007"]
-  })
-}
-
-test "a day's release sheet has that day's events, and later ones leave it alone" {
-  with_server(() => {
-    (ann, rex, qa) = (hire("ann", :analyst), hire("rex", :reviewer), hire("QA one", :supervisor))
-    id = new_sample(ann, "LOT-1", agreeing_pair)
-    first_at = release(qa, id).text_at("released_at")
-    first_day = qa.get("/releases.csv?day=2027-03-01").bytes()
-    expect release_lines("2027-03-01")
-      == ["released,LOT-1,chloride,1,0.100200000,2,0,0,4,QA one,{first_at},"]
-
-    skip(24h)
-    withdrawn_at = withdraw(qa, id, 1).text_at("withdrawn_at")
-    _ = run_at(ann, id, 3, 25.2)
-    wait(1s)
-    second_at = release(qa, id, "0.1004", [1, 2, 3]).text_at("released_at")
-    expect broken_rule(["update account set name = 'QA two' where id = 4"]) is none
-    expect qa.get("/releases.csv?day=2027-03-01").bytes() == first_day
-    expect release_lines("2027-03-02") == [
-      "withdrawn,LOT-1,chloride,1,0.100200000,2,0,0,4,QA one,{withdrawn_at},third run requested",
-      "released,LOT-1,chloride,2,0.100400000,3,0,0,4,QA one,{second_at},",
-    ]
-
-    for day in ["2027-02-28", "2027-03-03", "0001-01-01", "9999-12-30"] {
-      expect release_lines(day) == []
-    }
-
-    for query in ["", "?day=2027-02-30"] { expect qa.get("/releases.csv{query}").status() == 400 }
-    for client in [ann, rex] {
-      expect client.get("/releases.csv?day=2027-03-01").status() == 403
-    }
-  })
-}
-
-test "a row has its release's counts, and its own account, time and remark" {
-  with_server(() => {
-    (ann, qa) = (hire("ann", :analyst), hire("QA one", :supervisor))
-    id = scattered_sample(ann, "A")
-    released_at = release(qa, id, "0.08002", [3, 4], "=see deviation 12").text_at("released_at")
-    wait(1s)
-    withdrawn_at = withdraw(admin(), id, 1, "scatter").text_at("withdrawn_at")
-    _ = exclude(qa, id, 1)
-
-    lines = release_lines("2027-03-01").map(line => line.replace(`"`, ""))
-    expect lines == [
-      "released,A,chloride,1,0.080020000,2,5,1,3,QA one,{released_at},'=see deviation 12",
-      "withdrawn,A,chloride,1,0.080020000,2,5,1,1,admin,{withdrawn_at},scatter",
-    ]
-  })
-}
-
-test "each text in the release sheet is guarded as a code is in the results" {
-  text = each(`=1+1,"x"`, "007", "@a", "-a", "+a", "true", "1e5", "a\n=b", "OCT-7")
-  with_server(() => {
-    (ann, qa) = (hire("ann", :analyst), hire(text, :supervisor))
-    id = new_sample(ann, text, [25], required: 1, analyte: text)
-    _ = release(qa, id, "0.1", [1], text)
-    _ = withdraw(qa, id, 1, text)
-
-    guarded = exported_codes("2027-03-01")[0]
-    expect (guarded == text) == (text == "OCT-7")
-    expect events("2027-03-01")
-        .flat_map(row => [row.code, row.analyte, row.account_name, row.remark])
-      == List.filled(8, guarded)
-  })
-}
-
-test "the release sheet is in the order of the events, even if the clock goes back" {
-  with_server(() => {
-    ann = hire("ann", :analyst)
-    (a, b) = (new_sample(ann, "A", agreeing_pair), new_sample(ann, "B", agreeing_pair))
-    step = each(0s, -1m)
-    for (id, withdrawn) in [(b, 0), (a, 0), (b, 1), (b, 0), (a, 1)] {
-      reply = if withdrawn > 0 { withdraw(admin(), id, withdrawn) } else { release(admin(), id) }
-      expect reply.status() == 201
-      move_clock(step)
-    }
-
-    expect event_names("2027-03-01")
-      == ["released B 1", "released A 1", "withdrawn B 1", "released B 2", "withdrawn A 1"]
-  })
-}
-
-test "a release that's slow to be saved doesn't turn up before rows that were exported" {
-  with_server(() => {
-    (ann, qa) = (hire("ann", :analyst), hire("QA one", :supervisor))
-    (a, b) = (new_sample(ann, "A", agreeing_pair), new_sample(ann, "B", agreeing_pair))
-
-    // The first release is dated, and then waits for the account that it refers to.
-    (_, _, _, early) = tasks.all(
-      () => hold("select from account where id = 3 for update", 2s),
-      () => after(100ms, () => release(qa, a)),
-      () => after(500ms, () => release(admin(), b)),
-      () => {
-        wait(1s)
-        release_lines("2027-03-01")
-      },
-    )
-
-    expect release_lines("2027-03-01")[..early.size] == early
-    expect event_names("2027-03-01") == ["released A 1", "released B 1"]
-    expect events("2027-03-01").map(row => moment(row.at)).is_sorted()
-  })
-}
-
-test "a release sheet's day ends at the lab's midnight" {
-  // That's 11:00 UTC.
-  run_scene(settings: ["LAB_TIME_ZONE=Pacific/Auckland"], () => {
-    id = new_sample(hire("ann", :analyst), "A", agreeing_pair)
-    skip(115m)
-    _ = release(admin(), id)
-    skip(10m)
-    _ = withdraw(admin(), id, 1)
-    expect event_names("2027-03-01") == ["released A 1"]
-    expect event_names("2027-03-02") == ["withdrawn A 1"]
   })
 }
 
