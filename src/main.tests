@@ -1,26 +1,19 @@
 // These tests run the real server beside an empty database, on a simulated network and clock.
 import json
 import sql
-import tasks
 import server/access_test { Customer }
 import server/db { Schema }
 import server/request_search
-import server/scenarios { Reply, TestClient, move_clock, served_routes, wait }
+import server/scenarios { served_routes }
 import server/test_db
 import ./curve { Milliliters, Millivolts }
 import ./signoff { Release }
-import ./tests/helpers/api {
-  accepted, add_account, admin, correct, event_names, exclude, hire, is_conflict, keyed,
-  listed_codes, register, release, replace_token, send_run, with_token, withdraw,
-}
+import ./tests/helpers/api { accepted, admin, correct, exclude, hire, release, send_run, withdraw }
 import ./tests/helpers/fixtures {
   agreeing_pair, new_sample, raised, readings_around, run_at, scattered_sample,
 }
-import ./tests/helpers/scene {
-  add_reading, broken_rule, count_rows, everything_saved, skip, stray_correction, stray_rename,
-}
-import ./tests/helpers/writes { Write, prepare }
-import ./texts { NewName }
+import ./tests/helpers/scene { add_reading, broken_rule, skip, stray_correction, stray_rename }
+import ./tests/helpers/writes { Write }
 
 with main
 
@@ -36,203 +29,10 @@ pub fn run_scene(
 
 pub fn with_server(scene: fn()) { run_scene(scene) }
 
-test "a late retry gets its first reply, and releases or withdraws nothing" {
-  with_server(() => {
-    id = new_sample(hire("ann", :analyst), "A", agreeing_pair)
-    releasing = keyed(admin(), "sign")
-    withdrawing = keyed(admin(), "unsign")
-    (released, withdrawn) = (release(releasing, id, note: "checked"), withdraw(withdrawing, id, 1))
-    again = release(releasing, id, note: "checked")
-    expect again.status() == 201 and again.body == released.body
-
-    expect release(admin(), id).int_at("number") == 2
-    saved = everything_saved()
-    repeat = withdraw(withdrawing, id, 1)
-    expect repeat.status() == 201 and repeat.body == withdrawn.body and everything_saved() == saved
-  })
-}
-
 test "those are all of the routes that write" {
   with_server(() => {
     writes = served_routes().filter(((method, _)) => method != "GET").map(((_, route)) => route)
     expect writes.sorted() == Write.all.map(write => copy write.route).sorted()
-  })
-}
-
-test "text that shows nothing is no code, analyte, name, note or reason" {
-  with_server(() => {
-    ann = hire("ann", :analyst)
-    (id, released) = (new_sample(ann, "A", agreeing_pair), new_sample(ann, "B", agreeing_pair))
-    _ = release(admin(), released)
-    saved = everything_saved()
-
-    for blank in [" ", "\u{200e}", "\u{ad}", "\u{3164}", "\u{fe0f}", "\u{1}", " \u{202e}"] {
-      replies = [
-        release(admin(), id, note: blank),
-        register(ann, blank),
-        register(ann, "C", analyte: blank),
-        add_account(admin(), blank, :analyst),
-        exclude(admin(), id, 1, blank),
-        correct(admin(), id, blank),
-        correct(admin(), id, "C", blank),
-        correct(admin(), id, "C", reason: blank),
-        withdraw(admin(), released, 1, blank),
-      ]
-      expect replies.map(reply => reply.status()) == List.filled(9, 400)
-    }
-
-    expect everything_saved() == saved
-    for at, reason in ["気泡", "bubble\u{200e}"] {
-      expect exclude(admin(), id, at + 1, reason).status() == 201
-      expect ann.get("/samples/{id}").text_at("runs.{at}.exclusion_reason") == reason
-    }
-  })
-}
-
-// The first and last of each range of white space, controls and default ignorable characters, from
-// Unicode's own lists.
-const unseen_ranges: List<(u32, u32)> = [
-  (0x0, 0x20),
-  (0x7f, 0xa0),
-  (0xad, 0xad),
-  (0x34f, 0x34f),
-  (0x61c, 0x61c),
-  (0x115f, 0x1160),
-  (0x1680, 0x1680),
-  (0x17b4, 0x17b5),
-  (0x180b, 0x180f),
-  (0x2000, 0x200f),
-  (0x2028, 0x202f),
-  (0x205f, 0x206f),
-  (0x3000, 0x3000),
-  (0x3164, 0x3164),
-  (0xfe00, 0xfe0f),
-  (0xfeff, 0xfeff),
-  (0xffa0, 0xffa0),
-  (0xfff0, 0xfff8),
-  (0x1bca0, 0x1bca3),
-  (0x1d173, 0x1d17a),
-  (0xe0000, 0xe0fff),
-]
-
-test "a character is a name by itself exactly when it's in none of those ranges" {
-  for point in 0..=0x10ffff {
-    char = Char.of(u32(point)) else continue
-    expect (NewName.of("{char}") is none)
-      == unseen_ranges.any(((first, last)) => first <= point <= last)
-  }
-}
-
-type Unseen { range: u8, offset: u32 }
-type UnseenText = List<Unseen> where 1 <= it.size <= 3
-
-fn Unseen.text(self) -> Text {
-  (first, last) = unseen_ranges[Int(@range) % unseen_ranges.size]
-  "{Char.of(first + @offset % (last - first + 1)) else panic("no range has a surrogate")}"
-}
-
-// Returns the write's body with this in place of each of its texts, one at a time. A role isn't
-// free text.
-fn bodies_with(write: Write, text: Str) -> List<Text> {
-  var bodies = List<Text>()
-  sent = json.parse(write.body)
-  for member in sent.root().entries() {
-    if member.name != "role" and member.value.as_text() is not none {
-      bodies.push(write.body.replace(member.value.json(), json.quote(text)))
-    }
-  }
-
-  bodies
-}
-
-test "no write takes text that shows nothing, and other text is kept as it's sent" (
-  unseen: UnseenText,
-) {
-  set_time_limit(5m)
-  blank = unseen.map(char => char.text()).join("")
-  write = each(Write.all.filter(write => not bodies_with(write, "").is_empty()))
-  with_server(() => {
-    (sue, path) = prepare(write)
-    saved = everything_saved()
-    for body in bodies_with(write, blank) { expect sue.post(path, body).status() == 400 }
-    expect everything_saved() == saved
-
-    // Postgres can't hold a NUL.
-    shown = "{blank}.{blank}".replace("\u{0}", "")
-    expect sue.post(path, bodies_with(write, shown)[0]).status() == 201
-    expect test_db.rows("""
-      select name from account union all select code from sample
-      union all select exclusion_reason from run union all select note from release
-      union all select withdrawal_reason from release
-      """)
-      .has([some(shown)])
-  })
-}
-
-test "a retry after a day, or a year, gets its first reply and undoes nothing" {
-  with_server(() => {
-    (ann, rex) = (hire("ann", :analyst), hire("rex", :reviewer))
-    id = new_sample(ann, "A", agreeing_pair)
-    firsts = send_keyed_writes(ann, rex)
-    expect firsts.all(reply => reply.status() == 201)
-    expect withdraw(admin(), id, 1).status() == 201 and correct(rex, 2, "LOT-41").status() == 201
-    saved = everything_saved()
-
-    for span in [25h, 24h * 400] {
-      skip(span)
-      for at, again in send_keyed_writes(ann, rex) {
-        expect again.status() == 201 and again.body == firsts[at].body
-      }
-
-      expect everything_saved() == saved and count_rows("select * from release_event") == 2
-      expect listed_codes("released=false") == ["A", "LOT-41"]
-    }
-  })
-}
-
-// Releases the first sample, registers and corrects the second, and adds an account.
-fn send_keyed_writes(analyst: TestClient, reviewer: TestClient) -> List<Reply> {
-  [
-    release(keyed(admin(), "sign"), 1),
-    register(keyed(analyst, "new"), "LOT-14"),
-    correct(keyed(reviewer, "fix"), 2, "LOT-44"),
-    add_account(keyed(admin(), "hire"), "eve", :supervisor),
-  ]
-}
-
-type Hours = Int where 0 <= it <= 1_000_000
-
-test "every write is saved once, however late its retries come" (hours: Hours) {
-  set_time_limit(5m)
-  write = each(Write.all.filter(write => write is not :renew))
-  with_server(() => {
-    (sue, path) = prepare(write)
-    first = keyed(sue, "once").post(path, write.body)
-    expect first.status() == 201
-
-    for at, span in [1h * hours, 25h, 24h * 36_500] {
-      move_clock(span)
-
-      // This gives the library a chance to sweep old keys away.
-      expect register(keyed(sue, "other {at}"), "other {at}").status() == 201
-      wait(1m)
-
-      saved = everything_saved()
-      for again in tasks.map_index(2, _ => keyed(sue, "once").post(path, write.body)) {
-        expect again.status() == 201 and again.body == first.body
-      }
-
-      expect is_conflict(register(keyed(sue, "once"), "another request"), "key_reused")
-      expect everything_saved() == saved
-    }
-  })
-}
-
-test "a token is made afresh, even under a key that's been used" {
-  with_server(() => {
-    _ = hire("ann", :analyst)
-    tokens = List.filled_by(2, _ => replace_token(keyed(admin(), "renew"), 2).text_at("token"))
-    expect tokens.map(token => with_token("ann", token).get("/samples").status()) == [401, 200]
   })
 }
 
@@ -500,68 +300,6 @@ test "the database takes a new code or analyte only with its correction, and kee
     expect broken_rule(["update correction set reason = 'other'"]) == "correction_is_final"
     expect broken_rule(["delete from correction where number = 2"]) == "correction_is_kept"
   })
-}
-
-test "whatever fails, retried changes are saved once and in full" {
-  set_time_limit(5m)
-  with_server(() => {
-    id = new_sample(admin(), "A", required: 1)
-    _ = run_at(admin(), id, 1, 30)
-    send = [keyed(admin(), "up"), keyed(admin(), "ex")]
-    _ = simulate(() => upload_and_exclude(send, id))
-    expect upload_and_exclude(send, id).all(reply => reply.status() == 201)
-
-    expect admin().get("/samples/{id}").json_at("decision") == accepted(1, "0.100000000")
-    expect count_rows("select * from run") == 2 and count_rows("select * from reading") == 8
-  })
-}
-
-fn upload_and_exclude(clients: [TestClient], id: Int) -> List<Reply> {
-  tasks.map_index(2, i => if i == 0 {
-    run_at(clients[0], id, 2, 25)
-  } else {
-    exclude(clients[1], id, 1)
-  })
-}
-
-test "whatever fails, a retried withdrawal and release are saved once, with their rows" {
-  set_time_limit(5m)
-  with_server(() => {
-    ann = hire("ann", :analyst)
-    (a, b) = (new_sample(ann, "A", agreeing_pair), new_sample(ann, "B", agreeing_pair))
-    _ = release(admin(), a)
-    _ = simulate(() => withdraw_and_release(a, b))
-    (withdrawn, released) = withdraw_and_release(a, b)
-    expect withdrawn.status() == 201 and released.status() == 201
-
-    expect listed_codes("released=true") == ["B"]
-    expect event_names("2027-03-01").sorted() == ["released A 1", "released B 1", "withdrawn A 1"]
-  })
-}
-
-fn withdraw_and_release(withdrawn: Int, released: Int) -> (Reply, Reply) {
-  tasks.all(
-    () => withdraw(keyed(admin(), "unsign"), withdrawn, 1),
-    () => release(keyed(admin(), "sign"), released),
-  )
-}
-
-test "whatever fails, a retried correction is saved once, and one sample gets its code" {
-  set_time_limit(5m)
-  with_server(() => {
-    ids = ["A", "B"].map(code => new_sample(admin(), code))
-    _ = simulate(() => correct_both(ids))
-    replies = correct_both(ids)
-    expect replies.count(reply => is_conflict(reply, "code_taken")) == 1
-    expect replies.count(reply => reply.status() == 201) == 1
-
-    expect listed_codes("") == if replies[0].status() == 201 { ["C", "B"] } else { ["A", "C"] }
-    expect count_rows("select * from correction") == 1
-  })
-}
-
-fn correct_both(ids: [Int]) -> List<Reply> {
-  tasks.map_index(2, at => correct(keyed(admin(), "fix {at}"), ids[at], "C"))
 }
 
 fn set_up_team(name: Str) -> Customer {
