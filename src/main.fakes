@@ -4,7 +4,7 @@ import server/scenarios
 
 with scenarios
 
-pub const admin_token: Str = "the admin's token for tests"
+pub const admin_token: Str = "an admin's token"
 
 // The test database accepts any client, so its password is empty.
 with Keys, KeyChecks =

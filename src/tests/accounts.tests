@@ -9,6 +9,21 @@ import ./helpers/writes { Write, prepare }
 
 with main
 
+test "an account needs a role and a name of up to 100 characters, which another may have too" {
+  with_server(() => {
+    twins = List.filled_by(2, _ => add_account(admin(), "é".repeat(100), :analyst))
+    expect twins.all(reply => reply.status() == 201)
+    expect twins[0].int_at("id") != twins[1].int_at("id")
+
+    expect add_account(admin(), "é".repeat(101), :analyst).status() == 400
+    for body in [`{"name": "eve", "role": "admin"}`, `{"name": "eve"}`] {
+      expect admin().post("/accounts", body).status() == 400
+    }
+
+    expect replace_token(admin(), 4).status() == 404
+  })
+}
+
 test "only a supervisor hands out tokens, and a new token ends the last one" {
   with_server(() => {
     (ann, rex) = (hire("ann", :analyst), hire("rex", :reviewer))

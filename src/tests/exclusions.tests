@@ -39,6 +39,14 @@ test "an exclusion needs a reviewer, a reason and a run" {
   })
 }
 
+test "a reason has up to 2,000 characters" {
+  with_server(() => {
+    (rex, id) = (hire("rex", :reviewer), new_sample(admin(), "A", [25]))
+    expect exclude(rex, id, 1, "é".repeat(2001)).status() == 400
+    expect exclude(rex, id, 1, "é".repeat(2000)).status() == 201
+  })
+}
+
 test "the first reason stands, even if two reviewers give theirs at once" {
   with_server(() => {
     (reviewers, id) = ([hire("rex", :reviewer), hire("ria", :reviewer)], new_sample(admin(), "A"))

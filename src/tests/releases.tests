@@ -5,8 +5,8 @@ import /src/curve { Milliliters, Millivolts }
 import /src/main { with_server }
 import ./decisions { FewRuns, Nanomoles, model_decision }
 import ./helpers/api {
-  accepted, admin, decision_of, event_names, exclude, hire, is_conflict, keyed, release, send_run,
-  withdraw,
+  accepted, admin, decision_of, disagreeing, event_names, exclude, hire, is_conflict, keyed,
+  release, send_run, withdraw,
 }
 import ./helpers/fixtures {
   agreeing_pair, new_sample, raised, readings_around, readings_of_run, run_at, scattered_sample,
@@ -87,6 +87,20 @@ test "a release that leaves a run out needs a note" {
     _ = straight_run(ann, other, 3)
     expect is_conflict(release(qa, other), "note_needed")
     expect release(qa, other, note: "é".repeat(2000)).json_at("left_out_runs") == "[3]"
+  })
+}
+
+test "a release needs a note for a stray that an exclusion has left in the minority" {
+  with_server(() => {
+    id = new_sample(hire("ann", :analyst), "A", [24.6, 25, 25.1, 25.5])
+    expect decision_of(id) == disagreeing(2)
+    expect exclude(hire("rex", :reviewer), id, 4).json_at("decision") == accepted(2, "0.100200000")
+    expect admin().get("/samples/{id}").json_at("agreeing_runs") == "[2,3]"
+
+    expect is_conflict(release(admin(), id, runs: [2, 3]), "note_needed")
+    noted = release(admin(), id, runs: [2, 3], note: "run 1 is a stray")
+    expect noted.status() == 201
+    expect noted.json_at("left_out_runs") == "[1]" and noted.json_at("excluded_runs") == "[4]"
   })
 }
 

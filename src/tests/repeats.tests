@@ -169,6 +169,18 @@ test "an analyst can't send an excluded run again unchanged, but a reviewer can"
   })
 }
 
+test "a slight change to its aliquot gets an excluded run back in" {
+  with_server(() => {
+    ann = hire("ann", :analyst)
+    id = new_sample(ann, "A", agreeing_pair)
+    expect exclude(hire("rex", :reviewer), id, 2).status() == 201
+
+    again = send_run(ann, id, 3, readings_of_run(2, 25.1), aliquot: "25.0001")
+    expect again.status() == 201 and again.json_at("mol_per_l") == "0.100399598"
+    expect again.json_at("decision") == accepted(2, "0.100199799")
+  })
+}
+
 test "the other refusals come before an excluded run, and so does a retry's first reply" {
   with_server(() => {
     ann = hire("ann", :analyst)

@@ -4,7 +4,7 @@ import tasks
 import server/scenarios { wait }
 import /src/main { run_scene, with_server }
 import ./helpers/api { Line, admin, exclude, exported, exported_codes, hire, moment, send_run }
-import ./helpers/fixtures { new_sample, readings_around, run_at }
+import ./helpers/fixtures { agreeing_pair, new_sample, readings_around, run_at }
 import ./helpers/scene { after, hold_samples, skip }
 
 with main
@@ -92,6 +92,25 @@ test "a day ends at the lab's midnight" {
     skip(10m)
     _ = run_at(admin(), ids[1], 1, 25)
     expect exported_codes("2027-03-01") == ["before"] and exported_codes("2027-03-02") == ["after"]
+  })
+}
+
+test "both sheets are named for the lab's day, and a result's time is in UTC" {
+  run_scene(settings: ["LAB_TIME_ZONE=Asia/Tokyo"], () => {
+    skip(moment("2027-03-01T16:50:00Z") - Clock.now())
+    _ = new_sample(admin(), "A", agreeing_pair)
+    expect exported_codes("2027-03-01") == [] and exported_codes("2027-03-02") == ["A"]
+
+    row = copy admin().get("/results.csv?day=2027-03-02").body.lines()[1]
+    expect row.cut_last(',').1 is some(at)
+      and at.starts_with("2027-03-01T16:50")
+      and at.ends_with("Z")
+
+    for sheet in ["results", "releases"] {
+      download = admin().get("/{sheet}.csv?day=2027-03-02")
+      expect download.header("content-disposition").contains("filename=\"{sheet}-2027-03-02.csv\"")
+      expect admin().get("/{sheet}.csv?day=9999-12-31").status() == 400
+    }
   })
 }
 

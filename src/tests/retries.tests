@@ -28,6 +28,31 @@ test "a late retry gets its first reply, and releases or withdraws nothing" {
   })
 }
 
+test "a key belongs to its account, and outlasts its token" {
+  with_server(() => {
+    (ann, bo) = (hire("ann", :analyst), hire("bo", :analyst))
+    (first, other) = (register(keyed(ann, "k"), "K-1"), register(keyed(bo, "k"), "K-2"))
+    expect first.status() == 201 and other.status() == 201
+    expect first.int_at("id") != other.int_at("id")
+
+    renewed = keyed(with_token("ann", replace_token(admin(), 2).text_at("token")), "k")
+    again = register(renewed, "K-1")
+    expect again.status() == 201 and again.body == first.body
+    expect is_conflict(register(renewed, "K-3"), "key_reused")
+  })
+}
+
+test "a refused write doesn't use its key up" {
+  with_server(() => {
+    (ann, signing) = (hire("ann", :analyst), keyed(admin(), "sign"))
+    id = new_sample(ann, "A", [25])
+    expect is_conflict(release(signing, id), "not_accepted")
+    expect run_at(ann, id, 2, 25.1).status() == 201
+    released = release(signing, id)
+    expect released.status() == 201 and released.int_at("number") == 1
+  })
+}
+
 test "a retry after a day, or a year, gets its first reply and undoes nothing" {
   with_server(() => {
     (ann, rex) = (hire("ann", :analyst), hire("rex", :reviewer))

@@ -19,6 +19,18 @@ test "a sample needs a code of its own, and criteria that make sense" {
   })
 }
 
+test "a reaction has 1 to 100 moles of each, and a code or an analyte up to 100 characters" {
+  with_server(() => {
+    for moles in [0, 101] {
+      expect register(admin(), "A", moles: (moles, 1)).status() == 400
+      expect register(admin(), "A", moles: (1, moles)).status() == 400
+    }
+
+    expect register(admin(), "é".repeat(101)).status() == 400
+    expect register(admin(), "A", analyte: "é".repeat(101)).status() == 400
+  })
+}
+
 test "a sample's least slope is from 0 to 1,000,000, and is 0 if it's left out" {
   with_server(() => {
     expect admin().get("/samples/{new_sample(admin(), "A")}").json_at("least_slope_mv_per_ml")

@@ -1,7 +1,8 @@
 // Uploading a run, and the endpoint that it gets. repeats.tests has the runs that are sent again.
 import server/scenarios { anonymous }
+import /src/curve { Milliliters, Reading }
 import /src/main { with_server }
-import ./helpers/api { accepted, admin, decision_of, send_run, titrate, too_few }
+import ./helpers/api { accepted, admin, decision_of, hire, register, send_run, titrate, too_few }
 import ./helpers/fixtures {
   curve_a, new_sample, points, raised, readings_around, run_at, stopped_early,
 }
@@ -15,6 +16,15 @@ test "a run uses its sample's reaction" {
     id = admin().post("/samples", body).int_at("id")
     expect run_at(admin(), id, 1, 25, aliquot: "10").json_at("decision")
       == accepted(1, "0.125000000")
+  })
+}
+
+test "a reaction may have 100 moles of analyte" {
+  with_server(() => {
+    (ann, id) = (hire("ann", :analyst), register(admin(), "A", moles: (100, 3)).int_at("id"))
+    expect run_at(ann, id, 1, 25).json_at("mol_per_l") == "3.333333333"
+    expect run_at(ann, id, 2, 25.1).json_at("mol_per_l") == "3.346666667"
+    expect decision_of(id) == accepted(2, "3.340000000")
   })
 }
 
@@ -69,6 +79,14 @@ test "a number with too many places, or out of range, is refused and never round
         """
       expect admin().post("/samples/{id}/runs", body).status() == status
     }
+  })
+}
+
+test "a run of 10,001 readings is refused" {
+  with_server(() => {
+    readings =
+      List.filled_by(10_001, at => Reading { volume_ml: Milliliters.units(at), potential_mv: 1 })
+    expect send_run(admin(), new_sample(admin(), "A"), 1, readings).status() == 400
   })
 }
 

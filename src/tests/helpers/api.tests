@@ -42,8 +42,14 @@ pub fn register(
   limit: Str = "1",
   analyte: Str = "chloride",
   least_slope: Str? = none,
+  moles: (Int, Int)? = none,
 ) -> Reply {
-  rest = if least_slope is some(slope) { ", \"least_slope_mv_per_ml\": {slope}" } else { "" }
+  var rest = ""
+  if least_slope is some(slope) { rest += ", \"least_slope_mv_per_ml\": {slope}" }
+  if moles is some((of_analyte, of_titrant)) {
+    rest += ", \"analyte_moles\": {of_analyte}, \"titrant_moles\": {of_titrant}"
+  }
+
   client.post(
     "/samples",
     """
