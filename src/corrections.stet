@@ -7,7 +7,9 @@ import server/http { Created }
 import server/row_ids
 import server/verbs { Verbs }
 import ./access { Bearer, Reviewer }
-import ./workup { Correction, NewCorrection }
+import ./renaming { Correction, NewCorrection }
+import ./saved_sample
+import ./workup
 
 pub fn add_routes(edit router: http.Router<Bearer>) {
   router.change("POST /samples/:id/corrections", correct)
@@ -29,8 +31,8 @@ fn correct(
   // The sample that's named gets what was sent, and the correction names its sender.
   claim before workup.correct(_, sample_id, _, _) { sample_id == id }
   claim workup.correct.calls.size <= 1
-  claim if succeeds { workup.add_correction returned _ }
-  claim before workup.add_correction(_, sent, sender, _) {
+  claim if succeeds { renaming.add_correction returned _ }
+  claim before renaming.add_correction(_, sent, sender, _) {
     sent == new and sender == reviewer.account_id
   }
 
@@ -40,7 +42,7 @@ fn correct(
   (number, correction) = tx.savepoint(
     same => workup.correct(edit same, id, new, corrected_by)
   ) catch e {
-    if e.cause is :duplicate("sample_code_key") { fail workup.code_taken() }
+    if e.cause is :duplicate("sample_code_key") { fail saved_sample.code_taken() }
     fail e
   }
 

@@ -13,9 +13,9 @@ import ./chemistry { Moles, Reaction }
 import ./corrections { NumberedCorrection }
 import ./curve { LeastSlope }
 import ./releases { NumberedRelease }
+import ./saved_sample
 import ./texts { Name, NewName }
 import ./titration { Run }
-import ./workup { Sample }
 
 pub fn add_routes(edit router: http.Router<Bearer>) {
   router.change("POST /samples", register)
@@ -44,7 +44,7 @@ fn register(_: Analyst, edit tx: Tx, new: NewSample) -> Created<Registered> {
         {new.required_replicates}, {new.spread_limit_percent}, {new.least_slope_mv_per_ml})
       on conflict (code) do nothing returning id
       """)
-      else fail workup.code_taken()
+      else fail saved_sample.code_taken()
   )
 }
 

@@ -2,42 +2,19 @@
 // through `change_runs`, which decides again, `change_releases` or `correct`. Each takes the
 // sample's lock.
 import error
-import json { Json }
-import sql { Row }
 import server/db
 import server/db_group
-import ./acceptance { Criteria, Decision }
-import ./chemistry { Reaction }
-import ./curve { LeastSlope }
+import ./acceptance { Decision }
+import ./renaming { Correction, NameHistory, NewCorrection }
+import ./saved_sample { Sample }
 import ./signoff { Release }
-import ./texts { Name, NewName, NewReason, Reason }
 import ./titration { Run }
 
-pub data Sample {
-  code: Name,
-  analyte: Name,
-  reaction: Reaction,
-  criteria: Criteria,
-  least_slope_mv_per_ml: LeastSlope,
-  decision: Decision,
-  decided_at: Moment,  // when the decision last changed
-}
-
-pub Sample is Row
-
-pub fn code_taken() -> error.Error {
-  error.conflict("another sample has that code", code: "code_taken")
-}
-
-fn released() -> error.Error {
-  error.conflict("the sample is released, so withdraw that first", code: "released")
-}
-
-// The keys of the runs and the releases are their numbers.
+// The rows that a change to a sample's runs or releases needs.
 data Workup {
   sample: Sample? = none,
-  runs: Map<Int, Run> = Map(),
-  releases: Map<Int, Release> = Map(),
+  runs: Map<Int, Run> = Map(),          // by number
+  releases: Map<Int, Release> = Map(),  // by number
 }
 
 fn Workup.tables(edit self, edit tables: db_group.Tables) {
@@ -136,7 +113,7 @@ fn keep_rules<T: Owned>(
   outcome = change(edit workup.runs, sample, now)
 
   // The change's own refusals come before this one.
-  if signoff.is_released(workup.releases) { fail released() }
+  if signoff.is_released(workup.releases) { fail saved_sample.released() }
 
   decision = acceptance.decide(workup.runs, sample.criteria)
   if decision != sample.decision {
@@ -247,42 +224,6 @@ spec fn signed(release: Release) -> Release {
   Release { ..release, withdrawal_reason: none, withdrawn_by: none, withdrawn_at: none }
 }
 
-pub data NewCorrection { code: NewName, analyte: NewName, reason: NewReason }
-pub NewCorrection is Json
-
-pub data Correction {
-  old_code: Name,
-  old_analyte: Name,
-  code: Name,
-  analyte: Name,
-  reason: Reason,
-  corrected_by: Int,
-  corrected_at: Moment,
-}
-
-pub Correction is Json
-pub Correction is Row
-
-// This is apart from Workup, so that a correction can't reach a run, and no other change has to
-// load the corrections. The keys are their numbers, and the releases'.
-data Naming {
-  sample: Sample? = none,
-  corrections: Map<Int, Correction> = Map(),
-  releases: Map<Int, Release> = Map(),
-}
-
-fn Naming.tables(edit self, edit tables: db_group.Tables) {
-  tables.row("sample (id)", edit @sample)
-  tables.rows("correction (sample_id, number)", edit @corrections)
-  tables.rows("release (sample_id, number)", edit @releases)
-}
-
-// The sample goes by its latest correction.
-fn Naming.is_up_to_date(self) -> Bool {
-  latest = @corrections.get(@corrections.size) else return @corrections.is_empty()
-  @sample is some(sample) and sample.code == latest.code and sample.analyte == latest.analyte
-}
-
 // Returns the correction, after its number. Fails with 404 if there's no such sample, 409 if it
 // would change nothing or a release stands, and the database's own 409 if the code is taken.
 pub fn correct(
@@ -293,88 +234,20 @@ pub fn correct(
 ) -> (Int, Correction) {
   // It corrects the sample that's named, and no other, as of the time that its turn came.
   claim before db_group.key(values) { values == ["{sample_id}"] }
-  claim before add_correction(_, _, _, date) { wait_for_turn(_, sample_id) returned date }
+  claim before renaming.add_correction(_, _, _, date) { wait_for_turn(_, sample_id) returned date }
 
   now = wait_for_turn(edit tx, sample_id)
   key = db_group.key(["{sample_id}"])
   (outcome, _) = db_group.update(
     edit tx,
     key,
-    Naming {},
-    Naming.tables,
-    Naming.is_up_to_date,
-    naming => { add_correction(edit naming, new, corrected_by, now) },
+    NameHistory {},
+    NameHistory.tables,
+    NameHistory.is_up_to_date,
+    history => {
+      renaming.add_correction(edit history, new, corrected_by, now)
+    },
   )
 
   outcome
-}
-
-fn add_correction(
-  edit naming: Naming,
-  new: NewCorrection,
-  corrected_by: Int,
-  now: Moment,
-) -> (Int, Correction) {
-  // It's refused exactly when there's no sample, there's nothing to change or a release stands.
-  claim succeeds
-    == ((old naming).sample is some(before)
-      and (before.code != new.code or before.analyte != new.analyte)
-      and every _, release in (old naming).releases { release.withdrawn_at is not none })
-
-  claim identical(naming.releases, (old naming).releases)
-
-  // Only the code and the analyte change, and the correction says from what, to what and why.
-  claim if succeeds {
-    (old naming).sample is some(before)
-      and naming.sample == some(Sample { ..before, code: new.code, analyte: new.analyte })
-      and result.1 == Correction {
-        old_code: before.code,
-        old_analyte: before.analyte,
-        code: new.code,
-        analyte: new.analyte,
-        reason: new.reason,
-        corrected_by,
-        corrected_at: now,
-      }
-  }
-
-  // It's numbered after the last.
-  claim if succeeds {
-    naming.corrections.get(result.0) == some(result.1)
-      and (every earlier, _ in (old naming).corrections { earlier < result.0 })
-      and if (old naming).corrections.is_empty() {
-        result.0 == 1
-      } else {
-        (old naming).corrections.has(result.0 - 1)
-      }
-  }
-
-  // No other is added, removed or rewritten.
-  claim every other: Int {
-    (succeeds and other == result.0)
-      or naming.corrections.get(other) == (old naming).corrections.get(other)
-  }
-
-  edit sample = naming.sample else fail error.not_found()
-  if new.code == sample.code and new.analyte == sample.analyte {
-    fail error.conflict("the sample already has that code and analyte", code: "unchanged")
-  }
-
-  if signoff.is_released(naming.releases) { fail released() }
-
-  correction = Correction {
-    old_code: sample.code,
-    old_analyte: sample.analyte,
-    code: new.code,
-    analyte: new.analyte,
-    reason: new.reason,
-    corrected_by,
-    corrected_at: now,
-  }
-
-  number = 1 + (naming.corrections.keys().max() else 0)
-  naming.corrections[number] = correction
-  sample.code = new.code
-  sample.analyte = new.analyte
-  (number, correction)
 }
