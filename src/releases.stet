@@ -33,8 +33,8 @@ fn release(
   // The release that's saved has what was sent, and names its sender.
   claim before workup.change_releases(_, sample_id, _) { sample_id == id }
   claim workup.change_releases.calls.size <= 1
-  claim if succeeds { workup.keep_release_rules returned _ }
-  claim every workup.keep_release_rules<NumberedRelease>(saved, now, _) returned added {
+  claim if succeeds { workup.apply_release_change returned _ }
+  claim every workup.apply_release_change<NumberedRelease>(saved, now, _) returned added {
     saved.releases.get(added.number) == some(added.release.value)
       and signoff.is_signed(added.release.value, checked, supervisor.account_id, now)
   }
@@ -93,8 +93,8 @@ fn withdraw(
   // The release that's named gets the reason that was sent, and its sender.
   claim before workup.change_releases(_, sample_id, _) { sample_id == id }
   claim workup.change_releases.calls.size <= 1
-  claim if succeeds { workup.keep_release_rules returned _ }
-  claim every workup.keep_release_rules(saved, now, _) returned _ {
+  claim if succeeds { workup.apply_release_change returned _ }
+  claim every workup.apply_release_change(saved, now, _) returned _ {
     saved.releases.get(number) is some(withdrawn)
       and withdrawn.withdrawal_reason == some(new.reason)
       and withdrawn.withdrawn_by == some(supervisor.account_id)

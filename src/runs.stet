@@ -42,8 +42,8 @@ fn upload(analyst: Analyst, edit tx: Tx, id: Int, new: NewRun) -> Created<Upload
   // sent.
   claim before workup.change_runs(_, sample_id, _) { sample_id == id }
   claim workup.change_runs.calls.size <= 1
-  claim if succeeds { workup.keep_rules returned _ }
-  claim every workup.keep_rules(saved, _, _) returned _ {
+  claim if succeeds { workup.apply_run_change returned _ }
+  claim every workup.apply_run_change(saved, _, _) returned _ {
     saved.sample is some(sample)
       and saved.runs.get(new.number) is some(run)
       and run.titrant_mol_per_l == new.titrant_mol_per_l
@@ -54,7 +54,7 @@ fn upload(analyst: Analyst, edit tx: Tx, id: Int, new: NewRun) -> Created<Upload
   }
 
   // Its endpoint is never at a flattest point, or on a step that's too flat for its sample.
-  claim every workup.keep_rules(saved, _, _) returned _ {
+  claim every workup.apply_run_change(saved, _, _) returned _ {
     if saved.sample is some(sample) and saved.runs.get(new.number)?.endpoint_ml is some(endpoint) {
       is_in_a_jump(new.readings, endpoint, sample.least_slope_mv_per_ml)
     }
@@ -218,8 +218,8 @@ fn exclude(
   // The run that's named gets the reason that was sent.
   claim before workup.change_runs(_, sample_id, _) { sample_id == id }
   claim workup.change_runs.calls.size <= 1
-  claim if succeeds { workup.keep_rules returned _ }
-  claim every workup.keep_rules(saved, _, _) returned _ {
+  claim if succeeds { workup.apply_run_change returned _ }
+  claim every workup.apply_run_change(saved, _, _) returned _ {
     saved.runs.get(number) is some(run) and run.exclusion_reason == some(new.reason)
   }
 

@@ -1,6 +1,5 @@
-// A sample together with its runs, its releases and its corrections. Every change to them goes
-// through `change_runs`, which decides again, `change_releases` or `correct`. Each takes the
-// sample's lock.
+// Every change to a sample's runs, releases, code or analyte goes through here. It waits for the
+// sample's turn, and then `db_group.update` loads the rows, applies the change and saves them.
 import error
 import server/db
 import server/db_group
@@ -9,6 +8,91 @@ import ./renaming { Correction, NameHistory, NewCorrection }
 import ./saved_sample { Sample }
 import ./signoff { Release }
 import ./titration { Run }
+
+// ## Making a change
+// Each of these calls `db_group.update` itself, since `stet accept` only notices that a group's
+// rule has changed if the rule is named in that call.
+
+// Gives `change` the sample's runs, the sample and the time. Returns what that returns, and the
+// sample's new decision. Fails with 404 if there's no such sample, and 409 if it's released.
+pub fn change_runs<T: Owned>(
+  edit tx: db.Tx,
+  sample_id: Int,
+  change: pure fn(edit Map<Int, Run>, Sample, Moment) -> T fails error.Error,
+) -> (T, Decision) {
+  // It changes the sample that's named, and no other, as of the time that its turn came.
+  claim before db_group.key(values) { values == ["{sample_id}"] }
+  claim before apply_run_change(_, date, _) { is_time_of_turn(date, sample_id) }
+
+  (key, now) = wait_for_turn(edit tx, sample_id)
+  db_group.update(edit tx, key, Workup {}, Workup.tables, Workup.is_up_to_date, workup => {
+    apply_run_change(edit workup, now, change)
+  }).0
+}
+
+// Gives `change` the sample's releases, the sample, its runs and the time. Fails with 404 if
+// there's no such sample.
+pub fn change_releases<T: Owned>(
+  edit tx: db.Tx,
+  sample_id: Int,
+  change: pure fn(edit Map<Int, Release>, Sample, Map<Int, Run>, Moment) -> T fails error.Error,
+) -> T {
+  // It changes the sample that's named, and no other, as of the time that its turn came.
+  claim before db_group.key(values) { values == ["{sample_id}"] }
+  claim before wait_for_sheet(_) { wait_for_turn(_, sample_id) returned _ }
+  claim before apply_release_change(_, date, _) { wait_for_sheet(_) returned date }
+
+  (key, _) = wait_for_turn(edit tx, sample_id)
+  now = wait_for_sheet(edit tx)
+  db_group.update(edit tx, key, Workup {}, Workup.tables, Workup.may_keep_decision, workup => {
+    apply_release_change(edit workup, now, change)
+  }).0
+}
+
+// Returns the correction, after its number. Fails with 404 if there's no such sample, 409 if it
+// would change nothing or a release stands, and the database's own 409 if the code is taken.
+pub fn correct(
+  edit tx: db.Tx,
+  sample_id: Int,
+  new: NewCorrection,
+  corrected_by: Int,
+) -> (Int, Correction) {
+  // It corrects the sample that's named, and no other, as of the time that its turn came.
+  claim before db_group.key(values) { values == ["{sample_id}"] }
+  claim before renaming.add_correction(_, _, _, date) { is_time_of_turn(date, sample_id) }
+
+  (key, now) = wait_for_turn(edit tx, sample_id)
+  db_group.update(
+    edit tx,
+    key,
+    NameHistory {},
+    NameHistory.tables,
+    NameHistory.is_up_to_date,
+    rows => { renaming.add_correction(edit rows, new, corrected_by, now) },
+  ).0
+}
+
+// Locks the sample, and returns the key of its rows and the time. That's read under the lock, so
+// that a sample's changes are dated in their order. The group's own lock comes too late for that,
+// since the function that it calls can't read the clock.
+fn wait_for_turn(edit tx: db.Tx, sample_id: Int) -> (db_group.Key, Moment) {
+  _ = error.found(tx.one<Int>("select id from sample where id = {sample_id} for no key update"))
+  (db_group.key(["{sample_id}"]), Clock.now())
+}
+
+spec fn is_time_of_turn(date: Moment, sample_id: Int) -> Bool {
+  any wait_for_turn(_, id) returned turn { id == sample_id and turn.1 == date }
+}
+
+// All samples' releases and withdrawals also take turns, so that they're dated, numbered and saved
+// in one order, and the sheet only grows at its end. A pair of keys can't clash with an account's
+// lock.
+fn wait_for_sheet(edit tx: db.Tx) -> Moment {
+  _ = tx.one<Int>("select 1 from pg_advisory_xact_lock(0, 0)")
+  Clock.now()
+}
+
+// ## What a change to runs or releases may do
 
 // The rows that a change to a sample's runs or releases needs.
 data Workup {
@@ -35,40 +119,9 @@ fn Workup.may_keep_decision(self) -> Bool {
       and sample.decision == acceptance.decide_by_spread(@runs, sample.criteria))
 }
 
-// Gives `change` the sample's runs, the sample and the time. Returns what that returns, and the
-// sample's new decision. Fails with 404 if there's no such sample, and 409 if it's released.
-pub fn change_runs<T: Owned>(
-  edit tx: db.Tx,
-  sample_id: Int,
-  change: pure fn(edit Map<Int, Run>, Sample, Moment) -> T fails error.Error,
-) -> (T, Decision) {
-  // It changes the sample that's named, and no other, as of the time that its turn came.
-  claim before db_group.key(values) { values == ["{sample_id}"] }
-  claim before keep_rules(_, date, _) { wait_for_turn(_, sample_id) returned date }
-
-  now = wait_for_turn(edit tx, sample_id)
-  key = db_group.key(["{sample_id}"])
-  (outcome, _) = db_group.update(
-    edit tx,
-    key,
-    Workup {},
-    Workup.tables,
-    Workup.is_up_to_date,
-    workup => { keep_rules(edit workup, now, change) },
-  )
-
-  outcome
-}
-
-// Returns the time once the sample is locked, so that its changes are dated in their order. The
-// group's own lock comes too late for that, since the function that it calls can't read the clock.
-fn wait_for_turn(edit tx: db.Tx, sample_id: Int) -> Moment {
-  _ = error.found(tx.one<Int>("select id from sample where id = {sample_id} for no key update"))
-  Clock.now()
-}
-
-// These claims are proved for each change that the program passes.
-fn keep_rules<T: Owned>(
+// Applies `change` to the runs, and decides again. Its claims are proved for each change that the
+// program passes.
+fn apply_run_change<T: Owned>(
   edit workup: Workup,
   now: Moment,
   change: pure fn(edit Map<Int, Run>, Sample, Moment) -> T fails error.Error,
@@ -128,43 +181,8 @@ spec fn measured(run: Run) -> Run {
   Run { ..run, exclusion_reason: none, excluded_by: none, excluded_at: none }
 }
 
-// Gives `change` the sample's releases, the sample, its runs and the time. Fails with 404 if
-// there's no such sample.
-pub fn change_releases<T: Owned>(
-  edit tx: db.Tx,
-  sample_id: Int,
-  change: pure fn(edit Map<Int, Release>, Sample, Map<Int, Run>, Moment) -> T fails error.Error,
-) -> T {
-  // It changes the sample that's named, and no other, as of the time that its turn came.
-  claim before db_group.key(values) { values == ["{sample_id}"] }
-  claim before wait_for_sheet(_) { wait_for_turn(_, sample_id) returned _ }
-  claim before keep_release_rules(_, date, _) { wait_for_sheet(_) returned date }
-
-  _ = wait_for_turn(edit tx, sample_id)
-  now = wait_for_sheet(edit tx)
-  key = db_group.key(["{sample_id}"])
-  (outcome, _) = db_group.update(
-    edit tx,
-    key,
-    Workup {},
-    Workup.tables,
-    Workup.may_keep_decision,
-    workup => { keep_release_rules(edit workup, now, change) },
-  )
-
-  outcome
-}
-
-// All samples' releases and withdrawals also take turns, so that they're dated, numbered and saved
-// in one order, and the sheet only grows at its end. A pair of keys can't clash with an account's
-// lock.
-fn wait_for_sheet(edit tx: db.Tx) -> Moment {
-  _ = tx.one<Int>("select 1 from pg_advisory_xact_lock(0, 0)")
-  Clock.now()
-}
-
-// These claims are proved for each change that the program passes.
-fn keep_release_rules<T: Owned>(
+// Applies `change` to the releases. Its claims are proved for each change that the program passes.
+fn apply_release_change<T: Owned>(
   edit workup: Workup,
   now: Moment,
   change: pure fn(edit Map<Int, Release>, Sample, Map<Int, Run>, Moment) -> T fails error.Error,
@@ -222,32 +240,4 @@ spec fn at_most_one_stands(releases: Map<Int, Release>) -> Bool {
 
 spec fn signed(release: Release) -> Release {
   Release { ..release, withdrawal_reason: none, withdrawn_by: none, withdrawn_at: none }
-}
-
-// Returns the correction, after its number. Fails with 404 if there's no such sample, 409 if it
-// would change nothing or a release stands, and the database's own 409 if the code is taken.
-pub fn correct(
-  edit tx: db.Tx,
-  sample_id: Int,
-  new: NewCorrection,
-  corrected_by: Int,
-) -> (Int, Correction) {
-  // It corrects the sample that's named, and no other, as of the time that its turn came.
-  claim before db_group.key(values) { values == ["{sample_id}"] }
-  claim before renaming.add_correction(_, _, _, date) { wait_for_turn(_, sample_id) returned date }
-
-  now = wait_for_turn(edit tx, sample_id)
-  key = db_group.key(["{sample_id}"])
-  (outcome, _) = db_group.update(
-    edit tx,
-    key,
-    NameHistory {},
-    NameHistory.tables,
-    NameHistory.is_up_to_date,
-    history => {
-      renaming.add_correction(edit history, new, corrected_by, now)
-    },
-  )
-
-  outcome
 }
