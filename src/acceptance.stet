@@ -34,94 +34,79 @@ pub fn decide(runs: Map<Int, Run>, criteria: Criteria) -> Decision {
   claim result.agreeing_replicates == agreeing.size
   claim (result.status is :too_few_replicates) == (all.size < criteria.required_replicates)
   claim (result.status is :accepted)
-    == (decide_by_spread(runs, criteria).status is :accepted and 2 * agreeing.size > all.size)
-  claim result.reported_mol_per_l
-    == if result.status is :accepted {
-      decide_by_spread(runs, criteria).reported_mol_per_l
-    } else {
-      none
-    }
-
-  // A certificate never shows a value unless most replicates are within the limit of it, unrounded.
-  claim if result.reported_mol_per_l is not none {
-    2 * all.count(value => is_within(value, agreeing, limit)) > all.size
-  }
-
-  decision = decide_by_spread(runs, criteria)
-  included = Pool.of(runs, _ => true)
-  proof filter_all(all, _ => true)
-
-  // A wild run can drag the mean to a few strays, which then agree.
-  if decision.status is :accepted and 2 * decision.agreeing_replicates <= included.count {
-    return Decision { status: :disagreeing, agreeing_replicates: decision.agreeing_replicates }
-  }
-
-  proof count_covers(
-    all,
-    value => is_within(value, all, limit),
-    value => is_within(value, agreeing, limit),
-  )
-  decision
-}
-
-// All of `decide` but the need for a majority. Earlier builds saved this as the decision.
-pub fn decide_by_spread(runs: Map<Int, Run>, criteria: Criteria) -> Decision {
-  spec limit = criteria.spread_limit_percent
-  spec all = replicates(runs.values())
-  spec agreeing = near_their_mean(all, limit)
-
-  claim result.agreeing_replicates == agreeing.size
-  claim (result.status is :too_few_replicates) == (all.size < criteria.required_replicates)
-  claim (result.status is :accepted)
     == (agreeing.size >= criteria.required_replicates
+      and 2 * agreeing.size > all.size
       and every value in agreeing { is_within(value, agreeing, limit) })
 
-  // Only an accepted sample has a value, which is the mean to its last place. A half goes up.
+  // Only an accepted sample has a value, which is the mean of the agreeing replicates.
   claim (result.reported_mol_per_l is not none) == (result.status is :accepted)
-  claim if result.reported_mol_per_l is some(mean) {
-    -agreeing.size < 2 * (mean.units * agreeing.size - total(agreeing)) <= agreeing.size
-  }
+  claim if result.reported_mol_per_l is some(mean) { is_rounded_mean(mean, agreeing) }
 
   // A certificate never shows a value that's above, or below, all that was measured and included.
   claim if result.reported_mol_per_l is some(mean) {
     (any value in all { value <= mean }) and (any value in all { value >= mean })
   }
 
-  spread = criteria.spread_limit_percent
-  included = Pool.of(runs, _ => true)
-  proof filter_all(all, _ => true)
-  prove included.count == all.size and included.total == total(all)
-  agreed = Pool.of(runs, value => included.is_near(value, spread))
-  proof filter_same(
-    all,
-    value => included.is_near(value, spread),
-    value => is_within(value, all, limit),
-  )
-  prove agreed.count == agreeing.size and agreed.total == total(agreeing)
-  agreeing_replicates = agreed.count
-  if included.count < criteria.required_replicates {
+  // Nor does it show one unless most replicates are within the limit of it, unrounded.
+  claim if result.reported_mol_per_l is not none {
+    2 * all.count(value => is_within(value, agreeing, limit)) > all.size
+  }
+
+  tally = Tally.of(runs, criteria.spread_limit_percent)
+  agreeing_replicates = tally.agreed.count
+  if tally.included.count < criteria.required_replicates {
     return Decision { status: :too_few_replicates, agreeing_replicates }
   }
 
-  // Leaving out a stray run moves the mean, so the rest have to be near their own mean too.
-  left_behind =
-    Pool.of(runs, value => included.is_near(value, spread) and not agreed.is_near(value, spread))
-  proof filter_same(
-    all,
-    value => included.is_near(value, spread) and not agreed.is_near(value, spread),
-    value => is_within(value, all, limit) and not is_within(value, agreeing, limit),
-  )
-  proof none_left(
+  if agreeing_replicates < criteria.required_replicates
+      or not tally.has_majority()
+      or not tally.holds_together {
+    return Decision { status: :disagreeing, agreeing_replicates }
+  }
+
+  proof mean_is_between(agreeing, tally.agreed.mean())
+  proof count_covers(
     all,
     value => is_within(value, all, limit),
     value => is_within(value, agreeing, limit),
   )
-  if agreed.count < criteria.required_replicates or left_behind.count > 0 {
-    return Decision { status: :disagreeing, agreeing_replicates }
+  Decision { status: :accepted, agreeing_replicates, reported_mol_per_l: tally.agreed.mean() }
+}
+
+// This is only for recognizing old decisions, and no new one comes from it. Before a majority was
+// needed, a sample was accepted if it met the rest of the rule.
+pub fn is_old_acceptance(saved: Decision, runs: Map<Int, Run>, criteria: Criteria) -> Bool {
+  spec limit = criteria.spread_limit_percent
+  spec all = replicates(runs.values())
+  spec agreeing = near_their_mean(all, limit)
+
+  claim result
+    == (saved.status is :accepted
+      and saved.agreeing_replicates == agreeing.size
+      and agreeing.size >= criteria.required_replicates
+      and 2 * agreeing.size <= all.size
+      and (every value in agreeing { is_within(value, agreeing, limit) })
+      and saved.reported_mol_per_l is some(mean)
+      and is_rounded_mean(mean, agreeing))
+
+  // Its value is never above, or below, all that was measured and included.
+  claim if result and saved.reported_mol_per_l is some(mean) {
+    (any value in all { value <= mean }) and (any value in all { value >= mean })
   }
 
-  proof mean_is_between(agreeing, agreed.mean())
-  Decision { status: :accepted, agreeing_replicates, reported_mol_per_l: agreed.mean() }
+  tally = Tally.of(runs, criteria.spread_limit_percent)
+  if tally.agreed.count < criteria.required_replicates
+      or tally.has_majority()
+      or not tally.holds_together {
+    return false
+  }
+
+  proof mean_is_between(agreeing, tally.agreed.mean())
+  saved == Decision {
+    status: :accepted,
+    agreeing_replicates: tally.agreed.count,
+    reported_mol_per_l: tally.agreed.mean(),
+  }
 }
 
 // The numbers of the runs that `decide` counts as agreeing.
@@ -175,6 +160,56 @@ spec fn is_within(value: Concentration, values: [Concentration], limit: SpreadLi
 spec fn near_their_mean(values: [Concentration], limit: SpreadLimit) -> [Concentration] {
   values.filter(value => is_within(value, values, limit))
 }
+
+// It's the mean to its last place, and a half goes up.
+spec fn is_rounded_mean(mean: Concentration, values: [Concentration]) -> Bool {
+  -values.size < 2 * (mean.units * values.size - total(values)) <= values.size
+}
+
+// All of a sample's replicates, and those that agree. Leaving out a stray run moves the mean, so
+// the rest hold together only if each is near their own mean too.
+type Tally { included: Pool, agreed: Pool, holds_together: Bool }
+
+fn Tally.of(runs: Map<Int, Run>, limit: SpreadLimit) -> Tally {
+  spec all = replicates(runs.values())
+  spec agreeing = near_their_mean(all, limit)
+
+  claim result.included.count == all.size
+  claim result.agreed.count == agreeing.size and result.agreed.total == total(agreeing)
+  claim result.holds_together == every value in agreeing { is_within(value, agreeing, limit) }
+
+  included = Pool.of(runs, _ => true)
+  proof filter_all(all, _ => true)
+  prove included.count == all.size and included.total == total(all)
+  agreed = Pool.of(runs, value => included.is_near(value, limit))
+  proof filter_same(
+    all,
+    value => included.is_near(value, limit),
+    value => is_within(value, all, limit),
+  )
+  prove agreed.count == agreeing.size and agreed.total == total(agreeing)
+
+  left_behind =
+    Pool.of(runs, value => included.is_near(value, limit) and not agreed.is_near(value, limit))
+  proof filter_same(
+    all,
+    value => included.is_near(value, limit) and not agreed.is_near(value, limit),
+    value => is_within(value, all, limit) and not is_within(value, agreeing, limit),
+  )
+  prove left_behind.count
+    == all.filter(
+      value => is_within(value, all, limit) and not is_within(value, agreeing, limit)
+    ).size
+  proof none_left(
+    all,
+    value => is_within(value, all, limit),
+    value => is_within(value, agreeing, limit),
+  )
+  Tally { included, agreed, holds_together: left_behind.count == 0 }
+}
+
+// A wild run can drag the mean to a few strays, which then agree.
+fn Tally.has_majority(self) -> Bool { 2 * @agreed.count > @included.count }
 
 // Some replicates' count and total in nmol/L, which give their mean without rounding.
 type Pool { count: Size, total: i128 } where count <= total <= i128(count) * 1_000_000_000_000

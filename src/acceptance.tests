@@ -78,3 +78,19 @@ test "the runs that are shown as agreeing are those behind the value" (offsets: 
   expect shown.size == decision.agreeing_replicates
   if decision.status is :accepted { expect decided(shown, required: 2, limit: 1) == decision }
 }
+
+test "an old acceptance is one that lacks only a majority" {
+  criteria = Criteria { required_replicates: 2, spread_limit_percent: 1 }
+  half = runs_of([0.9, 1, 1.002, 1.1])
+  expect decide(half, criteria) == Decision { status: :disagreeing, agreeing_replicates: 2 }
+  expect is_old_acceptance(accepted(2, 1.001), half, criteria)
+
+  for other in [accepted(2, 1.001000001), accepted(3, 1.001), decide(half, criteria)] {
+    expect not is_old_acceptance(other, half, criteria)
+  }
+
+  expect not is_old_acceptance(accepted(2, 1.001), half, Criteria {
+    ..criteria,
+    required_replicates: 3,
+  })
+}

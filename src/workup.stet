@@ -112,11 +112,12 @@ fn Workup.is_up_to_date(self) -> Bool {
   sample.decision == acceptance.decide(@runs, sample.criteria)
 }
 
-// A decision from before a majority was needed is kept until its sample's runs change.
+// A release or a withdrawal doesn't decide again, so it has to allow an acceptance that an earlier
+// build saved without a majority. That's the only reason why this isn't `is_up_to_date`.
 fn Workup.may_keep_decision(self) -> Bool {
   @is_up_to_date()
     or (@sample is some(sample)
-      and sample.decision == acceptance.decide_by_spread(@runs, sample.criteria))
+      and acceptance.is_old_acceptance(sample.decision, @runs, sample.criteria))
 }
 
 // Applies `change` to the runs, and decides again. Its claims are proved for each change that the
