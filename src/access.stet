@@ -64,23 +64,25 @@ fn hold_token(edit tx: Tx, caller: SignedIn<Bearer>) {
 }
 
 // Waits for the writes that hold the account's last token. Fails with 404 if there's no account.
-pub fn set_token(edit tx: Tx, supervisor: Supervisor, account_id: Int, hash: [u8; 32]) {
+pub fn set_token(edit tx: Tx, manager: AccountManager, account_id: Int, hash: [u8; 32]) {
   if account_id == admin_id {
     fail error.conflict("to replace that token, change ADMIN_TOKEN", code: "token_is_a_setting")
   }
 
   _ = tx.one<Int>("select 1 from pg_advisory_xact_lock({account_id})")
-  tx.must_change("update {accounts(supervisor)} set token_hash = {hash} where id = {account_id}")
+  tx.must_change("update {accounts(manager)} set token_hash = {hash} where id = {account_id}")
 }
 
 // ## Callers
-// A handler's first parameter is one of these. A route that writes can't take a Reader.
+// A handler's first parameter says who may call it, and lets in the higher roles too. A route that
+// only reads takes a Reader. One that writes takes Analyst, Reviewer or Supervisor, unless it's
+// what Uploader or AccountManager is for.
 
 pub type AnyReader = Reader<analyst_rank>
 pub type SupervisingReader = Reader<supervisor_rank>
 pub type Analyst = Writer<analyst_rank>
 pub type Reviewer = Writer<reviewer_rank>
-pub type SupervisingWriter = Writer<supervisor_rank>
+pub type Supervisor = Writer<supervisor_rank>
 
 pub const analyst_rank = 0
 pub const reviewer_rank = 1
@@ -99,25 +101,39 @@ pub Reader<rank> is verbs.Caller<Bearer> {
   }
 }
 
-pub check Writer<rank> { pub account_id: Int, pub may_review: Bool }
+pub check Writer<rank> { pub account_id: Int }
 
 pub Writer<rank> is verbs.Caller<Bearer> {
   checks = ["current token"]
   role = rank
   fn admit(take by: SignedIn<Bearer>, _given: (), edit tx: Tx) -> Writer<rank> {
     hold_token(edit tx, by)
-    Writer { account_id: by.id.account_id, may_review: by.role >= reviewer_rank }
+    Writer { account_id: by.id.account_id }
   }
 }
 
-// A writer who may reach everyone's accounts.
-pub check Supervisor { staff: Staff<Bearer> }
+// Anyone who uploads a run. Sending an excluded run again undoes its exclusion, so only someone who
+// may exclude runs may do that.
+pub check Uploader { pub account_id: Int, pub may_undo_exclusion: Bool }
 
-pub Supervisor is verbs.Caller<Bearer> {
+pub Uploader is verbs.Caller<Bearer> {
   checks = ["current token"]
-  fn admit(take by: Staff<Bearer>, _given: (), edit tx: Tx) -> Supervisor {
+  role = analyst_rank
+  fn admit(take by: SignedIn<Bearer>, _given: (), edit tx: Tx) -> Uploader {
+    hold_token(edit tx, by)
+    Uploader { account_id: by.id.account_id, may_undo_exclusion: by.role >= reviewer_rank }
+  }
+}
+
+// A supervisor who adds an account or replaces a token. Unlike a Supervisor, they can reach
+// everyone's accounts, for which the library wants a Staff.
+pub check AccountManager { staff: Staff<Bearer> }
+
+pub AccountManager is verbs.Caller<Bearer> {
+  checks = ["current token"]
+  fn admit(take by: Staff<Bearer>, _given: (), edit tx: Tx) -> AccountManager {
     hold_token(edit tx, http.caller_of_staff(by))
-    Supervisor { staff: by }
+    AccountManager { staff: by }
   }
 }
 
@@ -130,8 +146,8 @@ Accounts is tables.OfMember {
   member_column = "id"
 }
 
-pub fn accounts(supervisor: Supervisor) -> sql.Writable<Accounts, sql.Everyone> {
-  Accounts.whole().for_staff(supervisor.staff)
+pub fn accounts(manager: AccountManager) -> sql.Writable<Accounts, sql.Everyone> {
+  Accounts.whole().for_staff(manager.staff)
 }
 
 // The whole lab shares its runs, releases and corrections, though they name accounts. Only

@@ -6,7 +6,7 @@ import server/db { Tx }
 import server/http { Created }
 import server/row
 import server/verbs { Verbs }
-import ./access { Bearer, Role, Supervisor }
+import ./access { AccountManager, Bearer, Role }
 import ./texts { NewName }
 
 pub fn add_routes(edit router: http.Router<Bearer>) {
@@ -19,16 +19,16 @@ pub fn add_routes(edit router: http.Router<Bearer>) {
 data NewAccount is Json { name: NewName, role: Role }
 data Added is Json, Row { id: Int }
 
-fn add_account(supervisor: Supervisor, edit tx: Tx, new: NewAccount) -> Created<Added> {
+fn add_account(manager: AccountManager, edit tx: Tx, new: NewAccount) -> Created<Added> {
   Created(row.required(tx.execute_one<Added>("""
-    insert into {access.accounts(supervisor)} (name, role) values ({new.name}, {new.role})
+    insert into {access.accounts(manager)} (name, role) values ({new.name}, {new.role})
     returning *
     """)))
 }
 
 // The account's last token stops working.
-fn replace_token(supervisor: Supervisor, edit tx: Tx, id: Int) -> http.Response {
+fn replace_token(manager: AccountManager, edit tx: Tx, id: Int) -> http.Response {
   token = auth.new_token()
-  access.set_token(edit tx, supervisor, id, token.hash)
+  access.set_token(edit tx, manager, id, token.hash)
   http.json_with_token(201, "token", token)
 }

@@ -7,7 +7,7 @@ import server/db { Tx }
 import server/http { Created }
 import server/row_ids
 import server/verbs { Verbs }
-import ./access { Bearer, SupervisingWriter }
+import ./access { Bearer, Supervisor }
 import ./signoff { Checked, Refusal, Release }
 import ./texts { NewReason }
 import ./workup
@@ -25,7 +25,7 @@ pub NumberedRelease is Row
 NumberedRelease is row_ids.Searchable { skip release }
 
 fn release(
-  supervisor: SupervisingWriter,
+  supervisor: Supervisor,
   edit tx: Tx,
   id: Int,
   checked: Checked,
@@ -84,7 +84,7 @@ fn conflict(refusal: Refusal) -> error.Error {
 data NewWithdrawal is Json { reason: NewReason }
 
 fn withdraw(
-  supervisor: SupervisingWriter,
+  supervisor: Supervisor,
   edit tx: Tx,
   id: Int,
   number: Int,

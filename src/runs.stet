@@ -7,7 +7,7 @@ import server/db { Tx }
 import server/http { Created }
 import server/verbs { Verbs }
 import ./acceptance { Decision }
-import ./access { Analyst, AnyReader, Bearer, Reviewer }
+import ./access { AnyReader, Bearer, Reviewer, Uploader }
 import ./chemistry { Aliquot, Concentration, Reaction }
 import ./curve { Curve, Reading, Volume, is_in_a_jump }
 import ./texts { NewReason }
@@ -37,7 +37,7 @@ Uploaded is Json { writes_null = true }
 
 data SavedReading is Row { sample_id: Int, run_number: Int, reading: Reading }
 
-fn upload(analyst: Analyst, edit tx: Tx, id: Int, new: NewRun) -> Created<Uploaded> {
+fn upload(uploader: Uploader, edit tx: Tx, id: Int, new: NewRun) -> Created<Uploaded> {
   // The run that's saved has what was sent, and a result that comes from the readings that were
   // sent.
   claim before workup.change_runs(_, sample_id, _) { sample_id == id }
@@ -76,14 +76,14 @@ fn upload(analyst: Analyst, edit tx: Tx, id: Int, new: NewRun) -> Created<Upload
 
   // Only someone who may exclude a run can bring it back.
   claim before Tx.insert_all_into<SavedReading>(_, _, _) {
-    analyst.may_review or excluded_twin(_, id, new) returned none
+    uploader.may_undo_exclusion or excluded_twin(_, id, new) returned none
   }
 
   curve = Curve.from_readings(new.readings) else fail error.bad_request(
     "each reading's volume has to be greater than the last",
     code: "unordered_readings",
   )
-  uploaded_by = analyst.account_id
+  uploaded_by = uploader.account_id
 
   ((endpoint_ml, mol_per_l), decision) = workup.change_runs(edit tx, id, (runs, sample, now) => {
     // It's refused here only if its number is taken, as when it's sent twice, or its result is
@@ -126,7 +126,7 @@ fn upload(analyst: Analyst, edit tx: Tx, id: Int, new: NewRun) -> Created<Upload
     fail error.conflict("run {number} already has those readings", code: "same_readings")
   }
 
-  if not analyst.may_review and excluded_twin(edit tx, id, new) is some(number) {
+  if not uploader.may_undo_exclusion and excluded_twin(edit tx, id, new) is some(number) {
     fail error.conflict(
       "run {number} was excluded with those readings, titrant and aliquot",
       code: "was_excluded",
