@@ -10,6 +10,7 @@ import ./acceptance { Decision }
 import ./access { AnyReader, Bearer, Reviewer, Uploader }
 import ./chemistry { Aliquot, Concentration, Reaction }
 import ./curve { Curve, Reading, Volume, is_in_a_jump }
+import ./saved_sample { Sample }
 import ./texts { NewReason }
 import ./titration { Run, RunNumber }
 import ./workup
@@ -23,6 +24,8 @@ pub fn add_routes(edit router: http.Router<Bearer>) {
   router.change("POST /samples/:id/runs/:number/exclusion", exclude)
 }
 
+// ## Uploading a run
+
 type Readings = List<Reading> where 1 <= it.size <= 10_000
 
 data NewRun is Json {
@@ -34,8 +37,6 @@ data NewRun is Json {
 
 data Uploaded { number: Int, endpoint_ml: Volume?, mol_per_l: Concentration?, decision: Decision }
 Uploaded is Json { writes_null = true }
-
-data SavedReading is Row { sample_id: Int, run_number: Int, reading: Reading }
 
 fn upload(uploader: Uploader, edit tx: Tx, id: Int, new: NewRun) -> Created<Uploaded> {
   // The run that's saved has what was sent, and a result that comes from the readings that were
@@ -79,13 +80,25 @@ fn upload(uploader: Uploader, edit tx: Tx, id: Int, new: NewRun) -> Created<Uplo
     uploader.may_undo_exclusion or excluded_twin(_, id, new) returned none
   }
 
+  (run, decision) = add_run(edit tx, id, new, uploader.account_id)
+  refuse_repeat(edit tx, id, new, uploader)
+  save_readings(edit tx, id, new)
+  Created(Uploaded {
+    number: new.number,
+    endpoint_ml: run.endpoint_ml,
+    mol_per_l: run.mol_per_l,
+    decision,
+  })
+}
+
+// Saves the run without its readings, and returns it with the sample's new decision.
+fn add_run(edit tx: Tx, sample_id: Int, new: NewRun, uploaded_by: Int) -> (Run, Decision) {
   curve = Curve.from_readings(new.readings) else fail error.bad_request(
     "each reading's volume has to be greater than the last",
     code: "unordered_readings",
   )
-  uploaded_by = uploader.account_id
 
-  ((endpoint_ml, mol_per_l), decision) = workup.change_runs(edit tx, id, (runs, sample, now) => {
+  workup.change_runs(edit tx, sample_id, (runs, sample, now) => {
     // It's refused here only if its number is taken, as when it's sent twice, or its result is
     // impossible.
     claim fails
@@ -107,36 +120,56 @@ fn upload(uploader: Uploader, edit tx: Tx, id: Int, new: NewRun) -> Created<Uplo
       fail error.conflict("the sample already has a run with that number", code: "number_taken")
     }
 
-    endpoint_ml = curve.endpoint(sample.least_slope_mv_per_ml)
-    mol_per_l = new.concentration_at(endpoint_ml, sample.reaction)
-    runs[new.number] = Run {
-      titrant_mol_per_l: new.titrant_mol_per_l,
-      aliquot_ml: new.aliquot_ml,
-      endpoint_ml,
-      mol_per_l,
-      uploaded_by,
-      uploaded_at: now,
-    }
-
-    (endpoint_ml, mol_per_l)
+    added = new.worked_out(curve, sample, uploaded_by, now)
+    runs[new.number] = added
+    added
   })
+}
 
-  // These refusals come last, and roll the new run back. That run has no readings yet to match.
-  if included_twin(edit tx, id, new.readings) is some(number) {
+// Finds the run's endpoint and concentration. Fails with 400 if that's out of range.
+fn NewRun.worked_out(self, curve: Curve, sample: Sample, uploaded_by: Int, now: Moment) -> Run {
+  endpoint_ml = curve.endpoint(sample.least_slope_mv_per_ml)
+  Run {
+    titrant_mol_per_l: @titrant_mol_per_l,
+    aliquot_ml: @aliquot_ml,
+    endpoint_ml,
+    mol_per_l: @concentration_at(endpoint_ml, sample.reaction),
+    uploaded_by,
+    uploaded_at: now,
+  }
+}
+
+fn NewRun.concentration_at(self, endpoint: Volume?, reaction: Reaction) -> Concentration? {
+  some(
+    reaction.concentration(@titrant_mol_per_l, try endpoint, @aliquot_ml)
+      else fail error.bad_request(
+        "the result isn't between 1 nmol/L and 1000 mol/L, so check the titrant and the aliquot",
+        code: "impossible_concentration",
+      )
+  )
+}
+
+// A run has a concentration exactly when it has an endpoint, and it follows from the run's own
+// fields.
+spec fn has_its_concentration(run: Run, reaction: Reaction) -> Bool {
+  endpoint = run.endpoint_ml else return run.mol_per_l is none
+  run.mol_per_l is not none
+    and run.mol_per_l == reaction.concentration(run.titrant_mol_per_l, endpoint, run.aliquot_ml)
+}
+
+// These refusals come last, and need the sample's lock, so they follow `add_run` and roll it back.
+// The new run has no readings yet, so it can't match itself.
+fn refuse_repeat(edit tx: Tx, sample_id: Int, new: NewRun, uploader: Uploader) {
+  if included_twin(edit tx, sample_id, new.readings) is some(number) {
     fail error.conflict("run {number} already has those readings", code: "same_readings")
   }
 
-  if not uploader.may_undo_exclusion and excluded_twin(edit tx, id, new) is some(number) {
+  if not uploader.may_undo_exclusion and excluded_twin(edit tx, sample_id, new) is some(number) {
     fail error.conflict(
       "run {number} was excluded with those readings, titrant and aliquot",
       code: "was_excluded",
     )
   }
-
-  rows =
-    new.readings.map(reading => SavedReading { sample_id: id, run_number: new.number, reading })
-  _ = tx.insert_all_into("reading", rows)
-  Created(Uploaded { number: new.number, endpoint_ml, mol_per_l, decision })
 }
 
 fn included_twin(edit tx: Tx, sample_id: Int, readings: Readings) -> Int? {
@@ -175,23 +208,14 @@ fn run_with_readings(
     """)
 }
 
-// A run has a concentration exactly when it has an endpoint, and it follows from the run's own
-// fields.
-spec fn has_its_concentration(run: Run, reaction: Reaction) -> Bool {
-  endpoint = run.endpoint_ml else return run.mol_per_l is none
-  run.mol_per_l is not none
-    and run.mol_per_l == reaction.concentration(run.titrant_mol_per_l, endpoint, run.aliquot_ml)
+data SavedReading is Row { sample_id: Int, run_number: Int, reading: Reading }
+
+fn save_readings(edit tx: Tx, sample_id: Int, new: NewRun) {
+  rows = new.readings.map(reading => SavedReading { sample_id, run_number: new.number, reading })
+  _ = tx.insert_all_into("reading", rows)
 }
 
-fn NewRun.concentration_at(self, endpoint: Volume?, reaction: Reaction) -> Concentration? {
-  some(
-    reaction.concentration(@titrant_mol_per_l, try endpoint, @aliquot_ml)
-      else fail error.bad_request(
-        "the result isn't between 1 nmol/L and 1000 mol/L, so check the titrant and the aliquot",
-        code: "impossible_concentration",
-      )
-  )
-}
+// ## Showing a run
 
 data RunDetail is Json { number: Int, run: Flat<Run>, readings: List<Reading> }
 
@@ -204,6 +228,8 @@ fn show(_: AnyReader, edit tx: Tx, id: Int, number: Int) -> RunDetail {
   )
   RunDetail { number, run: Flat(run), readings }
 }
+
+// ## Excluding a run
 
 data NewExclusion is Json { reason: NewReason }
 data Excluded is Json { decision: Decision }
