@@ -1,14 +1,50 @@
-// The tables, and the rules that the database keeps for them.
+// The tables, and the rules that the database keeps for them. The migrations below are in the order
+// that they landed, so this lists what's in force today, by the names to search for.
+//
+// Decisions. These two together say in SQL what `acceptance.decide` does:
+// - `decision_follows_from_runs`: a sample's status, count and value follow from its runs. Where
+//   only a majority is lacking, it allows `accepted` too, so that an old acceptance can stay.
+// - `accepted_on_a_majority`: an acceptance that's new, or whose runs change, has a majority.
+//
+// Samples:
+// - `sample_is_kept`: none is deleted. Their codes are unique, by `create_sample`.
+// - `sample_is_only_decided_or_corrected`, `least_slope_is_final`: its reaction, criteria and least
+//   slope never change, and its date changes only with its decision.
+//
+// Runs and readings:
+// - `run_is_kept`, `run_is_only_excluded`: a run's one change is its exclusion.
+// - `reading_is_kept`, `reading_is_final`: a reading is never deleted or changed.
+// - `reading_comes_with_its_run`, `run_is_saved_once`: nor is one added to a saved run.
+//
+// Releases:
+// - `release_is_kept`, `release_is_only_withdrawn`: a release's one change is its withdrawal.
+// - `one_release_stands`, `standing_release_is_current`: at most one of a sample's stands. That
+//   matches the sample's value and runs, and its supervisor uploaded none that it lists as
+//   agreeing.
+// - `add_release_event`, `count_corrections`: each release and withdrawal gets a row for the sheet.
+// - `release_event_is_kept`, `release_event_is_final`: that row is never deleted or changed.
+//
+// Corrections:
+// - `correction_is_kept`, `correction_is_final`: a correction is never deleted or changed.
+// - `correction_is_a_change`, `correction_is_applied`, `correction_is_recorded`: a code or an
+//   analyte changes exactly with a correction, which begins where the last one ended.
+// - `correction_waits_for_withdrawal`: none is made while a release stands.
+//
+// Accounts and keys:
+// - `admin_has_no_stored_token`: the first account signs in with ADMIN_TOKEN alone.
+// - `keep_idempotency_keys`: an idempotency key never ends.
 import server/db
 import server/db_group
 import server/db_rules
 import server/idempotency_sql
 import server/tables
+import ./dropped_rules
 
 pub type Migrations {}
 
 // At startup the server runs any of these that it hasn't run before. To change a table, add a step
-// at the end, and never edit one that has run.
+// at the end, and never edit one that has run. To change a rule, add its replacement, drop the old
+// one, move that one's step to dropped_rules.stet, and bring the list above up to date.
 pub Migrations is db.Schema {
   steps = [
     // Another app has another id, so neither starts on the other's database. Only change it if you
@@ -97,53 +133,8 @@ pub Migrations is db.Schema {
         """,
     ),
     db_rules.on_delete("sample_is_kept", "sample", "false"),
-    db_rules.on_update(
-      "sample_is_only_decided",
-      "sample",
-      """
-        (new.id, new.code, new.analyte, new.analyte_moles, new.titrant_moles,
-            new.required_replicates, new.spread_limit_percent)
-          = (old.id, old.code, old.analyte, old.analyte_moles, old.titrant_moles,
-            old.required_replicates, old.spread_limit_percent)
-          and (new.decided_at = old.decided_at
-            or (new.status, new.agreeing_replicates, new.reported_mol_per_l)
-              is distinct from (old.status, old.agreeing_replicates, old.reported_mol_per_l))
-        """,
-    ),
-
-    // `decision_follows_from_runs` has replaced this.
-    db_rules.always(
-      "decision_is_current",
-      "sample",
-      """
-        exists (
-          select from (
-            select count(*) as included,
-              count(*) filter (where replicate.is_near) as agreeing,
-              sum(replicate.value) filter (where replicate.is_near) as total,
-              min(replicate.value) filter (where replicate.is_near) as lowest,
-              max(replicate.value) filter (where replicate.is_near) as highest
-            from (
-              select run.mol_per_l as value,
-                100 * abs(run.mol_per_l * count(*) over () - sum(run.mol_per_l) over ())
-                  <= sample.spread_limit_percent * sum(run.mol_per_l) over () as is_near
-              from run
-              where run.sample_id = sample.id
-                and run.exclusion_reason is null and run.mol_per_l is not null
-            ) replicate
-          ) pool
-          where sample.agreeing_replicates = pool.agreeing
-            and sample.status = case
-              when pool.included < sample.required_replicates then 'too_few_replicates'
-              when pool.agreeing >= sample.required_replicates
-                and 100 * greatest(pool.highest * pool.agreeing - pool.total,
-                    pool.total - pool.lowest * pool.agreeing)
-                  <= sample.spread_limit_percent * pool.total then 'accepted'
-              else 'disagreeing' end
-            and sample.reported_mol_per_l is not distinct from case when sample.status = 'accepted'
-              then div(2e9 * pool.total + pool.agreeing, 2 * pool.agreeing) * 1e-9 end)
-        """,
-    ),
+    dropped_rules.sample_is_only_decided,
+    dropped_rules.decision_is_current,
 
     // A run's readings are saved by the transaction that adds it, and by no later one. Runs from
     // before this step have a null.
@@ -364,7 +355,7 @@ pub Migrations is db.Schema {
         """,
     ),
 
-    // This is `sample_is_only_decided` without the code and the analyte.
+    // This leaves the code and the analyte to the step above.
     db_rules.on_update(
       "sample_is_only_decided_or_corrected",
       "sample",
