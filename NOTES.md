@@ -31,7 +31,7 @@
 - Any of those gets 400 if it's blank, which means that it has only white space, control characters and Unicode's default ignorable characters. Other text is kept and compared exactly as it's sent, so two codes can look alike. Blank text that's already saved is still shown and exported, but a correction has to replace both a blank code and a blank analyte.
 
 ### The order of refusals
-A retry with its idempotency key gets its first reply. Any other request that's well formed gets 404 if its sample, run, release or account is unknown, and otherwise the first refusal below that applies. Each is a 409 unless it says otherwise, and a refused request saves nothing.
+A retry with its idempotency key gets its first reply. Any other request that's allowed, and has only what it may, gets 404 if its sample, run, release or account is unknown, and otherwise the first refusal below that applies. Each is a 409 unless it says otherwise, and a refused request saves nothing.
 - An upload gets `number_taken`, even if that run is excluded, then 400 `impossible_concentration` if its result would be out of range, then `released`, `same_readings` and `was_excluded`. The last two compare numbers and not their spelling, with runs of any age, and their message gives the lowest matching run's number. The titrant and the aliquot make no difference to `same_readings`.
 - An exclusion gets `already_excluded`, then `released`.
 - A release gets `already_released`, `not_accepted`, `result_changed` if the value or the runs that were sent aren't exactly the sample's, `own_runs`, and then `note_needed`. Its runs may be sent in any order, but a list that names one twice gets `result_changed`.

@@ -21,7 +21,7 @@ The service needs Postgres 14 or later. To try it out, run this in the project's
 
     ADMIN_TOKEN=only-for-trying-it-out stet run
 
-For real use, `stet release` builds it into out/. It has these settings, and exits with the status 2 if one is wrong.
+For real use, `stet release` builds it into out/. It has these settings. If its token or time zone isn't valid, it says so and exits with the status 2.
 
 | Setting | Meaning |
 |-|-|
@@ -59,7 +59,7 @@ The reviewer excludes run 2. That's final, but its readings are kept.
 
     api $reviewer /samples/1/runs/2/exclusion --json '{"reason": "air bubble"}'
 
-The supervisor looks at the sample, which is accepted at 0.097370800 mol/L from runs 1 and 3. They release it by sending back that value and those runs. Its runs, decision, code and analyte then can't change unless the release is withdrawn.
+The supervisor looks at the sample, which is accepted at 0.097370800 mol/L from runs 1 and 3. They release it by sending back that value and those runs. The release then *stands* until it's withdrawn, and while it does, the sample's runs, decision, code and analyte can't change.
 
     api $supervisor /samples/1
     api $supervisor /samples/1/releases --json '{"reported_mol_per_l": 0.0973708, "agreeing_runs": [1, 3]}'
